@@ -1,0 +1,5 @@
+#!/bin/sh
+# Tries the built program, $PROGRAM. It runs in an empty folder.
+set -eu
+
+"$PROGRAM" rules | grep -q '^BRIM'
