@@ -1,0 +1,20 @@
+test "each move leads where the rules say, and always to a later turn" {
+  expect turns[opening].betting == Betting.new()
+  for id, turn in turns {
+    for move in Move.all {
+      match turn.next[Int(move)] {
+        :turn(later) => {
+          expect later > id and turn.betting.after(move) == :goes_on(turns[later].betting)
+        }
+        :ends(ending) => expect turn.betting.after(move) == :ends(ending)
+        :illegal => expect not turn.betting.allows(move)
+      }
+    }
+  }
+}
+
+test "no two histories share a turn" {
+  for id in 1..turn_count {
+    expect turns.sum(turn => turn.next.count(n => n == :turn(id))) == 1
+  }
+}
