@@ -1,0 +1,85 @@
+import random
+import ./brim { Deal }
+import ./chances
+
+// A policy with lopsided chances, among which are zeros and ones too small to survive rounding.
+fn wild_policy(seed: u16) -> Policy {
+  var rng = random.new(seed)
+  weights: [Int] = [0, 1, 5, 30_000, 60_000]
+  turns.map(turn => arrays.filled_by(_ => arrays.filled_by(_ => {
+    chances.in_proportion(arrays.filled_by(_ => weights[rng.below(weights.size)]), turn.betting)
+  })))
+}
+
+// The plain version: one deal at a time, and nothing skipped. It returns the learner's value.
+fn plain_walk(
+  policy: Policy,
+  learner: Seat,
+  deal: Deal,
+  next: Next,
+  reach: Int,
+  edit regrets: List<ByMove<ByCard<Int>>>,
+  edit plays: List<ByMove<ByCard<Int>>>,
+) -> Int {
+  if next is :ends(ending) { return ending.winnings(deal, learner) * coin }
+  :turn(id) = next else return 0
+  betting = turns[id].betting
+  card = deal.card(betting.seat)
+  odds = policy[id][spots.slot(betting.round.clue(deal.tankard))][card]
+
+  var after = [0; 3]
+  for m, move in Move.all {
+    var onward = reach
+    if betting.seat != learner {
+      onward = (reach * odds.of(move)).ceil_div(certain)
+      plays[id][m][card] = onward
+    }
+
+    after[m] =
+      plain_walk(policy, learner, deal, turns[id].next[m], onward, edit regrets, edit plays)
+  }
+
+  value = Move.all.sum(move => after[Int(move)] * odds.of(move)).floor_div(certain)
+  for m, move in Move.all {
+    if betting.seat == learner and betting.allows(move) {
+      regrets[id][m][card] += ((after[m] - value) * reach).floor_div(certain)
+    }
+  }
+
+  value
+}
+
+fn expect_plain_tally(policy: Policy, learner: Seat, run: Run) {
+  var regrets = List.filled(turn_count, [[0; lanes]; 3]), plays = copy regrets
+  for rival in run.low..=run.high {
+    for own in 1..=top_card {
+      if own == rival or own == run.tankard or rival == run.tankard { continue }
+      (first, second) = if learner is :first { (own, rival) } else { (rival, own) }
+      deal = Deal { first, second, tankard: run.tankard }
+      _ = plain_walk(policy, learner, deal, :turn(tree.opening), certain, edit regrets, edit plays)
+    }
+  }
+
+  tally = gather(policy, learner, run)
+  for id, turn in turns {
+    expected = if turn.betting.seat == learner { regrets[id] } else { plays[id] }
+    for m in 0..3 {
+      expect tally.entries[id][m].map(entry => Int(entry)) == expected[m][..]
+    }
+  }
+}
+
+test "all 990 deals tally as they do when played one at a time" {
+  policy = wild_policy(1)
+  for learner in Seat.all {
+    for tankard in 1..=top_card {
+      expect_plain_tally(policy, learner, Run { tankard, low: 1, high: top_card })
+    }
+  }
+}
+
+const some_policy: Policy = wild_policy(2)
+
+test "so does any run of them" (learner: Seat, run: Run) {
+  expect_plain_tally(some_policy, learner, run)
+}
