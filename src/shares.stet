@@ -1,0 +1,31 @@
+// Divides the deals among threads. The smallest unit is a *row*, which is all the deals with one
+// tankard and one card for the rival. The rows where those are the same card are simply empty.
+import ./brim { Card, top_card }
+import ./tally { Run }
+
+pub const row_count = top_card * top_card
+
+// The number of threads that have deals to play.
+pub type ShareCount = Int where 1 <= it <= row_count
+
+pub fn share_count(threads: Int) -> ShareCount {
+  require threads >= 1
+
+  min(threads, row_count)
+}
+
+// Returns the deals with this tankard that belong to this share, if any do.
+pub fn run_of(share: Int, count: ShareCount, tankard: Card) -> Run? {
+  require 0 <= share < count
+
+  rows_before = (tankard - 1) * top_card
+  low = max(first_row(share, count) - rows_before + 1, 1)
+  high = min(first_row(share + 1, count) - rows_before, top_card)
+  if low <= high { Run { tankard, low, high } } else { none }
+}
+
+fn first_row(share: Int, count: ShareCount) -> Int {
+  require 0 <= share <= count
+
+  share * row_count / count
+}
