@@ -99,11 +99,13 @@ simd fn Walk.visit(self, id: TurnId, reach: ByCard<Chance>, edit values: Grid, e
   var regrets: ByMove<ByCard<Entry>> = [[0; lanes]; 3]
   for rival in @run.low..=@run.high {
     if reach[rival] == 0 { continue }
-    for own in 0..lanes { values[rival][own] = blend(chances[own], after, rival, own) }
+    var row: ByCard<Value> = [0; lanes]
+    for own in 0..lanes { row[own] = blend(chances[own], after, rival, own) }
+    values[rival] = row
     for m in 0..3 {
       if turn.next[m] is :illegal { continue }
       for own in 0..lanes {
-        regrets[m][own] += scale(after[m][rival][own] - values[rival][own], reach[rival])
+        regrets[m][own] += scale(after[m][rival][own] - row[own], reach[rival])
       }
     }
   }
