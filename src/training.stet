@@ -1,5 +1,6 @@
 // Counterfactual regret minimisation, in the form called CFR+, with whole numbers only.
 import arrays
+import bytes { Bytes }
 import parallel
 import ./brim { Seat, top_card }
 import ./chances { Chances, Weight, max_weight }
@@ -15,6 +16,8 @@ pub data Lessons { regrets: ByCard<ByMove<Weight>>, plays: ByCard<ByMove<Weight>
 
 // All that training carries from one iteration to the next.
 pub data Player { iterations: Count, lessons: ByTurn<ByClue<Lessons>> }
+
+pub Player is Bytes { is_saved = true }
 
 pub fn Player.new() -> Player {
   blank = Lessons { regrets: [[0; 3]; lanes], plays: [[0; 3]; lanes] }

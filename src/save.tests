@@ -1,0 +1,64 @@
+import ./chances { max_weight }
+import ./spots { lanes, max_slots }
+import ./training { Lessons }
+import ./tree { turn_count }
+
+fn trained(iterations: Int) -> Player {
+  var player = Player.new()
+  player.train_to(iterations, 2)
+  player
+}
+
+const sample = encode(trained(2))
+
+test "a player reads back as it was saved" { expect decode(sample) == trained(2) }
+
+// If this changes, then older saves no longer resume as they should, so raise the header's number.
+test "every machine trains this very player" {
+  expect fingerprint(trained(100)) == "d093598d2a6e372c"
+}
+
+test "the largest player fits in a save" {
+  full = Lessons { regrets: [[max_weight; 3]; lanes], plays: [[max_weight; 3]; lanes] }
+  player = Player {
+    iterations: Int.max_value(),
+    lessons: List.filled(turn_count, [full; max_slots]),
+  }
+
+  expect encode(player).size < max_bytes / 2 and decode(encode(player)) == player
+}
+
+test "a changed byte or a cut is always noticed" (position: u32, flip: u8) {
+  at = Int(position) % sample.size
+  var file = copy sample
+  if flip == 0 { file.truncate(at) } else { file[at] ^= flip }
+  expected: Unusable = if at < header.size { :foreign } else { :damaged }
+  _ = decode(file) catch e {
+    expect e == expected
+    return
+  }
+
+  panic("the damage went unnoticed")
+}
+
+data Forged { iterations: Int, lessons: List<[Lessons; max_slots]> }
+
+Forged is bytes.Bytes
+
+fn forge(iterations: Int, turns: Size) -> List<u8> {
+  body = bytes.encode(Forged { iterations, lessons: List.filled(turns, Player.new().lessons[0]) })
+  concat([header, sha256.sha256(body), body])
+}
+
+test "a good checksum doesn't excuse impossible contents" {
+  expect decode(forge(0, turn_count)) == Player.new()
+  expect decode(forge(-1, turn_count)) fails :damaged
+  expect decode(forge(0, turn_count - 1)) fails :damaged
+}
+
+test "a save is only ever replaced by one that's at least as far on" {
+  expect replacement(none, trained(2)) == sample
+  expect replacement(encode(trained(1)), trained(2)) == sample
+  expect replacement(sample, trained(1)) == sample
+  expect replacement("my diary".bytes, trained(1)) fails :foreign
+}
