@@ -1,19 +1,51 @@
 // The command line of the tavern cardsharp.
 import cli
+import cores
+import io
 import ./brim
+import ./save
+import ./train_command
+import ./training { Count }
 
 // Learns the bluffing game Brim, and then deals you in.
 data Options { command: Command }
 
 type Command =
-  | rules  // explain the game
+  | rules                         // explain the game
+  | train(save: cli.File, Train)  // train a player, going on from SAVE if it exists
+
+type Threads = Int where it >= 1, "has to be at least 1"
+
+data Train {
+  iterations: Count = 1000,  // train until the player has had N iterations in all
+  threads: Threads?,         // divide the deals among N threads (default: one for each core)
+}
 
 Options is cli.Cli { command as "COMMAND" }
 
+Train is cli.Cli {
+  iterations as "-n --iterations N", threads as "-t --threads N"
+}
+
+fn run(command: Command) {
+  match command {
+    :rules => Console.print(brim.rules_text)
+    :train(file, train) => {
+      train_command.run(file.path(), train.iterations, train.threads else cores.count())
+    }
+  }
+}
+
 fn main() -> u8 {
   options = cli.read<Options>("cardsharp") catch e { return cli.report(e) }
-  match options.command {
-    :rules => Console.print(brim.rules_text)
+  run(options.command) catch e {
+    return match e {
+      io.Error(error) => io.report(1, "cardsharp: {error}")
+      save.Unusable(problem) => io.report(1, "cardsharp: can't use that file: {problem.message}")
+      train_command.AlreadyPast(past) => {
+        io.report(1, "cardsharp: that save has already had {past.iterations} iterations")
+      }
+    }
   }
 
   0

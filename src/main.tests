@@ -1,12 +1,96 @@
 // These tests run the real main on a simulated machine.
-import server/scenarios { CommandResult, run_command }
+import tasks
+import server/scenarios {
+  CommandResult, check_all_or_nothing, read_file, read_file_bytes, run_command, write_file,
+}
 
 fn with_tool(scene: fn()) { scenarios.run(main, autostart: false, scene) }
+
+fn succeed(arguments: Str) -> Text {
+  result = run_command(arguments)
+  expect result.exit_code == 0 and result.stderr == ""
+  result.stdout
+}
+
+fn refusal(message: Str) -> CommandResult {
+  CommandResult { exit_code: 1, stderr: "cardsharp: {message}\n" }
+}
 
 test "it explains the game" with scenarios {
   with_tool(() => {
     expect run_command("rules") == CommandResult { stdout: "{brim.rules_text}\n" }
     expect run_command("--help").stdout.contains("usage")
     expect run_command("cheat").exit_code == 2
+  })
+}
+
+test "training reports as it goes" with scenarios {
+  expected = """
+    iterations  coins a hand that a perfect opponent wins
+             0  2.87791
+            10  1.75353
+            20  0.75103
+            25  0.48695
+    Saved. Its fingerprint is f965d8e4c3377b9a.
+
+    """
+  with_tool(() => { expect succeed("train s -n 25") == expected })
+}
+
+test "a resumed save is the same file as one trained straight through" with scenarios {
+  with_tool(() => {
+    _ = succeed("train straight -n 23 -t 1")
+    for arguments in ["-n 0", "-n 7 -t 3", "-n 7", "-n 12 -t 200", "-n 23 -t 2"] {
+      _ = succeed("train resumed {arguments}")
+    }
+
+    expect read_file_bytes("straight") is not none
+    expect read_file_bytes("resumed") == read_file_bytes("straight")
+  })
+}
+
+test "training leaves alone a file that it can't go on from" with scenarios {
+  with_tool(() => {
+    write_file("diary", "dear diary")
+    expect run_command("train diary")
+      == refusal("can't use that file: it isn't a save from this version of cardsharp")
+    expect read_file("diary") == "dear diary"
+
+    write_file("torn", "cardsharp 1\nabc")
+    expect run_command("train torn") == refusal("can't use that file: the save is damaged")
+
+    _ = succeed("train s -n 3")
+    before = read_file_bytes("s")
+    expect run_command("train s -n 2") == refusal("that save has already had 3 iterations")
+    expect read_file_bytes("s") == before
+  })
+}
+
+test "numbers out of range are refused" with scenarios {
+  with_tool(() => {
+    for option in ["-n -1", "-n many", "-t 0"] {
+      expect run_command("train s {option}").exit_code == 2
+    }
+
+    expect read_file_bytes("s") is none
+  })
+}
+
+test "whatever fails, the save is the old one or the new one" with scenarios {
+  with_tool(() => {
+    _ = succeed("train s -n 1")
+    check_all_or_nothing("train s -n 2")
+  })
+}
+
+test "a short training that overlaps a longer one doesn't undo it" with scenarios {
+  with_tool(() => {
+    _ = succeed("train alone -n 2")
+    (short, _) = simulate(only: [], () => {
+      tasks.all(() => run_command("train s -n 1"), () => succeed("train s -n 2"))
+    })
+
+    expect short.exit_code == 0 or short.stderr.contains("has already had")
+    expect read_file_bytes("s") == read_file_bytes("alone")
   })
 }

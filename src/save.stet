@@ -4,7 +4,7 @@ import bytes
 import codec
 import io
 import sha256
-import ./training { Player }
+import ./training { Count, Player }
 
 // Raise this number when the rules or the training change, so that older saves are refused.
 const header = "cardsharp 1\n"
@@ -42,12 +42,24 @@ pub fn load(path: Path) -> Player {
   decode(file)
 }
 
-// Saves the player, unless another run has already saved one that's further on.
-pub fn store(path: Path, player: Player) {
-  io.update(path, max_bytes: max_bytes, had => replacement(had, player))
+// Saves the player, unless another run has already saved one that's further on. Returns the
+// iterations that the file has afterwards.
+pub fn store(path: Path, player: Player) -> Count {
+  var saved = player.iterations
+  io.update(path, max_bytes: max_bytes, had => {
+    (file, iterations) = replacement(had, player)
+    saved = iterations
+    file
+  })
+
+  saved
 }
 
-fn replacement(had: [u8]?, player: Player) -> List<u8> {
-  if had is some(file) and decode(file).iterations > player.iterations { return copy file }
-  encode(player)
+fn replacement(had: [u8]?, player: Player) -> (List<u8>, Count) {
+  if had is some(file) {
+    iterations = decode(file).iterations
+    if iterations > player.iterations { return (copy file, iterations) }
+  }
+
+  (encode(player), player.iterations)
 }

@@ -57,8 +57,8 @@ test "a good checksum doesn't excuse impossible contents" {
 }
 
 test "a save is only ever replaced by one that's at least as far on" {
-  expect replacement(none, trained(2)) == sample
-  expect replacement(encode(trained(1)), trained(2)) == sample
-  expect replacement(sample, trained(1)) == sample
+  expect replacement(none, trained(2)) == (sample, 2)
+  expect replacement(encode(trained(1)), trained(2)) == (sample, 2)
+  expect replacement(sample, trained(1)) == (sample, 2)
   expect replacement("my diary".bytes, trained(1)) fails :foreign
 }

@@ -1,5 +1,35 @@
 #!/bin/sh
-# Tries the built program, $PROGRAM. It runs in an empty folder.
+# Trains with the built program, $PROGRAM, on real threads. It runs in an empty folder.
 set -eu
 
-"$PROGRAM" rules | grep -q '^BRIM'
+started=$(date +%s)
+"$PROGRAM" train one --threads 1 > report
+if [ $(($(date +%s) - started)) -gt 30 ]; then
+  echo "a thousand iterations should take seconds"
+  exit 1
+fi
+
+# A perfect opponent is left with less than a hundredth of a coin, and the player is the one that
+# every other machine gets.
+grep -q '^ *1,000  0\.00' report
+grep -q 'fingerprint is 58701d2717952abb\.' report
+
+for threads in 2 3 4 7 11 121 1000; do
+  "$PROGRAM" train "threads-$threads" --threads "$threads" > /dev/null
+  cmp one "threads-$threads"
+done
+
+STET_CORES=1 "$PROGRAM" train one-core --threads 4 > /dev/null
+cmp one one-core
+
+"$PROGRAM" train resumed --iterations 333 --threads 3 > /dev/null
+"$PROGRAM" train resumed --iterations 1000 --threads 2 > /dev/null
+cmp one resumed
+
+# Two runs at once, and a third that's killed, all on one save.
+"$PROGRAM" train shared --threads 2 > /dev/null &
+other=$!
+timeout -s KILL 0.1 "$PROGRAM" train shared > /dev/null || [ $? = 137 ]
+"$PROGRAM" train shared --threads 3 > /dev/null
+wait "$other"
+cmp one shared

@@ -1,0 +1,53 @@
+// The train command: resumes or starts a player, and saves and reports on it as it goes.
+import io
+import ./exploit
+import ./save
+import ./training { Count, Player }
+
+// The save has had more iterations than were asked for, and training can't be undone.
+pub data AlreadyPast { iterations: Count }
+
+pub fn run(path: Path, target: Count, threads: Int) {
+  require threads >= 1
+
+  var player = save.load(path) catch io.Error { reason: :missing, .. } { Player.new() }
+  if player.iterations > target { fail AlreadyPast { iterations: player.iterations } }
+
+  Console.print("iterations  coins a hand that a perfect opponent wins")
+  report(player)
+  loop {
+    before = player.iterations
+    player.train_to(next_stop(before, target), threads)
+    saved = save.store(path, player)
+    if saved > target { fail AlreadyPast { iterations: saved } }  // Another run overtook this one.
+    if player.iterations > before { report(player) }
+    if player.iterations == target { break }
+  }
+
+  Console.print("Saved. Its fingerprint is {save.fingerprint(player)}.")
+}
+
+fn report(player: Player) {
+  winnings = exploit.perfect_winnings(player)
+  Console.print("{player.iterations.with_commas().pad_start(10)}  {winnings.to_fixed(5)}")
+  _ = Stdout.flush()
+}
+
+// Stops come often at first, while the figure falls quickly, and then every few seconds.
+const early_stops: [Int] = [10, 20, 50, 100, 200, 500, 1000, 2000, 5000, 10_000]
+const stop_interval = 20_000
+
+fn next_stop(done: Count, target: Count) -> Count {
+  require done <= target
+  claim done <= result <= target
+
+  for stop in early_stops {
+    if stop > done { return min(stop, target) }
+  }
+
+  done + min(stop_interval - done % stop_interval, target - done)
+}
+
+expect next_stop(0, 1000) == 10 and next_stop(10, 1000) == 20 and next_stop(500, 700) == 700
+expect next_stop(10_000, 99_999) == 20_000 and next_stop(20_000, 99_999) == 40_000
+expect next_stop(Int.max_value() - 1, Int.max_value()) == Int.max_value()
