@@ -113,6 +113,24 @@ pub fn Betting.allows(self, move: Move) -> Bool {
   }
 }
 
+// Returns what players call this move here.
+pub fn Betting.word(self, move: Move) -> Str {
+  match move {
+    :fold => "fold"
+    :call => if @owed() > 0 { "call" } else { "check" }
+    :raise => if @owed() > 0 { "raise" } else { "bet" }
+  }
+}
+
+// Returns the coins that this move puts in the pot.
+pub fn Betting.cost(self, move: Move) -> Int {
+  match move {
+    :fold => 0
+    :call => @owed()
+    :raise => @owed() + @round.bet
+  }
+}
+
 pub fn Betting.after(self, move: Move) -> Outcome {
   require @allows(move)
 

@@ -3,6 +3,7 @@ import cli
 import cores
 import io
 import ./brim
+import ./play_command
 import ./save
 import ./train_command
 import ./training { Count }
@@ -13,12 +14,17 @@ data Options { command: Command }
 type Command =
   | rules                         // explain the game
   | train(save: cli.File, Train)  // train a player, going on from SAVE if it exists
+  | play(save: cli.File, Play)    // play against the player in SAVE
 
 type Threads = Int where it >= 1, "has to be at least 1"
 
 data Train {
   iterations: Count = 1000,  // train until the player has had N iterations in all
   threads: Threads?,         // divide the deals among N threads (default: one for each core)
+}
+
+data Play {
+  seed: Int?,  // repeat an evening: the same N deals the same cards
 }
 
 Options is cli.Cli { command as "COMMAND" }
@@ -33,8 +39,11 @@ fn run(command: Command) {
     :train(file, train) => {
       train_command.run(file.path(), train.iterations, train.threads else cores.count())
     }
+    :play(file, play) => play_command.run(save.load(file.path()), play.seed else fresh_seed())
   }
 }
+
+fn fresh_seed() -> i128 { Random.bytes(8).load_le64(0) }
 
 fn main() -> u8 {
   options = cli.read<Options>("cardsharp") catch e { return cli.report(e) }

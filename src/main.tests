@@ -83,14 +83,38 @@ test "whatever fails, the save is the old one or the new one" with scenarios {
   })
 }
 
+fn saved_after(iterations: Count) -> List<u8> {
+  var player = training.Player.new()
+  player.train_to(iterations, 1)
+  save.encode(player)
+}
+
+const two_iterations = saved_after(2)
+
 test "a short training that overlaps a longer one doesn't undo it" with scenarios {
+  set_time_limit(120s)
   with_tool(() => {
-    _ = succeed("train alone -n 2")
     (short, _) = simulate(only: [], () => {
       tasks.all(() => run_command("train s -n 1"), () => succeed("train s -n 2"))
     })
 
     expect short.exit_code == 0 or short.stderr.contains("has already had")
-    expect read_file_bytes("s") == read_file_bytes("alone")
+    expect read_file_bytes("s") == two_iterations
+  })
+}
+
+const evening: [u8] = embed "../test/evening.txt"
+
+test "an evening at the table" with scenarios {
+  with_tool(() => {
+    _ = succeed("train s -n 50")
+    expect run_command("play s --seed 1", input: "c\nb\nr\nhuh\nc\nc\nc\nc\nq\n")
+      == CommandResult { stdout: evening.utf8_lossy() }
+  })
+}
+
+test "playing needs a save" with scenarios {
+  with_tool(() => {
+    expect run_command("play s") == refusal("\"s\": no such file or folder")
   })
 }

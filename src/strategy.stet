@@ -1,6 +1,6 @@
 // The average strategy, which is what the cardsharp plays by.
 import ./brim { Card, Clue, Deal, Move }
-import ./chances { Chances }
+import ./chances { Chances, Roll }
 import ./spots
 import ./training { Player }
 import ./tree { TurnId, turns }
@@ -20,4 +20,26 @@ pub fn chances_at(player: Player, sight: Sight) -> Chances {
 
   plays = player.lessons[sight.turn][spots.slot(sight.clue)].plays[sight.card]
   chances.in_proportion(plays, turns[sight.turn].betting)
+}
+
+pub fn choose(player: Player, sight: Sight, roll: Roll) -> Move {
+  claim turns[sight.turn].betting.allows(result)
+
+  chances_at(player, sight).pick(roll)
+}
+
+// The cardsharp never peeks. Change the other player's card, and the tankard too as far as the clue
+// allows, and it sees the same and makes the same move.
+pub proof fn never_peeks(player: Player, a: Deal, b: Deal, turn: TurnId, roll: Roll) {
+  spec betting = turns[turn].betting
+
+  require if betting.seat is :first { a.first == b.first } else { a.second == b.second }
+  require match betting.round {
+    :blind => true
+    :knocked => (a.tankard <= 4) == (b.tankard <= 4) and (a.tankard >= 8) == (b.tankard >= 8)
+    :turned => a.tankard == b.tankard
+  }
+
+  claim Sight.of(a, turn) == Sight.of(b, turn)
+  claim choose(player, Sight.of(a, turn), roll) == choose(player, Sight.of(b, turn), roll)
 }

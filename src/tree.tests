@@ -18,3 +18,13 @@ test "no two histories share a turn" {
     expect turns.sum(turn => turn.next.count(n => n == :turn(id))) == 1
   }
 }
+
+test "each move adds its cost to the pot" {
+  for turn in turns {
+    for m, move in Move.all {
+      pot = turn.betting.pot() + turn.betting.cost(move)
+      if turn.next[m] is :turn(later) { expect turns[later].betting.pot() == pot }
+      if turn.next[m] is :ends(:showdown(stake)) { expect 2 * stake == pot }
+    }
+  }
+}
