@@ -4,6 +4,7 @@ import random { Rng }
 import ./brim { Betting, Card, Clue, Deal, Ending, Move, Seat, top_card }
 import ./chances { certain }
 import ./strategy { Sight }
+import ./talk
 import ./training { Player }
 import ./tree { turns }
 
@@ -50,7 +51,7 @@ fn play_hand(player: Player, deal: Deal, you: Seat, edit dice: Rng, edit input: 
 
     match turns[turn].next[Int(move)] {
       :turn(later) => turn = later
-      :ends(ending) => return settle(ending, deal, you)
+      :ends(ending) => return settle(ending, deal, you, edit dice)
       :illegal => panic("both players only pick legal moves")
     }
   }
@@ -69,8 +70,11 @@ fn act(player: Player, sight: Sight, edit dice: Rng) -> Move {
   betting = turns[sight.turn].betting
   move = strategy.choose(player, sight, dice.below(certain))
   Console.print("The cardsharp {betting.word(move)}s{amount(betting, move)}.")
+  if talk.on_move(betting, sight.clue, move, edit dice) is some(line) { say(line) }
   move
 }
+
+fn say(line: Str) { Console.print("    \"{line}\"") }
 
 type Reply = move(Move) | rules | quit | unclear
 
@@ -113,7 +117,7 @@ fn amount(betting: Betting, move: Move) -> Text {
 }
 
 // Announces the result, and returns what you win. A folded hand is never shown.
-fn settle(ending: Ending, deal: Deal, you: Seat) -> Int {
+fn settle(ending: Ending, deal: Deal, you: Seat, edit dice: Rng) -> Int {
   if ending is :showdown(_) {
     yours = pour_text(deal.card(you), deal.tankard)
     theirs = pour_text(deal.card(you.other()), deal.tankard)
@@ -122,6 +126,11 @@ fn settle(ending: Ending, deal: Deal, you: Seat) -> Int {
 
   won = ending.winnings(deal, you)
   Console.print(if won > 0 { "You win {coins(won)}." } else { "You lose {coins(-won)}." })
+  match ending {
+    :showdown(_) => say(talk.on_showdown(won < 0, deal.card(you.other()) > deal.tankard, edit dice))
+    :folded(quitter, _) => if quitter == you { say(talk.on_your_fold(edit dice)) }
+  }
+
   won
 }
 

@@ -9,22 +9,21 @@ fn trained() -> Player {
 const sharp = trained()
 
 // Plays one hand with these replies, and returns what was won and printed.
-fn transcript(deal: Deal, you: Seat, seed: Int, replies: Str) -> (Int?, Text) {
+fn transcript(player: Player, deal: Deal, you: Seat, seed: Int, replies: Str) -> (Int?, Text) {
   var screen = FakeStdout.new(), dice = random.new(seed)
   won = with Stdin = FakeStdin.new(replies), Console, Stdout = edit screen {
     var input = io.stdin()
-    play_hand(sharp, deal, you, edit dice, edit input)
+    play_hand(player, deal, you, edit dice, edit input)
   }
 
   (won, screen.out.utf8_lossy())
 }
 
-// The lines about the cardsharp, up to the showdown.
-fn conduct(printed: Str) -> List<Text> {
-  printed.cut_text("Showdown!").0
-    .split_text("The cardsharp")
-    .list()[1..]
-    .map(part => { copy part.cut('\n').0 })
+// Returns all that's printed before the showdown, with the reminders of your own card blanked out.
+fn conduct(player: Player, deal: Deal, you: Seat, seed: Int, replies: Str) -> Text {
+  (_, printed) = transcript(player, deal, you, seed, replies)
+  yours = deal.card(you)
+  printed.cut_text("Showdown!").0.replace("pour is {yours}.", "").replace("[pour {yours},", "")
 }
 
 fn dealt(you: Seat, yours: Card, theirs: Card, tankard: Card) -> Deal {
@@ -32,15 +31,27 @@ fn dealt(you: Seat, yours: Card, theirs: Card, tankard: Card) -> Deal {
   Deal { first, second, tankard }
 }
 
-test "the cardsharp acts the same whatever you hold" (deal: Deal, you: Seat, seed: u8) {
-  replies = "b\nc\n".repeat(9)
+test "the cardsharp acts and talks the same whatever you hold" (deal: Deal, you: Seat, seed: u8) {
+  replies = each("b\nc\n", "c\nc\nf\n").repeat(9)
   theirs = deal.card(you.other())
-  expected = conduct(transcript(deal, you, seed, replies).1)
-  expect expected.size > 0
+  expected = conduct(sharp, deal, you, seed, replies)
+  expect expected.contains("The cardsharp")
   for yours in 1..=top_card {
     if yours == theirs or yours == deal.tankard { continue }
-    other = dealt(you, yours, theirs, deal.tankard)
-    expect conduct(transcript(other, you, seed, replies).1) == expected
+    expect conduct(sharp, dealt(you, yours, theirs, deal.tankard), you, seed, replies) == expected
+  }
+}
+
+// An untrained player moves the same way with any card, so any difference would be a tell.
+const novice = Player.new()
+
+test "only its moves can give its own card away" (deal: Deal, you: Seat, seed: u8) {
+  replies = each("b\nc\n", "c\nc\nf\n").repeat(9)
+  expected = conduct(novice, deal, you, seed, replies)
+  for theirs in 1..=top_card {
+    if theirs == deal.card(you) or theirs == deal.tankard { continue }
+    other = dealt(you, deal.card(you), theirs, deal.tankard)
+    expect conduct(novice, other, you, seed, replies) == expected
   }
 }
 
@@ -57,7 +68,8 @@ test "only the moves on offer are understood" {
 }
 
 test "a hand that's left unfinished counts for nothing" {
-  expect transcript(dealt(:first, 1, 2, 3), :first, 0, each("", "q\n", "?\nwhat\n")).0 is none
+  expect transcript(sharp, dealt(:first, 1, 2, 3), :first, 0, each("", "q\n", "?\nwhat\n")).0
+    is none
 }
 
 test "every deal comes up" {

@@ -1,0 +1,126 @@
+// Table talk. While a hand is live, nothing here is told the cardsharp's card, so its boasts are
+// true only by accident and can't give it away.
+import random { Rng }
+import ./brim { Betting, Card, Clue, Move }
+
+// Returns what the cardsharp says as it makes this move, unless it keeps quiet.
+pub fn on_move(betting: Betting, clue: Clue, move: Move, edit dice: Rng) -> Text? {
+  if dice.below(5) < 2 { return none }
+  if move is :raise and dice.below(2) == 0 {
+    return one_of(boasts, edit dice).replace("#", "{fine_pour(clue, edit dice)}")
+  }
+
+  is_facing_bet = betting.owed() > 0
+  match move {
+    :fold => one_of(folds, edit dice)
+    :call => one_of(if is_facing_bet { calls } else { checks }, edit dice)
+    :raise => one_of(if is_facing_bet { raises } else { bets }, edit dice)
+  }
+}
+
+// Returns what it says when you've folded. It knows only that.
+pub fn on_your_fold(edit dice: Rng) -> Text { one_of(taunts, edit dice) }
+
+// Returns what it says once its card is face up.
+pub fn on_showdown(has_won: Bool, has_spilled: Bool, edit dice: Rng) -> Text {
+  lines = match (has_won, has_spilled) {
+    (true, false) => wins
+    (true, true) => wet_wins
+    (false, false) => losses
+    (false, true) => wet_losses
+  }
+
+  one_of(lines, edit dice)
+}
+
+// Returns a pour that would be worth boasting of, going by the clue alone.
+fn fine_pour(clue: Clue, edit dice: Rng) -> Card {
+  match clue {
+    :hidden => dice.between(3, 6)
+    :knock(:small) => dice.between(1, 2)
+    :knock(:middling) => dice.between(4, 5)
+    :knock(:large) => dice.between(7, 8)
+    :shown(1) => 2  // Everything spills, so the smallest spill is best.
+    :shown(tankard) => tankard - 1
+  }
+}
+
+fn one_of(lines: [Text], edit dice: Rng) -> Text {
+  require lines.size > 0
+
+  lines[dice.below(lines.size)]
+}
+
+const boasts: List<Text> = [
+  "I'll save you the coin, friend. It's the #.",
+  "The #, on my mother's grave. She's very well, thank you.",
+  "Did I say I have the #? I shouldn't have said that.",
+  "Third time tonight I've drawn the #. People will talk.",
+  "If this isn't the #, may my ale turn to water. More so.",
+]
+
+const bets: List<Text> = [
+  "A little something for the pot. It looked thirsty.",
+  "I've not even looked at my card.",
+  "You've an honest face. It's a terrible handicap.",
+  "This was the rent, so do be gentle.",
+  "Steady hand, full measure.",
+]
+
+const raises: List<Text> = [
+  "Is that all? I've tipped the potboy more.",
+  "I was so hoping you'd do that.",
+  "Your left eye twitches, did you know?",
+  "Let's make it worth the candle.",
+]
+
+const checks: List<Text> = [
+  "After you. I was brought up properly.",
+  "Dreadful card. Truly. Do bet.",
+  "I'm only here for the fire.",
+  "Remind me, is spilling the good one?",
+]
+
+const calls: List<Text> = [
+  "I've heard better stories from the dog.",
+  "Go on, then. I do love a tragedy.",
+  "Against my physician's advice.",
+  "Somebody has to keep you honest.",
+]
+
+const folds: List<Text> = [
+  "Take it. I had you beaten, but you look hungry.",
+  "Think of it as a loan.",
+  "There's a fly in this one.",
+  "I'm letting you win. It's how I reel them in.",
+]
+
+const taunts: List<Text> = [
+  "Very wise. Or was it?",
+  "No, you may not see it.",
+  "Oh, you'd have laughed if you'd seen what I had.",
+  "You'll be wondering about that one at your own funeral.",
+]
+
+const wins: List<Text> = [
+  "And not a drop on the table.",
+  "Beginner's luck. Forty years of it.",
+  "Landlord! My friend here is buying.",
+]
+
+const wet_wins: List<Text> = [
+  "We're both wet, but you're wetter.",
+  "It's not what you spill, it's who you spill it with.",
+]
+
+const losses: List<Text> = [
+  "Short measure! I shall write to the guild.",
+  "Who shuffled these? Ah. I did.",
+  "Enjoy them. They know their way home.",
+]
+
+const wet_losses: List<Text> = [
+  "That was a different card a moment ago.",
+  "Lying is such an ugly word. Fetch a mop.",
+  "The floor was thirsty too.",
+]
