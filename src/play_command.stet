@@ -4,20 +4,27 @@ import random { Rng }
 import ./brim { Betting, Card, Clue, Deal, Ending, Move, Seat, top_card }
 import ./chances { certain }
 import ./strategy { Sight }
-import ./talk
+import ./talk { Voice }
 import ./training { Player }
 import ./tree { turns }
 
+// The cardsharp in person. It's never given a Deal, only a Sight.
+type Sharp { player: read Player, dice: Rng, voice: Voice }
+
+fn Sharp.new(player: Player, seed: i128) -> Sharp {
+  Sharp { player, dice: random.stream(seed, 1), voice: Voice(random.stream(seed, 2)) }
+}
+
 pub fn run(player: Player, seed: i128) {
   // The deck has its own generator, so that a seed deals the same cards however they're played.
-  var deck = random.stream(seed, 0), dice = random.stream(seed, 1)
+  var deck = random.stream(seed, 0), sharp = Sharp(player, seed)
   var input = io.stdin(), hands = 0, purse = 0
   Console.print("The cardsharp kicks out a stool for you. The game is Brim.")
   Console.print("Answer with a move or its first letter, ? for the rules, or q to leave.")
   loop {
     you: Seat = if hands % 2 == 0 { :first } else { :second }
     Console.print("\n--- Hand {hands + 1} ---")
-    purse += play_hand(player, shuffle(edit deck), you, edit dice, edit input) else break
+    purse += play_hand(edit sharp, shuffle(edit deck), you, edit input) else break
     hands += 1
     Console.print("You're {standing(purse)}.")
   }
@@ -34,7 +41,7 @@ fn shuffle(edit deck: Rng) -> Deal {
 }
 
 // Returns the coins that you win, or none if you leave before the hand is over.
-fn play_hand(player: Player, deal: Deal, you: Seat, edit dice: Rng, edit input: io.Reader) -> Int? {
+fn play_hand(edit sharp: Sharp, deal: Deal, you: Seat, edit input: io.Reader) -> Int? {
   var turn = tree.opening, announced = Clue.hidden
   Console.print("You each ante {coins(brim.ante)}. Your pour is {deal.card(you)}.")
   loop {
@@ -46,12 +53,12 @@ fn play_hand(player: Player, deal: Deal, you: Seat, edit dice: Rng, edit input: 
     move = if betting.seat == you {
       try ask(betting, deal.card(you), edit input)
     } else {
-      act(player, Sight.of(deal, turn), edit dice)
+      sharp.act(Sight.of(deal, turn))
     }
 
     match turns[turn].next[Int(move)] {
       :turn(later) => turn = later
-      :ends(ending) => return settle(ending, deal, you, edit dice)
+      :ends(ending) => return settle(ending, deal, you, edit sharp.voice)
       :illegal => panic("both players only pick legal moves")
     }
   }
@@ -65,12 +72,11 @@ table announcement(clue: Clue) -> Text {
   :shown(tankard)   => "The tankard is turned over. It holds {tankard}."
 }
 
-// The cardsharp's turn. It's given only what it may know, and never the Deal.
-fn act(player: Player, sight: Sight, edit dice: Rng) -> Move {
+fn Sharp.act(edit self, sight: Sight) -> Move {
   betting = turns[sight.turn].betting
-  move = strategy.choose(player, sight, dice.below(certain))
+  move = strategy.choose(@player, sight, @dice.below(certain))
   Console.print("The cardsharp {betting.word(move)}s{amount(betting, move)}.")
-  if talk.on_move(betting, sight.clue, move, edit dice) is some(line) { say(line) }
+  if @voice.on_move(betting, sight.clue, move) is some(line) { say(line) }
   move
 }
 
@@ -117,7 +123,7 @@ fn amount(betting: Betting, move: Move) -> Text {
 }
 
 // Announces the result, and returns what you win. A folded hand is never shown.
-fn settle(ending: Ending, deal: Deal, you: Seat, edit dice: Rng) -> Int {
+fn settle(ending: Ending, deal: Deal, you: Seat, edit voice: Voice) -> Int {
   if ending is :showdown(_) {
     yours = pour_text(deal.card(you), deal.tankard)
     theirs = pour_text(deal.card(you.other()), deal.tankard)
@@ -127,8 +133,8 @@ fn settle(ending: Ending, deal: Deal, you: Seat, edit dice: Rng) -> Int {
   won = ending.winnings(deal, you)
   Console.print(if won > 0 { "You win {coins(won)}." } else { "You lose {coins(-won)}." })
   match ending {
-    :showdown(_) => say(talk.on_showdown(won < 0, deal.card(you.other()) > deal.tankard, edit dice))
-    :folded(quitter, _) => if quitter == you { say(talk.on_your_fold(edit dice)) }
+    :showdown(_) => say(voice.on_showdown(won < 0, deal.card(you.other()) > deal.tankard))
+    :folded(quitter, _) => if quitter == you { say(voice.on_your_fold()) }
   }
 
   won

@@ -6,14 +6,14 @@ fn trained() -> Player {
   player
 }
 
-const sharp = trained()
+const veteran = trained()
 
 // Plays one hand with these replies, and returns what was won and printed.
 fn transcript(player: Player, deal: Deal, you: Seat, seed: Int, replies: Str) -> (Int?, Text) {
-  var screen = FakeStdout.new(), dice = random.new(seed)
+  var screen = FakeStdout.new(), sharp = Sharp(player, seed)
   won = with Stdin = FakeStdin.new(replies), Console, Stdout = edit screen {
     var input = io.stdin()
-    play_hand(player, deal, you, edit dice, edit input)
+    play_hand(edit sharp, deal, you, edit input)
   }
 
   (won, screen.out.utf8_lossy())
@@ -34,11 +34,11 @@ fn dealt(you: Seat, yours: Card, theirs: Card, tankard: Card) -> Deal {
 test "the cardsharp acts and talks the same whatever you hold" (deal: Deal, you: Seat, seed: u8) {
   replies = each("b\nc\n", "c\nc\nf\n").repeat(9)
   theirs = deal.card(you.other())
-  expected = conduct(sharp, deal, you, seed, replies)
+  expected = conduct(veteran, deal, you, seed, replies)
   expect expected.contains("The cardsharp")
   for yours in 1..=top_card {
     if yours == theirs or yours == deal.tankard { continue }
-    expect conduct(sharp, dealt(you, yours, theirs, deal.tankard), you, seed, replies) == expected
+    expect conduct(veteran, dealt(you, yours, theirs, deal.tankard), you, seed, replies) == expected
   }
 }
 
@@ -68,7 +68,7 @@ test "only the moves on offer are understood" {
 }
 
 test "a hand that's left unfinished counts for nothing" {
-  expect transcript(sharp, dealt(:first, 1, 2, 3), :first, 0, each("", "q\n", "?\nwhat\n")).0
+  expect transcript(veteran, dealt(:first, 1, 2, 3), :first, 0, each("", "q\n", "?\nwhat\n")).0
     is none
 }
 

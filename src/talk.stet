@@ -3,26 +3,31 @@
 import random { Rng }
 import ./brim { Betting, Card, Clue, Move }
 
+pub type Voice { dice: Rng, said: Set<Text> }
+
+pub fn Voice.new(take dice: Rng) -> Voice { Voice { dice, said: Set() } }
+
 // Returns what the cardsharp says as it makes this move, unless it keeps quiet.
-pub fn on_move(betting: Betting, clue: Clue, move: Move, edit dice: Rng) -> Text? {
-  if dice.below(5) < 2 { return none }
-  if move is :raise and dice.below(2) == 0 {
-    return one_of(boasts, edit dice).replace("#", "{fine_pour(clue, edit dice)}")
+pub fn Voice.on_move(edit self, betting: Betting, clue: Clue, move: Move) -> Text? {
+  if @dice.below(5) < 2 { return none }
+  if move is :raise and @dice.below(2) == 0 {
+    pour = fine_pour(clue, edit @dice)
+    return @pick(boasts).replace("#", "{pour}")
   }
 
   is_facing_bet = betting.owed() > 0
   match move {
-    :fold => one_of(folds, edit dice)
-    :call => one_of(if is_facing_bet { calls } else { checks }, edit dice)
-    :raise => one_of(if is_facing_bet { raises } else { bets }, edit dice)
+    :fold => @pick(folds)
+    :call => @pick(if is_facing_bet { calls } else { checks })
+    :raise => @pick(if is_facing_bet { raises } else { bets })
   }
 }
 
 // Returns what it says when you've folded. It knows only that.
-pub fn on_your_fold(edit dice: Rng) -> Text { one_of(taunts, edit dice) }
+pub fn Voice.on_your_fold(edit self) -> Text { @pick(taunts) }
 
 // Returns what it says once its card is face up.
-pub fn on_showdown(has_won: Bool, has_spilled: Bool, edit dice: Rng) -> Text {
+pub fn Voice.on_showdown(edit self, has_won: Bool, has_spilled: Bool) -> Text {
   lines = match (has_won, has_spilled) {
     (true, false) => wins
     (true, true) => wet_wins
@@ -30,7 +35,7 @@ pub fn on_showdown(has_won: Bool, has_spilled: Bool, edit dice: Rng) -> Text {
     (false, true) => wet_losses
   }
 
-  one_of(lines, edit dice)
+  @pick(lines)
 }
 
 // Returns a pour that would be worth boasting of, going by the clue alone.
@@ -45,10 +50,13 @@ fn fine_pour(clue: Clue, edit dice: Rng) -> Card {
   }
 }
 
-fn one_of(lines: [Text], edit dice: Rng) -> Text {
-  require lines.size > 0
-
-  lines[dice.below(lines.size)]
+// No line is used again until the others of its kind have been.
+fn Voice.pick(edit self, lines: [Text]) -> Text {
+  if lines.all(line => @said.has(line)) { @said.retain(line => not lines.has(line)) }
+  fresh = lines.filter(line => not @said.has(line))
+  line = @dice.choice(fresh) else panic("every kind of remark has some lines")
+  @said.add(line)
+  line
 }
 
 const boasts: List<Text> = [
