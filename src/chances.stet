@@ -1,4 +1,6 @@
 // The chance of each move, as whole numbers that add up exactly.
+must only panic explicitly
+
 import ./brim { Betting, Move }
 
 pub const chance_bits = 16

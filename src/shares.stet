@@ -1,5 +1,7 @@
 // Divides the deals among threads. The smallest unit is a *row*, which is all the deals with one
 // tankard and one card for the rival. The rows where those are the same card are simply empty.
+must only panic explicitly
+
 import ./brim { Card, top_card }
 import ./tally { Run }
 
@@ -28,4 +30,19 @@ fn first_row(share: Int, count: ShareCount) -> Int {
   require 0 <= share <= count
 
   share * row_count / count
+}
+
+spec fn has_row(share: Int, count: ShareCount, tankard: Card, rival: Card) -> Bool {
+  0 <= share < count
+    and run_of(share, count, tankard) is some(run)
+    and run.tankard == tankard
+    and run.low <= rival <= run.high
+}
+
+// However many threads there are, every deal is played by exactly one of them.
+pub proof fn every_row_has_one_share(count: ShareCount, tankard: Card, rival: Card) {
+  spec row = (tankard - 1) * top_card + rival - 1
+  spec owner = ((row + 1) * count - 1) / row_count
+  claim 0 <= owner < count
+  claim every share in 0..count { has_row(share, count, tankard, rival) == (share == owner) }
 }

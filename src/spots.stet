@@ -1,11 +1,14 @@
 // The layout of the tables that have an entry for everything a player can know. That's the turn,
 // the clue about the tankard and the player's own card, and they're indexed in that order. A turn
 // and a clue together are a *spot*.
+must only panic explicitly
+
 import ./brim { Card, Clue, Round, top_card }
 import ./tree { turn_count }
 
 // An array with a lane for each card, which the card's number indexes. Lane 0 stays empty.
 pub const lanes = top_card + 1
+pub type Lane = Int where 0 <= it < lanes
 pub type ByCard<T> = [T; lanes]
 
 // In the order of `Move.all`.

@@ -1,4 +1,6 @@
 // The average strategy, which is what the cardsharp plays by.
+must only panic explicitly
+
 import ./brim { Card, Clue, Deal, Move }
 import ./chances { Chances, Roll }
 import ./spots

@@ -4,10 +4,12 @@
 // are played side by side in a grid, with a row for the rival's card and a lane for the learner's.
 // Everything is rounded inside one cell, which is one deal, and cells are only ever added together.
 // That's why the totals can't depend on how the deals were divided.
+must only panic explicitly
+
 import arrays
 import ./brim { Card, Ending, Move, Seat, max_stake, top_card }
 import ./chances { Chance, Chances, certain, chance_bits }
-import ./spots { ByCard, ByClue, ByMove, ByTurn, lanes }
+import ./spots { ByCard, ByClue, ByMove, ByTurn, Lane, lanes }
 import ./tree { Next, TurnId, turn_count, turns }
 
 // The chances that everyone plays by during one iteration.
@@ -24,7 +26,11 @@ type Grid = ByCard<ByCard<Value>>
 // The deals that have this tankard, and give the rival a card in `low..=high`.
 pub data Run { tankard: Card, low: Card, high: Card }
 
-pub const max_entry = top_card * 2 * max_value
+// One deal's regret is at most the gap between the best value and the worst.
+const max_regret = 2 * max_value
+type Regret = i32 where -max_regret <= it <= max_regret
+
+pub const max_entry = top_card * max_regret
 pub type Entry = i32 where -max_entry <= it <= max_entry
 
 // At the learner's turns, an entry is the regret for not having made that move with that card. At
@@ -40,7 +46,7 @@ const signs: ByCard<ByCard<ByCard<Sign>>> = arrays.filled_by(
   tankard => arrays.filled_by(rival => arrays.filled_by(own => sign(own, rival, tankard)))
 )
 
-fn sign(own: Int, rival: Int, tankard: Int) -> Sign {
+fn sign(own: Lane, rival: Lane, tankard: Lane) -> Sign {
   if min(own, min(rival, tankard)) == 0 or own == rival or own == tankard or rival == tankard {
     return 0
   }
@@ -96,21 +102,34 @@ simd fn Walk.visit(self, id: TurnId, reach: ByCard<Chance>, edit values: Grid, e
     return
   }
 
-  var regrets: ByMove<ByCard<Entry>> = [[0; lanes]; 3]
   for rival in @run.low..=@run.high {
     if reach[rival] == 0 { continue }
     var row: ByCard<Value> = [0; lanes]
     for own in 0..lanes { row[own] = blend(chances[own], after, rival, own) }
     values[rival] = row
-    for m in 0..3 {
-      if turn.next[m] is :illegal { continue }
-      for own in 0..lanes {
-        regrets[m][own] += scale(after[m][rival][own] - row[own], reach[rival])
-      }
+  }
+
+  for m in 0..3 {
+    if turn.next[m] is not :illegal {
+      tally.entries[id][m] = regrets(@run, after[m], values, reach)
+    }
+  }
+}
+
+// Returns how much better one move would have done than the policy, for each of the learner's
+// cards.
+inline fn regrets(run: Run, after: Grid, values: Grid, reach: ByCard<Chance>) -> ByCard<Entry> {
+  var sums: ByCard<Entry> = [0; lanes]
+  for rival in run.low..run.high + 1 {
+    invariant every own in 0..lanes { sums[own].abs() <= (rival - 1) * max_regret }
+
+    if reach[rival] == 0 { continue }
+    for own in 0..lanes {
+      sums[own] += scale(after[rival][own] - values[rival][own], reach[rival])
     }
   }
 
-  tally.entries[id] = regrets
+  sums
 }
 
 inline fn Walk.settle(self, ending: Ending, edit values: Grid) {
@@ -133,11 +152,11 @@ inline fn Walk.settle(self, ending: Ending, edit values: Grid) {
 inline fn both(a: Chance, b: Chance) -> Chance { i32((Int(a) * b + certain - 1) >> chance_bits) }
 
 // Returns the average of one deal's values after each move, by the moves' chances.
-inline fn blend(chances: Chances, after: ByMove<Grid>, rival: Card, own: Int) -> Value {
+inline fn blend(chances: Chances, after: ByMove<Grid>, rival: Card, own: Lane) -> Value {
   sum = Int(chances.fold) * after[0][rival][own]
     + Int(chances.call) * after[1][rival][own]
     + Int(chances.raise) * after[2][rival][own]
   i32(sum >> chance_bits)
 }
 
-inline fn scale(gain: i32, reach: Chance) -> i32 { i32((Int(gain) * reach) >> chance_bits) }
+inline fn scale(gain: Regret, reach: Chance) -> Regret { i32((Int(gain) * reach) >> chance_bits) }

@@ -1,4 +1,6 @@
 // Counterfactual regret minimisation, in the form called CFR+, with whole numbers only.
+must only panic explicitly
+
 import arrays
 import bytes { Bytes }
 import parallel
@@ -43,12 +45,13 @@ pub fn Player.train_to(edit self, target: Count, threads: Int) {
 }
 
 const max_tallies = row_count * top_card
+type OwnTallies = List<Tally> where it.size <= top_card
 type Tallies = List<Tally> where it.size <= max_tallies
 
 // Each thread plays its share of the deals, and keeps tallies of its own.
 fn gather_all(policy: Policy, learner: Seat, count: ShareCount) -> Tallies {
   gathered = parallel.filled_by(count, share => {
-    var own = List<Tally>()
+    var own: OwnTallies = []
     for tankard in 1..=top_card {
       run = shares.run_of(share, count, tankard) else continue
       own.push(tally.gather(policy, learner, run))
@@ -112,7 +115,11 @@ type Gain = Int where -max_gain <= it <= max_gain
 inline fn add_up(tallies: Tallies, id: TurnId, slot: Slot) -> ByMove<ByCard<Gain>> {
   round = turns[id].betting.round
   var gains: ByMove<ByCard<Gain>> = [[0; lanes]; 3]
-  for one in tallies {
+  for done, one in tallies {
+    invariant every m in 0..3 {
+      every card in 0..lanes { gains[m][card].abs() <= done * max_entry }
+    }
+
     if spots.slot_of(round, one.tankard) != slot { continue }
     for m in 0..3 {
       for card in 0..lanes { gains[m][card] += one.entries[id][m][card] }
