@@ -1,4 +1,5 @@
 // The rules of Brim, a bluffing game for two. `rules_text` has them in a player's words.
+must only panic explicitly
 
 pub const rules_text = """
   BRIM, a game for two liars

@@ -121,6 +121,7 @@ simd fn Walk.visit(self, id: TurnId, reach: ByCard<Chance>, edit values: Grid, e
 inline fn regrets(run: Run, after: Grid, values: Grid, reach: ByCard<Chance>) -> ByCard<Entry> {
   var sums: ByCard<Entry> = [0; lanes]
   for rival in run.low..run.high + 1 {
+    // Each row adds at most one deal's regret, which is why the sums fit in 32 bits.
     invariant every own in 0..lanes { sums[own].abs() <= (rival - 1) * max_regret }
 
     if reach[rival] == 0 { continue }
