@@ -118,3 +118,15 @@ test "playing needs a save" with scenarios {
     expect run_command("play s") == refusal("\"s\": no such file or folder")
   })
 }
+
+test "a seed deals the same cards however they're played" with scenarios {
+  with_tool(() => {
+    _ = succeed("train s -n 0")
+    pours = ["c\n", "b\nr\nc\n"].map(replies => {
+      printed = run_command("play s --seed 4", input: replies.repeat(100)).stdout
+      printed.lines().filter(line => line.contains("Your pour is"))[..10].join("\n")
+    })
+
+    expect pours[0] == pours[1]
+  })
+}

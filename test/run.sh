@@ -33,3 +33,7 @@ timeout -s KILL 0.1 "$PROGRAM" train shared > /dev/null || [ $? = 137 ]
 "$PROGRAM" train shared --threads 3 > /dev/null
 wait "$other"
 cmp one shared
+
+# Over thousands of hands, it takes the money of someone who always checks and calls.
+yes c | head -n 20000 | "$PROGRAM" play one --seed 1 | tail -n 1 > evening
+grep -q 'You leave the table [0-9],[0-9]* coins down' evening
