@@ -14,3 +14,22 @@
 6. The figure for a perfect opponent's winnings is honest, and it trends down with training.
 7. Training never costs me a save: a crash, a second run or a wrong file name loses nothing that
    was saved.
+
+## Other rules
+- `--iterations` is the total, and not how many more. Asking for fewer than a save has had is
+  refused, and asking for as many just reports on it.
+- Training saves at each line of its report: after 10, 20, 50 and so on up to 10,000 iterations, at
+  every 20,000, and at the end. An interrupted run loses only what came after its last save.
+- Training never replaces a file that's damaged or isn't a save. To start again, remove the file.
+- Of two runs on one save, the one that's further on is kept. A run that finds the save already past
+  its own target stops with an error.
+- A change to the game or to training needs a new number in the header in src/save.stet, so that
+  older saves are refused.
+- The average strategy favors recent iterations, and old totals fade a little as new ones are added.
+- `--threads` sets how many shares the deals are divided into, of which at most 121 get any. No more
+  of them run at once than there are cores.
+- The perfect opponent's figure is the average over both seats.
+- At the table you speak first in the first hand, and then the seats alternate. Coins are only a
+  score, so nobody runs out. A hand that you leave, by `q` or the end of input, doesn't count.
+- A hand that ends in a fold is never shown.
+- The exit code is 1 if a file can't be used, and 2 for a wrong command line.
