@@ -6,14 +6,18 @@
 // That's why the totals can't depend on how the deals were divided.
 must only panic explicitly
 
-import arrays
 import ./brim { Card, Ending, Move, Seat, max_stake, top_card }
 import ./chances { Chance, Chances, certain, chance_bits }
-import ./spots { ByCard, ByClue, ByMove, ByTurn, Lane, lanes }
+import ./spots { ByCard, ByClue, ByMove, ByTurn, Lane, lanes, max_slots }
 import ./tree { Next, TurnId, turn_count, turns }
 
 // The chances that everyone plays by during one iteration.
 pub type Policy = ByTurn<ByClue<ByCard<Chances>>>
+
+// Calling is legal at every turn, so this is a valid policy to start filling in.
+pub fn always_call() -> Policy {
+  List.filled(turn_count, [[Chances { fold: 0, call: certain, raise: 0 }; lanes]; max_slots])
+}
 
 // One coin in fixed point. It's as large as it can be while an Entry fits in 32 bits.
 pub const coin = 1 << 22
@@ -42,16 +46,20 @@ pub data Tally { tankard: Card, entries: ByTurn<ByMove<ByCard<Entry>>> }
 // and 0 if there's no such deal. That 0 makes all of an empty cell's values and regrets 0 too.
 type Sign = i32 where -1 <= it <= 1
 
-const signs: ByCard<ByCard<ByCard<Sign>>> = arrays.filled_by(
-  tankard => arrays.filled_by(rival => arrays.filled_by(own => sign(own, rival, tankard)))
-)
+const signs: ByCard<ByCard<ByCard<Sign>>> = all_signs()
 
-fn sign(own: Lane, rival: Lane, tankard: Lane) -> Sign {
-  if min(own, min(rival, tankard)) == 0 or own == rival or own == tankard or rival == tankard {
-    return 0
+fn all_signs() -> ByCard<ByCard<ByCard<Sign>>> {
+  var all: ByCard<ByCard<ByCard<Sign>>> = [[[0; lanes]; lanes]; lanes]
+  for tankard in 1..=top_card {
+    for rival in 1..=top_card {
+      for own in 1..=top_card {
+        if own == rival or own == tankard or rival == tankard { continue }
+        all[tankard][rival][own] = if brim.beats(own, rival, tankard) { 1 } else { -1 }
+      }
+    }
   }
 
-  if brim.beats(own, rival, tankard) { 1 } else { -1 }
+  all
 }
 
 type Walk { policy: read Policy, learner: Seat, run: Run }

@@ -6,9 +6,18 @@ import ./chances
 fn wild_policy(seed: u16) -> Policy {
   var rng = random.new(seed)
   weights: [Int] = [0, 1, 5, 30_000, 60_000]
-  turns.map(turn => arrays.filled_by(_ => arrays.filled_by(_ => {
-    chances.in_proportion(arrays.filled_by(_ => weights[rng.below(weights.size)]), turn.betting)
-  })))
+  var policy = always_call()
+  for id, turn in turns {
+    for edit by_card in policy[id] {
+      for edit odds in by_card {
+        var drawn: ByMove<chances.Weight> = [0; 3]
+        for edit weight in drawn { weight = weights[rng.below(weights.size)] }
+        odds = chances.in_proportion(drawn, turn.betting)
+      }
+    }
+  }
+
+  policy
 }
 
 // The plain version: one deal at a time, and nothing skipped. It returns the learner's value.

@@ -1,7 +1,6 @@
 // Counterfactual regret minimisation, in the form called CFR+, with whole numbers only.
 must only panic explicitly
 
-import arrays
 import bytes { Bytes }
 import parallel
 import ./brim { Seat, top_card }
@@ -32,9 +31,12 @@ pub fn Player.train_to(edit self, target: Count, threads: Int) {
   claim @iterations == target
 
   share_count = shares.share_count(threads)
-  var policy: Policy = List.filled_by(turn_count, id => {
-    arrays.filled_by(slot => match_regrets(@lessons[id][slot], turns[id]))
-  })
+  var policy: Policy = tally.always_call()
+  for id, turn in turns {
+    for slot in 0..spots.slot_count(turn.betting.round) {
+      match_regrets(@lessons[id][slot], turn, edit policy[id][slot])
+    }
+  }
 
   while @iterations < target {
     learner: Seat = if @iterations % 2 == 0 { :first } else { :second }
@@ -101,7 +103,7 @@ simd fn learn_turn(
     edit spot = lessons[slot]
     if turn.betting.seat == learner {
       absorb(edit spot.regrets, gains, slowest_fade)
-      chances[slot] = match_regrets(spot, turn)
+      match_regrets(spot, turn, edit chances[slot])
     } else {
       absorb(edit spot.plays, gains, fade)
     }
@@ -148,6 +150,8 @@ inline fn absorb(edit totals: ByCard<ByMove<Weight>>, gains: ByMove<ByCard<Gain>
 }
 
 // Plays each move in proportion to the regret for not having played it.
-inline fn match_regrets(lessons: Lessons, turn: Turn) -> ByCard<Chances> {
-  arrays.filled_by(card => chances.in_proportion(lessons.regrets[card], turn.betting))
+inline fn match_regrets(lessons: Lessons, turn: Turn, edit by_card: ByCard<Chances>) {
+  for card in 1..=top_card {
+    by_card[card] = chances.in_proportion(lessons.regrets[card], turn.betting)
+  }
 }

@@ -1,6 +1,5 @@
 // Every way that the betting can go, laid out once at build time. A *turn* is a history of moves
 // after which somebody has to move again. It doesn't depend on the cards.
-import arrays
 import ./brim { Betting, Ending, Move }
 
 pub const turn_count = 186
@@ -20,7 +19,9 @@ fn lay_out() -> [Turn; turn_count] {
   var found = List<Turn>()
   _ = add_turn(edit found, Betting.new())
   if found.size != turn_count { panic("these rules need a turn_count of {found.size}") }
-  arrays.filled_by(id => found[id])
+  var all = [found[opening]; turn_count]
+  for id, turn in found { all[id] = turn }
+  all
 }
 
 fn add_turn(edit found: List<Turn>, betting: Betting) -> TurnId {
