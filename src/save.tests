@@ -1,3 +1,5 @@
+import cli
+import server/scenarios { check_all_or_nothing, check_concurrent, run_command }
 import ./chances { max_weight }
 import ./spots { lanes, max_slots }
 import ./training { Lessons }
@@ -61,4 +63,28 @@ test "a save is only ever replaced by one that's at least as far on" {
   expect replacement(encode(trained(1)), trained(2)) == (sample, 2)
   expect replacement(sample, trained(1)) == (sample, 2)
   expect replacement("my diary".bytes, trained(1)) fails :foreign
+}
+
+// A program that only stores, so that a simulation has time for every fault and every order.
+data Storing { file: cli.File, iterations: Count }
+
+Storing is cli.Cli { file as "FILE", iterations as "N" }
+
+fn store_only() -> u8 {
+  storing = cli.read<Storing>("store") catch e { return cli.report(e) }
+  player = Player { ..Player.new(), iterations: storing.iterations }
+  _ = store(storing.file.path(), player) catch _ { return 1 }
+  0
+}
+
+test "two stores at once act as if one came after the other" with scenarios {
+  (first, second) = each(("s 1", "s 2"), ("s 2", "s 1"))
+  scenarios.run(store_only, autostart: false, () => check_concurrent(first, second))
+}
+
+test "a store happens completely or not at all" with scenarios {
+  scenarios.run(store_only, autostart: false, () => {
+    expect run_command("s 1").exit_code == 0
+    check_all_or_nothing("s 2")
+  })
 }
