@@ -35,7 +35,7 @@ To change the game, start in src/brim.stet. The table talk is in src/talk.stet.
 - No sum in training overflows, however many iterations or threads there are, and whatever save it
   resumes from.
 - The chances of the legal moves add up to exactly one, and each is within 1/65,536 of its share of
-  the learned weights. The cardsharp never picks an illegal move.
+  the learned weights. The cardsharp never picks an illegal move, or one whose chance is zero.
 - The choice of a move doesn't change with your card, or with anything about the tankard that hasn't
   been announced. That the game at the terminal uses that choice is only tested.
 - For any number of threads, each deal belongs to exactly one thread's share.

@@ -26,6 +26,7 @@ pub fn chances_at(player: Player, sight: Sight) -> Chances {
 
 pub fn choose(player: Player, sight: Sight, roll: Roll) -> Move {
   claim turns[sight.turn].betting.allows(result)
+  claim chances_at(player, sight).of(result) > 0
 
   chances_at(player, sight).pick(roll)
 }
