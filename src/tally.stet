@@ -44,9 +44,9 @@ pub data Tally { tankard: Card, entries: ByTurn<ByMove<ByCard<Entry>>> }
 
 // By tankard, rival's card and learner's card: 1 if the learner wins a showdown, -1 if it loses,
 // and 0 if there's no such deal. That 0 makes all of an empty cell's values and regrets 0 too.
-type Sign = i32 where -1 <= it <= 1
+pub type Sign = i32 where -1 <= it <= 1
 
-const signs: ByCard<ByCard<ByCard<Sign>>> = all_signs()
+pub const signs: ByCard<ByCard<ByCard<Sign>>> = all_signs()
 
 fn all_signs() -> ByCard<ByCard<ByCard<Sign>>> {
   var all: ByCard<ByCard<ByCard<Sign>>> = [[[0; lanes]; lanes]; lanes]
