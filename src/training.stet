@@ -133,8 +133,8 @@ inline fn add_up(tallies: Tallies, id: TurnId, slot: Slot) -> ByMove<ByCard<Gain
 
 // Each time that a total grows, it first loses one part in 2^fade. At `max_weight`, even the
 // slowest fade takes away more than any gain can add, so training needs no limit on its length.
-const slowest_fade = 19
-type Fade = Int where 0 <= it <= slowest_fade
+pub const slowest_fade = 19
+pub type Fade = Int where 0 <= it <= slowest_fade
 
 // Early play is poor, so the average favors roughly the latest quarter of the training.
 fn play_fade(iterations: Count) -> Fade { (u64(iterations).bit_width() - 4).clamp(0, slowest_fade) }

@@ -1,0 +1,28 @@
+// Eight floats that are worked on side by side. In a `simd fn`, each operation is one instruction.
+must only panic explicitly
+
+pub const width = 8
+pub type Lane = Int where 0 <= it < width
+
+pub data Vec { lanes: [F64; width] }
+
+pub Vec is vector
+
+pub inline fn all(number: F64) -> Vec { Vec { lanes: [number; width] } }
+
+pub inline fn by_lane(number: fn(Lane) -> F64) -> Vec {
+  var lanes = [0.0; width]
+  for k in 0..width { lanes[k] = number(k) }
+  Vec { lanes }
+}
+
+pub inline fn Vec.over(self, other: Vec) -> Vec { by_lane(k => @lanes[k] / other.lanes[k]) }
+
+// Returns `self * factor + addend`, which is rounded only once.
+pub inline fn Vec.mul_add(self, factor: Vec, addend: Vec) -> Vec {
+  by_lane(k => @lanes[k].mul_add(factor.lanes[k], addend.lanes[k]))
+}
+
+pub inline fn Vec.at_least(self, other: Vec) -> Vec {
+  by_lane(k => if @lanes[k] > other.lanes[k] { @lanes[k] } else { other.lanes[k] })
+}
