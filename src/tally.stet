@@ -31,7 +31,7 @@ type Grid = ByCard<ByCard<Value>>
 pub data Run { tankard: Card, low: Card, high: Card }
 
 // One deal's regret is at most the gap between the best value and the worst.
-const max_regret = 2 * max_value
+pub const max_regret = 2 * max_value
 type Regret = i32 where -max_regret <= it <= max_regret
 
 pub const max_entry = top_card * max_regret

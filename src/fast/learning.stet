@@ -68,21 +68,24 @@ pub inline fn match_regrets(regrets: ByChoice<Vec>, edit peak: Vec) -> Odds {
   facing_raise = regrets[last_fold] + regrets[last_call]
   peak = peak.at_least(unopposed.at_least(facing_bet).at_least(facing_raise))
 
-  whole = all(F64(certain))
-  per_regret = whole / facing_bet
+  // A division takes as long as 30 multiplications, so the three turns share one.
+  pair = unopposed * facing_raise
+  shared = all(F64(certain)) / (pair * facing_bet)
+  per_regret = shared * pair
+  per_pair = shared * facing_bet
   Odds {
-    bet: chance_above(boundary(regrets[check], whole / unopposed)),
+    bet: chance_above(boundary(regrets[check], per_pair * facing_raise)),
     fold: chance_below(boundary(regrets[fold], per_regret)),
     raise: chance_above(boundary(unraised, per_regret)),
-    last_call: chance_above(boundary(regrets[last_fold], whole / facing_raise)),
+    last_call: chance_above(boundary(regrets[last_fold], per_pair * unopposed)),
   }
 }
 
-// Returns `part * per_regret`, rounded down, plus `rounder`. The product is off by less than 2^-36,
-// and an exact quotient that isn't whole is at least 2^-35 from being so, if its divisor is below
-// 2^35. So a margin of 2^-36 tells the two apart.
+// Returns `part * per_regret`, rounded down, plus `rounder`. After the six roundings on the way
+// here, the product is off by less than 2^-34. An exact quotient that isn't whole is over 2^-33
+// from being so, as its divisor is at most `max_regrets`. So a margin of 2^-34 tells the two apart.
 inline fn boundary(part: Vec, per_regret: Vec) -> Vec {
-  part.mul_add(per_regret, all(1.0 / F64(1 << 36) - 0.5)) + all(rounder)
+  part.mul_add(per_regret, all(1.0 / F64(1 << 34) - 0.5)) + all(rounder)
 }
 
 inline fn chance_below(boundary: Vec) -> Vec { boundary.mul_add(all(step), all(-rounder * step)) }
@@ -101,6 +104,8 @@ pub inline fn both(a: Vec, b: Vec) -> Vec {
 
 // The chance that the rival plays to each of the learner's three turns in a round.
 pub data Reach { unopposed: Vec, facing_bet: Vec, facing_raise: Vec }
+
+pub Reach is vector
 
 // `start` is the chance that the rival plays to the start of the round, and `odds` are the rival's.
 pub inline fn Reach.of(start: Vec, odds: Odds, learner: Seat) -> Reach {

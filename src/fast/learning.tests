@@ -47,7 +47,7 @@ test "chances are those of whole-number division" (seed: u32) {
   var rng = random.new(seed)
   for _ in 0..50 {
     var weights: ByChoice<Weight> = [0; choice_count]
-    for edit weight in weights { weight = awkward(edit rng, (1 << 35) / 3) }
+    for edit weight in weights { weight = awkward(edit rng, max_regrets / 3) }
     expect_plain_odds(weights)
   }
 }
@@ -58,7 +58,7 @@ test "even where a quotient is whole, or as near to it as can be" (seed: u32) {
     // `part * certain` is `miss` away from a multiple of `whole`.
     steps = 2 * rng.below(certain / 2) + 1
     miss = rng.below(3) - 1
-    var whole = (1 << 35) - certain - (awkward(edit rng, 1 << 18) * certain) % (1 << 35)
+    var whole = max_regrets - certain - awkward(edit rng, 1 << 16) * certain
     for bit in 0..16 {
       if ((steps * whole + miss) >> bit) % 2 == 1 { whole += 1 << bit }
     }

@@ -16,6 +16,8 @@ pub inline fn by_lane(number: fn(Lane) -> F64) -> Vec {
   Vec { lanes }
 }
 
+pub inline fn Vec.times(self, other: Vec) -> Vec { by_lane(k => @lanes[k] * other.lanes[k]) }
+
 pub inline fn Vec.over(self, other: Vec) -> Vec { by_lane(k => @lanes[k] / other.lanes[k]) }
 
 // Returns `self * factor + addend`, which is rounded only once.

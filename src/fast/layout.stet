@@ -1,0 +1,66 @@
+// Finds a round's turns and moves in the betting tree. A round is named by its first turn,
+// or *root*.
+must only panic explicitly
+
+import ../brim { Move, Seat }
+import ../tally { coin }
+import ../tree { TurnId, turns }
+import ./learning { ByChoice, Choice }
+
+// The ways to get through a round with nobody folding: two checks, then the second seat's bet when
+// it's called and when it's raised, and then the same for the first seat's.
+pub const route_count = 5
+pub type Route = Int where 0 <= it < route_count
+pub type ByRoute<T> = [T; route_count]
+
+pub const checked_through = 0
+
+pub fn called(bettor: Seat) -> Route {
+  if bettor is :second { 1 } else { 3 }
+}
+
+pub fn raised(bettor: Seat) -> Route { called(bettor) + 1 }
+
+// Returns the root of the next round.
+pub fn after(root: TurnId, route: Route) -> TurnId {
+  match route {
+    0 => follow(root, [:call, :call])
+    1 => follow(root, [:call, :raise, :call])
+    2 => follow(root, [:call, :raise, :raise, :call])
+    3 => follow(root, [:raise, :call])
+    else => follow(root, [:raise, :raise, :call])
+  }
+}
+
+pub data Place { turn: TurnId, move: Move }
+
+const moves: ByChoice<Move> = [:call, :raise, :fold, :call, :raise, :fold, :call]
+
+pub fn place(root: TurnId, seat: Seat, choice: Choice) -> Place {
+  turn = if choice < learning.fold {
+    unopposed(root, seat)
+  } else if choice < learning.last_fold {
+    follow(unopposed(root, seat.other()), [:raise])
+  } else {
+    follow(unopposed(root, seat), [:raise, :raise])
+  }
+
+  Place { turn, move: moves[choice] }
+}
+
+fn unopposed(root: TurnId, seat: Seat) -> TurnId {
+  if seat is :first { root } else { follow(root, [:call]) }
+}
+
+fn follow(from: TurnId, path: [Move]) -> TurnId {
+  var id = from
+  for move in path {
+    :turn(later) = turns[id].next[Int(move)] else panic("a round allows a bet and a raise")
+    id = later
+  }
+
+  id
+}
+
+// Returns what each player has staked as the round begins, in fixed point.
+pub fn stake(root: TurnId) -> F64 { F64(turns[root].betting.pot()) / 2.0 * F64(coin) }
