@@ -1,7 +1,8 @@
 // The deals that have one tankard, and the sums of regrets over them.
 must only panic explicitly
 
-import ../brim { Card, top_card }
+import ../brim { Card, Round, top_card }
+import ../tally { coin }
 import ./learning { Reach, rounder }
 import ./lifts { Lift, low }
 import ./vec { Vec, all }
@@ -24,8 +25,18 @@ pub proof fn higher_ranks_win(a: Rank, b: Rank, tankard: Card) {
 }
 
 // What the learner expects to win, lifted `high`, by its own rank and then the rival's. The cells
-// where those are the same are never used, and any that the rival doesn't play to may be stale.
+// where those are the same are never used.
 pub type Grid = ByRank<ByRank<Vec>>
+
+// What each player has staked as the round begins, after a bet and after a raise.
+pub data Stakes { start: Vec, bet: Vec, raise: Vec }
+
+pub Stakes is vector
+
+pub inline fn Stakes.of(start: Vec, round: Round) -> Stakes {
+  bet = all(F64(round.bet) * F64(coin))
+  Stakes { start, bet: start + bet, raise: start + bet + bet }
+}
 
 // A sum over the rival's cards, of a gap between two values times the rival's reach, each rounded
 // down. The gaps all have one lift, which every method is told.

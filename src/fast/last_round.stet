@@ -3,9 +3,8 @@
 // away.
 must only panic explicitly
 
-import ../brim { Round, Seat }
-import ../tally { coin }
-import ./grid { ByRank, Grid, Rank, Sum, rank_count, same_reach }
+import ../brim { Seat }
+import ./grid { ByRank, Grid, Stakes, Sum, rank_count, same_reach }
 import ./learning { ByChoice, Fading, Odds, Reach, choice_count }
 import ./lifts { double, high, low, negate_to_low, triple }
 import ./vec { Vec, all }
@@ -35,16 +34,6 @@ pub fn Scratch.new() -> Scratch {
   }
 
   Scratch { rivals: [rival; rank_count] }
-}
-
-// What each player has staked as the round begins, after a bet and after a raise.
-pub data Stakes { start: Vec, bet: Vec, raise: Vec }
-
-pub Stakes is vector
-
-pub inline fn Stakes.of(start: Vec, round: Round) -> Stakes {
-  bet = all(F64(round.bet) * F64(coin))
-  Stakes { start, bet: start + bet, raise: start + bet + bet }
 }
 
 // Plays every deal, adds to the rival's plays and the learner's regrets, and brings the learner's

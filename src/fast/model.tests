@@ -67,11 +67,12 @@ pub fn regrets_of(games: [Subgame], seat: Seat, rank: Rank) -> ByChoice<vec.Vec>
   regrets
 }
 
-// `gains` is by the learner's rank, and `plays` is by the rival's.
+// `gains` is by the learner's rank, and `plays` and `onward` are by the rival's.
 pub data Played {
   values: ByRank<ByRank<Int>> = [[0; rank_count]; rank_count],
   gains: ByRank<ByChoice<Int>> = [[0; choice_count]; rank_count],
   plays: ByRank<ByChoice<Int>> = [[0; choice_count]; rank_count],
+  onward: ByRank<ByRoute<Int>> = [[0; route_count]; rank_count],
 }
 
 pub fn Subgame.play(self, learner: Seat) -> Played {
@@ -106,7 +107,9 @@ fn Subgame.walk(
   betting = turns[id].betting
   if betting.round != turns[@root].betting.round {
     for route in 0..route_count {
-      if layout.after(@root, route) == id { return @values[route][own][rival] }
+      if layout.after(@root, route) != id { continue }
+      played.onward[rival][route] = reach
+      return @values[route][own][rival]
     }
   }
 
