@@ -15,8 +15,10 @@ pub type Count = Int where it >= 0
 // What has been learned about one spot. The plays, in proportion, are the average strategy.
 pub data Lessons { regrets: ByCard<ByMove<Weight>>, plays: ByCard<ByMove<Weight>> }
 
+pub type AllLessons = ByTurn<ByClue<Lessons>>
+
 // All that training carries from one iteration to the next.
-pub data Player { iterations: Count, lessons: ByTurn<ByClue<Lessons>> }
+pub data Player { iterations: Count, lessons: AllLessons }
 
 pub Player is Bytes { is_saved = true }
 

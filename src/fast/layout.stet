@@ -1,11 +1,12 @@
 // Finds a round's turns and moves in the betting tree. A round is named by its first turn,
 // or *root*.
-must only panic explicitly
-
-import ../brim { Move, Seat }
+import ../brim { Card, Move, Seat }
+import ../spots { Slot }
 import ../tally { coin }
+import ../training { AllLessons }
 import ../tree { TurnId, turns }
-import ./learning { ByChoice, Choice }
+import ./learning { ByChoice, Choice, choice_count }
+import ./vec { Lane, Vec, all }
 
 // The ways to get through a round with nobody folding: two checks, then the second seat's bet when
 // it's called and when it's raised, and then the same for the first seat's.
@@ -64,3 +65,55 @@ fn follow(from: TurnId, path: [Move]) -> TurnId {
 
 // Returns what each player has staked as the round begins, in fixed point.
 pub fn stake(root: TurnId) -> F64 { F64(turns[root].betting.pot()) / 2.0 * F64(coin) }
+
+// Where one lane's totals are in a Player.
+pub data Spot { root: TurnId, slot: Slot, card: Card }
+
+// By a round's root and the seat. The other turns' entries aren't used.
+const places = all_places()
+
+fn all_places() -> List<[ByChoice<Place>; 2]> {
+  var found = List.filled(turns.size, [[Place { turn: 0, move: :call }; choice_count]; 2])
+  for root, turn in turns {
+    if turn.betting.seat is :second or turn.betting.owed() > 0 { continue }
+    for seat in Seat.all {
+      for choice in 0..choice_count { found[root][Int(seat)][choice] = place(root, seat, choice) }
+    }
+  }
+
+  found
+}
+
+pub fn no_regrets() -> ByChoice<Vec> { [all(learning.regret_as_float(0)); choice_count] }
+
+pub fn no_plays() -> ByChoice<Vec> { [all(learning.plays_as_float(0)); choice_count] }
+
+pub fn load(
+  lessons: AllLessons,
+  spot: Spot,
+  seat: Int,
+  lane: Lane,
+  edit regrets: ByChoice<Vec>,
+  edit plays: ByChoice<Vec>,
+) {
+  for choice, at in places[spot.root][seat] {
+    learned = lessons[at.turn][spot.slot]
+    regrets[choice].lanes[lane] = learning.regret_as_float(learned.regrets[spot.card][Int(at.move)])
+    plays[choice].lanes[lane] = learning.plays_as_float(learned.plays[spot.card][Int(at.move)])
+  }
+}
+
+pub fn store(
+  edit lessons: AllLessons,
+  spot: Spot,
+  seat: Int,
+  lane: Lane,
+  regrets: ByChoice<Vec>,
+  plays: ByChoice<Vec>,
+) {
+  for choice, at in places[spot.root][seat] {
+    edit learned = lessons[at.turn][spot.slot]
+    learned.regrets[spot.card][Int(at.move)] = learning.regret_as_int(regrets[choice].lanes[lane])
+    learned.plays[spot.card][Int(at.move)] = learning.plays_as_int(plays[choice].lanes[lane])
+  }
+}

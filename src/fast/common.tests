@@ -1,0 +1,56 @@
+import ../training { Player }
+
+fn trained(iterations: Int) -> Player {
+  var player = Player.new()
+  player.train_to(iterations, 1)
+  player
+}
+
+const every_tankard: List<Card> = List.filled_by(top_card, i => i + 1)
+
+test "each cell is the spot that it's named for" {
+  expect spot_at(unused) is none
+  for card in 1..=top_card {
+    expect spot_at(blind_cell(card)) == Spot { root: tree.opening, slot: 0, card }
+    for tankard in 1..=top_card {
+      for route in 0..route_count {
+        cell = knocked_cell(tankard, route, card)
+        root = layout.after(tree.opening, route)
+        expect spot_at(cell) == Spot { root, slot: spots.slot_of(:knocked, tankard), card }
+        expect is_reached(cell.row, tankard)
+      }
+    }
+  }
+}
+
+test "the rival's plays grow as they do in whole numbers" {
+  learner = each(Seat.all)
+  (before, after) = (trained(40 + Int(learner)), trained(41 + Int(learner)))
+  var common = Common.load(before.lessons, [every_tankard], 0)
+  var lessons: AllLessons = copy before.lessons
+  common.follow_rival(learner, Fading(2))
+  common.store(edit lessons)
+  for id, turn in tree.turns {
+    if turn.betting.round is :turned { continue }
+    for slot in 0..spots.slot_count(turn.betting.round) {
+      expect lessons[id][slot].plays == after.lessons[id][slot].plays
+      expect lessons[id][slot].regrets == before.lessons[id][slot].regrets
+    }
+  }
+}
+
+test "a thread adds up the gains of all the threads that share its spots, and no others" {
+  var gathered = [no_gains(); 3], lessons: AllLessons = Player.new().lessons
+  (blind, knocked) = (blind_cell(9), knocked_cell(3, 2, 9))
+  for thread, gain in [5.0, -2.0, 100.0] {
+    gathered[thread][blind.row][learning.bet].lanes[blind.lane] = gain
+    gathered[thread][knocked.row][learning.bet].lanes[knocked.lane] = gain
+  }
+
+  var common = Common.load(lessons, [[1, 2], [3, 4, 5], [6, 7, 8, 9, 10, 11]], 0)
+  common.learn(:first, gathered)
+  common.store(edit lessons)
+  expect lessons[tree.opening][0].regrets[9] == [0, 0, 103]
+  expect lessons[layout.after(tree.opening, 2)][0].regrets[9] == [0, 0, 3]
+  expect common.chances[blind.row].odds[0].bet.lanes[blind.lane] == 1.0
+}
