@@ -5,6 +5,7 @@ import bytes { Bytes }
 import parallel
 import ./brim { Seat, top_card }
 import ./chances { Chances, Weight, max_weight }
+import ./fast/crew
 import ./shares { ShareCount, row_count }
 import ./spots { ByCard, ByClue, ByMove, ByTurn, Slot, lanes, max_slots }
 import ./tally { Policy, Tally, max_entry }
@@ -18,7 +19,7 @@ pub data Lessons { regrets: ByCard<ByMove<Weight>>, plays: ByCard<ByMove<Weight>
 pub type AllLessons = ByTurn<ByClue<Lessons>>
 
 // All that training carries from one iteration to the next.
-pub data Player { iterations: Count, lessons: AllLessons }
+pub data Player { iterations: Count, lessons: ByTurn<ByClue<Lessons>> }
 
 pub Player is Bytes { is_saved = true }
 
@@ -32,6 +33,23 @@ pub fn Player.train_to(edit self, target: Count, threads: Int) {
   require target >= @iterations, threads >= 1
   claim @iterations == target
 
+  if target > @iterations and crew.train(edit @lessons, @iterations, target, threads) {
+    @iterations = target
+  }
+
+  if target > @iterations { @plain_train_to(target, threads) }
+}
+
+pub fn learner_in(iteration: Count) -> Seat {
+  if iteration % 2 == 0 { :first } else { :second }
+}
+
+// This defines training. It's many times slower than the code in src/fast, so it only runs for
+// totals that are too large for that.
+pub fn Player.plain_train_to(edit self, target: Count, threads: Int) {
+  require target >= @iterations, threads >= 1
+  claim @iterations == target
+
   share_count = shares.share_count(threads)
   var policy: Policy = tally.always_call()
   for id, turn in turns {
@@ -41,7 +59,7 @@ pub fn Player.train_to(edit self, target: Count, threads: Int) {
   }
 
   while @iterations < target {
-    learner: Seat = if @iterations % 2 == 0 { :first } else { :second }
+    learner = learner_in(@iterations)
     tallies = gather_all(policy, learner, share_count)
     @iterations += 1
     @learn(tallies, learner, share_count, edit policy)
@@ -139,7 +157,9 @@ pub const slowest_fade = 19
 pub type Fade = Int where 0 <= it <= slowest_fade
 
 // Early play is poor, so the average favors roughly the latest quarter of the training.
-fn play_fade(iterations: Count) -> Fade { (u64(iterations).bit_width() - 4).clamp(0, slowest_fade) }
+pub fn play_fade(iterations: Count) -> Fade {
+  (u64(iterations).bit_width() - 4).clamp(0, slowest_fade)
+}
 
 // A regret that would be negative is forgotten, which is the "plus" of CFR+.
 inline fn absorb(edit totals: ByCard<ByMove<Weight>>, gains: ByMove<ByCard<Gain>>, fade: Fade) {

@@ -10,6 +10,15 @@ test "every number of threads trains the same player" {
   for threads in 2..=row_count + 1 { expect trained(4, threads) == expected }
 }
 
+test "and so it does in the plain version" {
+  expected = trained(4, 1)
+  for threads in 1..=row_count + 1 {
+    var player = Player.new()
+    player.plain_train_to(4, threads)
+    expect player == expected
+  }
+}
+
 test "so does a longer training, when many chances have become tiny or zero" {
   expected = trained(120, 1)
   for threads in [3, 50] { expect trained(120, threads) == expected }

@@ -1,0 +1,91 @@
+import random
+import ../training { Player }
+import ./layout
+
+fn plainly_trained(take player: Player, target: Count) -> Player {
+  player.plain_train_to(target, 1)
+  player
+}
+
+fn expect_plain_result(start: Player, count: Int, threads: Int) {
+  var lessons: AllLessons = copy start.lessons
+  expect train(edit lessons, start.iterations, start.iterations + count, threads)
+  expect lessons == plainly_trained(start, start.iterations + count).lessons
+}
+
+test "a new player learns just what the plain version teaches it" {
+  expect_plain_result(Player.new(), each(1, 2, 70), each(1, 4))
+}
+
+// A player that no training would give, with totals of every size that workers take.
+fn wild_player(seed: u32, iterations: Count) -> Player {
+  var rng = random.new(seed), player = Player { ..Player.new(), iterations }
+  for id, turn in turns {
+    round = turn.betting.round
+    for slot in 0..spots.slot_count(round) {
+      edit spot = player.lessons[id][slot]
+      for card in 1..=top_card {
+        if round is :turned and card == slot + 1 { continue }
+        for m in 0..3 {
+          if turn.next[m] is :illegal { continue }
+          spot.regrets[card][m] = min(rng.below(3), 1) * rng.below(1 << rng.below(30))
+          spot.plays[card][m] = rng.below(max_plays >> rng.below(52))
+        }
+      }
+    }
+  }
+
+  player
+}
+
+test "and so does any other, at any age and on any threads" (seed: u32, age: u8, threads: u8) {
+  iterations = (1 << Int(age % 26)) - 1 + Int(seed % 2)
+  expect_plain_result(wild_player(seed, iterations), 3, Int(threads % 12) + 1)
+}
+
+test "every tankard goes to exactly one thread, and the shares are even" {
+  for threads in 1..=top_card + 1 {
+    shares = divide(threads)
+    expect shares.size == min(threads, top_card)
+    expect shares.flatten().sorted() == List.filled_by(top_card, i => i + 1)
+    expect shares.all(share => 1 <= share.size <= top_card.ceil_div(shares.size))
+  }
+}
+
+fn expect_left_to_plain(start: Player) {
+  var player = copy start
+  expect not train(edit player.lessons, start.iterations, start.iterations + 4, 3)
+  expect player == start
+  player.train_to(start.iterations + 4, 3)
+  expect player == plainly_trained(start, start.iterations + 4)
+}
+
+const last_root = layout.after(layout.after(tree.opening, 0), 0)
+
+test "totals that are too large are left to the plain version" {
+  var player = Player.new()
+  edit spot = player.lessons[each(tree.opening, last_root)][0]
+  match each(0..3) {
+    0 => spot.plays[5][1] = max_plays + 1
+    1 => spot.regrets[5][1] = max_regrets + 1
+    else => spot.regrets[5] = [0, max_regrets, 1]
+  }
+
+  expect_left_to_plain(player)
+}
+
+test "as are those that grow too large on the way" {
+  // A 1 is the best card with a tankard of 2, and a new player calls often enough for a bet to pay.
+  var player = Player.new()
+  (turn, slot, card) = each((tree.opening, 0, 4), (last_root, 1, 1))
+  player.lessons[turn][slot].regrets[card] = [0, max_regrets - 1, 0]
+  expect_left_to_plain(player)
+}
+
+test "and any for a move or a card that can't be" {
+  var player = Player.new()
+  (card, m) = each((0, 1), (1, 1), (5, 0))
+  edit spot = player.lessons[last_root][0]
+  if each(true, false) { spot.regrets[card][m] = 1 << 20 } else { spot.plays[card][m] = 9 }
+  expect_left_to_plain(player)
+}

@@ -1,0 +1,361 @@
+// One thread's share of the training, which is all the deals that have some of the tankards.
+//
+// The first round has a lane for each of those tankards. The second has one for each route to it
+// and each tankard, in that order, and the last has the same lanes again for each route through the
+// second.
+import ../brim { Card, Round, Seat }
+import ../spots
+import ../training { AllLessons }
+import ../tree { TurnId }
+import ./common { Cell, Common, Gains }
+import ./early_round
+import ./grid { ByRank, Grid, Rank, Stakes, card_of, rank_count }
+import ./last_round { Side }
+import ./layout { ByRoute, Spot, route_count }
+import ./learning { ByChoice, Fading, Odds, choice_count }
+import ./vec { Lane, Vec, all, by_lane, width }
+
+// Eight subgames of an early round. `cells` has each one's common spots, from which `odds` and
+// `starts` are copied.
+type Block {
+  stake: Vec,
+  cells: ByRank<[Cell; width]>,
+  odds: [ByRank<Odds>; 2],
+  starts: ByRank<Vec>,
+}
+
+// Eight subgames of the last round.
+type Ending { stake: Vec, sides: [Side; 2] }
+
+// The lanes of a worker's own gains that are added to a row of the common ones. They all have one
+// tankard. A lane that has nothing to add names a row of zeros.
+type Transfer { from: [Source; width] }
+type Source { row: u8, lane: SmallLane }
+type SmallLane = u8 where it < width
+type Transfers { to: common.Row, each: List<Transfer> }
+
+// The second round's values, by the learner's rank, the rival's, and then the lane. The first round
+// reads a vector for each route, which may run on into lanes that it doesn't use.
+const max_lanes = 56
+type Values = [F64; rank_count * rank_count * max_lanes + width]
+
+type TankardCount = Int where 1 <= it <= brim.top_card
+
+pub type Worker {
+  tankards: List<Card>,
+  tankard_count: TankardCount,
+  common: Common,
+  blind: List<Block>,
+  knocked: List<Block>,
+  endings: List<ByRoute<Ending>>,
+  gains: List<ByRank<ByChoice<Vec>>>,
+  transfers: List<Transfers>,
+  peak: Vec,
+  scratch: Box<Scratch>,
+}
+
+type Scratch {
+  starts: ByRoute<ByRank<Vec>>,
+  last_values: ByRoute<Grid>,
+  values: Values,
+  early: early_round.Scratch,
+  last: last_round.Scratch,
+}
+
+// A subgame, and for the second round's, the route to it.
+data Subgame { root: TurnId, tankard: Card, route: layout.Route? }
+
+fn subgames(tankards: [Card], round: Round) -> List<Subgame> {
+  if round is :blind {
+    return tankards.map(tankard => Subgame { root: tree.opening, tankard, route: none })
+  }
+
+  List.filled_by(route_count * tankards.size, lane => {
+    route = lane / tankards.size
+    Subgame {
+      root: layout.after(tree.opening, route),
+      tankard: tankards[lane % tankards.size],
+      route,
+    }
+  })
+}
+
+fn Subgame.cell(self, rank: Rank) -> Cell {
+  card = card_of(rank, @tankard)
+  route = @route else return common.blind_cell(card)
+  common.knocked_cell(@tankard, route, card)
+}
+
+fn Subgame.last_spot(self, route: layout.Route, rank: Rank) -> Spot {
+  slot = spots.slot_of(:turned, @tankard)
+  Spot { root: layout.after(@root, route), slot, card: card_of(rank, @tankard) }
+}
+
+// `shares` has each thread's tankards, and this is the thread whose number is `own`.
+pub fn Worker.load(lessons: AllLessons, shares: [List<Card>], own: Int) -> Worker {
+  tankards = shares[own]
+  (blind, knocked) = (subgames(tankards, :blind), subgames(tankards, :knocked))
+  shared = Common.load(lessons, shares, own)
+  var peak = all(0.0), endings = List<ByRoute<Ending>>()
+  endings.reserve(knocked.size.ceil_div(width))
+  for games in knocked.chunks(width) { endings.push(load_endings(lessons, games, edit peak)) }
+
+  block_count = blind.size.ceil_div(width) + endings.size
+  Worker {
+    tankards,
+    tankard_count: tankards.size,
+    blind: blind.chunks(width).map(games => Block.new(games, shared)),
+    knocked: knocked.chunks(width).map(games => Block.new(games, shared)),
+    common: shared,
+    endings,
+    gains: List.filled(block_count + 1, [[all(0.0); choice_count]; rank_count]),
+    transfers: plan_transfers(blind, knocked),
+    peak,
+    scratch: Box.of(Scratch {
+      starts: [[all(0.0); rank_count]; route_count],
+      last_values: [[[all(0.0); rank_count]; rank_count]; route_count],
+      values: [0.0; rank_count * rank_count * max_lanes + width],
+      early: early_round.Scratch.new(),
+      last: last_round.Scratch.new(),
+    }),
+  }
+}
+
+fn Block.new(games: [Subgame], shared: Common) -> Block {
+  var block = Block {
+    stake: all(0.0),
+    cells: [[common.unused; width]; rank_count],
+    odds: [[shared.chances[0].odds[0]; rank_count]; 2],
+    starts: [all(0.0); rank_count],
+  }
+
+  for lane, game in games {
+    block.stake.lanes[lane] = layout.stake(game.root)
+    for rank in 0..rank_count { block.cells[rank][lane] = game.cell(rank) }
+  }
+
+  for seat in Seat.all { fetch(edit block, seat, shared) }
+  block
+}
+
+simd fn load_endings(lessons: AllLessons, games: [Subgame], edit peak: Vec) -> ByRoute<Ending> {
+  side = Side {
+    regrets: [layout.no_regrets(); rank_count],
+    odds: [learning.match_regrets(layout.no_regrets(), edit peak); rank_count],
+    plays: [layout.no_plays(); rank_count],
+  }
+
+  var endings = [Ending { stake: all(0.0), sides: [side; 2] }; route_count]
+  for route, edit ending in endings {
+    for lane, game in games {
+      ending.stake.lanes[lane] = layout.stake(layout.after(game.root, route))
+      for rank in 0..rank_count {
+        spot = game.last_spot(route, rank)
+        for seat, edit own in ending.sides {
+          layout.load(lessons, spot, seat, lane, edit own.regrets[rank], edit own.plays[rank])
+        }
+      }
+    }
+
+    for edit own in ending.sides {
+      for rank in 0..rank_count {
+        own.odds[rank] = learning.match_regrets(own.regrets[rank], edit peak)
+      }
+    }
+  }
+
+  endings
+}
+
+pub fn Worker.store(self, edit lessons: AllLessons) {
+  @common.store(edit lessons)
+  for i, game in subgames(@tankards, :knocked) {
+    for route, ending in @endings[i / width] {
+      for rank in 0..rank_count {
+        spot = game.last_spot(route, rank)
+        for seat, own in ending.sides {
+          layout.store(edit lessons, spot, seat, i % width, own.regrets[rank], own.plays[rank])
+        }
+      }
+    }
+  }
+}
+
+// In `gains`, the first round's blocks come first, then the second's, and last a block of zeros.
+fn plan_transfers(blind: [Subgame], knocked: [Subgame]) -> List<Transfers> {
+  first_knocked = blind.size.round_up(width)
+  zeros = Source { row: u8((first_knocked + knocked.size).ceil_div(width) * rank_count), lane: 0 }
+  var plan = List.filled_by(common.row_count, to => Transfers { to, each: [] })
+  for tankard in blind.map(game => game.tankard) {
+    for edit transfers in plan {
+      if common.is_reached(transfers.to, tankard) {
+        transfers.each.push(Transfer { from: [zeros; width] })
+      }
+    }
+
+    for (first, games) in [(0, blind), (first_knocked, knocked)] {
+      for i, game in games {
+        if game.tankard != tankard { continue }
+        for rank in 0..rank_count {
+          cell = game.cell(rank)
+          edit each = plan[cell.row].each
+          each[each.size - 1].from[cell.lane] = Source {
+            row: u8((first + i) / width * rank_count + rank),
+            lane: u8(i % width),
+          }
+        }
+      }
+    }
+  }
+
+  plan.filter(transfers => not transfers.each.is_empty())
+}
+
+// Returns whether every float has been exact so far.
+pub fn Worker.is_exact(self) -> Bool {
+  @peak.at_least(@common.peak).lanes.all(peak => peak <= F64(learning.max_regrets))
+}
+
+// Adds up what all the threads gathered in the iteration before.
+pub fn Worker.learn(edit self, learner: Seat, gathered: [Gains]) {
+  @common.learn(learner, gathered)
+}
+
+// Plays this thread's deals, and sets its gains for the common spots.
+pub fn Worker.play(edit self, learner: Seat, fading: Fading, edit gathered: Gains) {
+  @common.follow_rival(learner, fading)
+  edit scratch = @scratch.value
+  for i, edit block in @knocked {
+    fetch(edit block, learner.other(), @common)
+    find_starts(learner, block, edit scratch.starts)
+    for route, edit ending in @endings[i] {
+      peak = last_round.play(
+        learner,
+        ending.stake,
+        scratch.starts[route],
+        fading,
+        edit ending.sides,
+        edit scratch.last_values[route],
+        edit scratch.last,
+      )
+      @peak = @peak.at_least(peak)
+    }
+
+    play_knocked(learner, block, block.starts, i, edit @gains[@blind.size + i], edit scratch)
+  }
+
+  for i, edit block in @blind {
+    fetch(edit block, learner.other(), @common)
+    play_blind(learner, block, block.starts, i, @tankard_count, edit @gains[i], edit scratch)
+  }
+
+  transfer(@transfers, @gains, edit gathered)
+}
+
+// Copies the seat's odds from the common spots, along with the chance that it plays to them.
+simd fn fetch(edit block: Block, seat: Seat, shared: Common) {
+  for rank, cells in block.cells {
+    edit odds = block.odds[Int(seat)][rank]
+    for k, cell in cells {
+      from = shared.chances[cell.row]
+      chances = from.odds[Int(seat)]
+      odds.bet.lanes[k] = chances.bet.lanes[cell.lane]
+      odds.fold.lanes[k] = chances.fold.lanes[cell.lane]
+      odds.raise.lanes[k] = chances.raise.lanes[cell.lane]
+      odds.last_call.lanes[k] = chances.last_call.lanes[cell.lane]
+      block.starts[rank].lanes[k] = from.start.lanes[cell.lane]
+    }
+  }
+}
+
+simd fn find_starts(learner: Seat, block: Block, edit starts: ByRoute<ByRank<Vec>>) {
+  for rank in 0..rank_count {
+    onward = if learner is :first {
+      early_round.onward(block.starts[rank], block.odds[1][rank], :first)
+    } else {
+      early_round.onward(block.starts[rank], block.odds[0][rank], :second)
+    }
+
+    for route in 0..route_count { starts[route][rank] = onward[route] }
+  }
+}
+
+inline fn cell_start(own: Rank, rival: Rank) -> Int { (own * rank_count + rival) * max_lanes }
+
+simd fn play_knocked(
+  learner: Seat,
+  block: Block,
+  starts: [Vec],
+  index: Int,
+  edit gains: ByRank<ByChoice<Vec>>,
+  edit scratch: Scratch,
+) {
+  require starts.size == rank_count, 0 <= index < max_lanes / width
+
+  as_constant(learner, seat => {
+    early_round.gather(
+      seat,
+      Stakes.of(block.stake, :knocked),
+      starts,
+      block.odds,
+      edit gains,
+      edit scratch.early,
+      (route, own, rival) => scratch.last_values[route][own][rival],
+      (own, rival, value) => {
+        at = cell_start(own, rival) + index * width
+        for k in 0..width { scratch.values[at + k] = value.lanes[k] }
+      },
+    )
+  })
+}
+
+simd fn play_blind(
+  learner: Seat,
+  block: Block,
+  starts: [Vec],
+  index: Int,
+  tankard_count: TankardCount,
+  edit gains: ByRank<ByChoice<Vec>>,
+  edit scratch: Scratch,
+) {
+  require starts.size == rank_count, 0 <= index < 2
+
+  as_constant(learner, seat => {
+    early_round.gather(
+      seat,
+      Stakes.of(block.stake, :blind),
+      starts,
+      block.odds,
+      edit gains,
+      edit scratch.early,
+      (route, own, rival) => {
+        at = cell_start(own, rival) + route * tankard_count + index * width
+        by_lane(k => scratch.values[at + k])
+      },
+      (_, _, _) => {},
+    )
+  })
+}
+
+// Makes a copy of the code for each seat.
+inline fn as_constant(seat: Seat, run: fn(Seat)) {
+  if seat is :first { run(:first) } else { run(:second) }
+}
+
+simd fn transfer(plan: [Transfers], gains: [ByRank<ByChoice<Vec>>], edit gathered: Gains) {
+  for transfers in plan {
+    var sums = [all(0.0); choice_count]
+    for one in transfers.each {
+      for choice in 0..choice_count {
+        sums[choice] += by_lane(k => {
+          from = one.from[k]
+          gains[Int(from.row) / rank_count][Int(from.row) % rank_count][choice].lanes[Int(
+            from.lane
+          )]
+        })
+      }
+    }
+
+    gathered[transfers.to] = sums
+  }
+}
