@@ -8,7 +8,8 @@ import ../tree { TurnId }
 import ./early_round
 import ./layout { Route, Spot, route_count }
 import ./learning { ByChoice, Fading, Odds, Reach, choice_count, rounder }
-import ./vec { Lane, Vec, all, by_lane, width }
+import ./parcel { Parcel }
+import ./vec { Lane, Vec, all, by_lane, transposed, width }
 
 // The first round has a lane for each card. Then each knock has one for each route and card.
 const blind_rows = 2
@@ -17,61 +18,71 @@ const knock_count = 3
 pub const row_count = blind_rows + knock_count * knock_rows
 pub type Row = Int where 0 <= it < row_count
 
-pub data Cell { row: Row, lane: Lane }
+// A lane of a row, numbered through all the rows.
+pub const cell_count = row_count * width
+pub type Cell = u8 where it < cell_count
 
 // Nobody plays to this cell, so it suits a lane that has no subgame.
-pub const unused = cell_at(0, top_card)
+pub const unused: Cell = top_card
 
-pub fn blind_cell(card: Card) -> Cell { cell_at(0, card - 1) }
+pub fn blind_cell(card: Card) -> Cell { u8(card - 1) }
 
 pub fn knocked_cell(tankard: Card, route: Route, card: Card) -> Cell {
-  cell_at(first_row(tankard), route * top_card + card - 1)
+  u8(first_row(tankard) * width + route * top_card + card - 1)
 }
 
 fn first_row(tankard: Card) -> Row { blind_rows + spots.slot_of(:knocked, tankard) * knock_rows }
-
-fn cell_at(first: Row, lane: Int) -> Cell { Cell { row: first + lane / width, lane: lane % width } }
 
 // Returns whether deals with this tankard play to the spots in this row.
 pub fn is_reached(row: Row, tankard: Card) -> Bool {
   row < blind_rows or first_row(tankard) <= row < first_row(tankard) + knock_rows
 }
 
-// One thread's gains in one iteration.
-pub type Gains = [ByChoice<Vec>; row_count]
+// One thread's gains in one iteration, for the rows that other threads have too.
+pub type Gains = [Parcel; row_count]
 
-pub fn no_gains() -> Gains { [[all(0.0); choice_count]; row_count] }
+pub fn no_gains() -> Gains { [Parcel.empty(); row_count] }
 
-// What a thread needs to play by. `start` is the chance that the rival plays to the round.
-pub data Chances { odds: [Odds; 2], start: Vec }
+// `start` is the chance that the seat plays to the round. Workers have these spots in another
+// order, so each cell's numbers are passed as a vector of their own, which is quick to pick out.
+pub data Chances { odds: Odds, start: Vec }
 
-// `threads` are the ones that have gains for the row, and `tankards` counts those that each lane's
-// card can be dealt with.
+pub inline fn Chances.of_cells(cells: [Vec; width]) -> Chances {
+  rows = transposed(cells)
+  Chances {
+    odds: Odds { bet: rows[0], fold: rows[1], raise: rows[2], last_call: rows[3] },
+    start: rows[4],
+  }
+}
+
+inline fn Chances.by_cell(self) -> [Vec; width] {
+  zero = all(0.0)
+  transposed([@odds.bet, @odds.fold, @odds.raise, @odds.last_call, @start, zero, zero, zero])
+}
+
+// `others` are the other threads that have the row, `tankards` counts those that each lane's card
+// can be dealt with, and `gains` are this thread's own.
 type Totals {
   row: Row,
-  threads: List<Int>,
+  others: List<Int>,
   tankards: Vec,
+  gains: ByChoice<Vec>,
+  odds: [Odds; 2],
   regrets: [ByChoice<Vec>; 2],
   plays: [ByChoice<Vec>; 2],
 }
 
-// `peak` is the largest sum of one turn's regrets so far.
+// `rival` has the chances of the seat that was last followed, and `peak` is the largest sum of one
+// turn's regrets so far.
 pub type Common {
-  pub readonly chances: [Chances; row_count],
+  pub readonly rival: [Vec; cell_count],
   pub readonly peak: Vec,
   totals: List<Totals>,
 }
 
 // `shares` has each thread's tankards, and this copy is for the thread whose number is `own`.
 pub fn Common.load(lessons: AllLessons, shares: [List<Card>], own: Int) -> Common {
-  zero = all(0.0)
-  odds = Odds { bet: zero, fold: zero, raise: zero, last_call: zero }
-  var common = Common {
-    chances: [Chances { odds: [odds; 2], start: zero }; row_count],
-    peak: zero,
-    totals: [],
-  }
-
+  var common = Common { rival: [all(0.0); cell_count], peak: all(0.0), totals: [] }
   for row in 0..row_count {
     threads = List
       .filled_by(shares.size, i => i)
@@ -79,28 +90,24 @@ pub fn Common.load(lessons: AllLessons, shares: [List<Card>], own: Int) -> Commo
     if not threads.has(own) { continue }
     var totals = Totals {
       row,
-      threads,
-      tankards: by_lane(k => F64(tankard_count(Cell { row, lane: k }))),
+      others: threads.filter(i => i != own),
+      gains: [all(0.0); choice_count],
+      tankards: by_lane(k => F64(tankard_count(row, k))),
+      odds: [learning.match_regrets(layout.no_regrets(), edit common.peak); 2],
       regrets: [layout.no_regrets(); 2],
       plays: [layout.no_plays(); 2],
     }
 
     for seat in 0..2 {
       for lane in 0..width {
-        spot = spot_at(Cell { row, lane }) else continue
+        spot = spot_at(row, lane) else continue
         layout.load(lessons, spot, seat, lane, edit totals.regrets[seat], edit totals.plays[seat])
       }
 
-      common.chances[row].odds[seat] =
-        learning.match_regrets(totals.regrets[seat], edit common.peak)
+      totals.odds[seat] = learning.match_regrets(totals.regrets[seat], edit common.peak)
     }
 
     common.totals.push(totals)
-  }
-
-  for card in 1..=top_card {
-    cell = blind_cell(card)
-    common.chances[cell.row].start.lanes[cell.lane] = 1.0
   }
 
   common
@@ -109,7 +116,7 @@ pub fn Common.load(lessons: AllLessons, shares: [List<Card>], own: Int) -> Commo
 pub fn Common.store(self, edit lessons: AllLessons) {
   for totals in @totals {
     for lane in 0..width {
-      spot = spot_at(Cell { row: totals.row, lane }) else continue
+      spot = spot_at(totals.row, lane) else continue
       for seat in 0..2 {
         layout.store(edit lessons, spot, seat, lane, totals.regrets[seat], totals.plays[seat])
       }
@@ -117,55 +124,67 @@ pub fn Common.store(self, edit lessons: AllLessons) {
   }
 }
 
-fn spot_at(cell: Cell) -> Spot? {
-  if cell.row < blind_rows {
-    card = try Card.of(cell.row * width + cell.lane + 1)
-    return Spot { root: tree.opening, slot: 0, card }
+fn spot_at(row: Row, lane: Lane) -> Spot? {
+  if row < blind_rows {
+    return Spot { root: tree.opening, slot: 0, card: try Card.of(row * width + lane + 1) }
   }
 
-  lane = (cell.row - blind_rows) % knock_rows * width + cell.lane
-  root = layout.after(tree.opening, try Route.of(lane / top_card))
-  Spot { root, slot: (cell.row - blind_rows) / knock_rows, card: lane % top_card + 1 }
+  at = (row - blind_rows) % knock_rows * width + lane
+  root = layout.after(tree.opening, try Route.of(at / top_card))
+  Spot { root, slot: (row - blind_rows) / knock_rows, card: at % top_card + 1 }
 }
 
-fn tankard_count(cell: Cell) -> Int {
-  spot = spot_at(cell) else return 0
+fn tankard_count(row: Row, lane: Lane) -> Int {
+  spot = spot_at(row, lane) else return 0
   var count = 0
   for tankard in 1..=top_card {
-    count += Int(tankard != spot.card and is_reached(cell.row, tankard))
+    count += Int(tankard != spot.card and is_reached(row, tankard))
   }
 
   count
 }
 
+// Sets this thread's gains, and packs those that others need. `gains_of` returns a cell's, with a
+// lane for each choice.
+pub inline fn Common.gather(edit self, edit gathered: Gains, gains_of: fn(Int) -> Vec) {
+  for edit totals in @totals {
+    var cells = [all(0.0); width]
+    for k in 0..width { cells[k] = gains_of(totals.row * width + k) }
+    by_choice = transposed(cells)
+    for choice in 0..choice_count { totals.gains[choice] = by_choice[choice] }
+    if not totals.others.is_empty() { gathered[totals.row].pack(totals.gains) }
+  }
+}
+
 // Adds up the threads' gains, and brings the regrets and odds of the seat that made them up to
 // date.
 pub simd fn Common.learn(edit self, learner: Seat, gathered: [Gains]) {
+  for totals in @totals {
+    for thread in totals.others { gathered[thread].prefetch(totals.row) }
+  }
+
   seat = Int(learner)
   var peak = @peak
   for edit totals in @totals {
-    var gains = [all(rounder); choice_count]
-    for thread in totals.threads {
-      own = gathered[thread][totals.row]
-      for choice in 0..choice_count { gains[choice] += own[choice] }
-    }
-
+    var gains = copy totals.gains
+    for choice in 0..choice_count { gains[choice] += all(rounder) }
+    for thread in totals.others { gathered[thread][totals.row].add_to(edit gains) }
     learning.absorb(edit totals.regrets[seat], gains)
-    @chances[totals.row].odds[seat] = learning.match_regrets(totals.regrets[seat], edit peak)
+    totals.odds[seat] = learning.match_regrets(totals.regrets[seat], edit peak)
   }
 
   @peak = peak
 }
 
-// Works out how the rival plays into the second round, and adds to its plays. Those don't depend on
-// the learner's card, so they needn't be gathered.
-pub simd fn Common.follow_rival(edit self, learner: Seat, fading: Fading) {
+// Works out how the rival plays to each spot. Given a `fading`, it also adds that to the plays.
+pub inline fn Common.follow_rival(edit self, learner: Seat, fading: Fading?) {
   rival = Int(learner.other())
+  dealt = [all(1.0), by_lane(k => if width + k < top_card { 1.0 } else { 0.0 })]
+  first = early_round.onward(dealt[0], @totals[0].odds[rival], learner)
+  second = early_round.onward(dealt[1], @totals[1].odds[rival], learner)
 
   // Each route's last lanes are empty, and the next route is written over them.
   var starts = [0.0; (route_count - 1) * top_card + blind_rows * width]
-  first = early_round.onward(@chances[0].start, @chances[0].odds[rival], learner)
-  second = early_round.onward(@chances[1].start, @chances[1].odds[rival], learner)
   for route in 0..route_count {
     for k in 0..width { starts[route * top_card + k] = first[route].lanes[k] }
     for k in 0..width {
@@ -174,16 +193,22 @@ pub simd fn Common.follow_rival(edit self, learner: Seat, fading: Fading) {
   }
 
   for edit totals in @totals {
-    edit chances = @chances[totals.row]
-    if totals.row >= blind_rows {
-      at = (totals.row - blind_rows) % knock_rows * width
-      chances.start = by_lane(k => starts[at + k])
+    (row, odds, tankards) = (totals.row, totals.odds[rival], totals.tankards)
+    start = if row < blind_rows {
+      dealt[row]
+    } else {
+      at = (row - blind_rows) % knock_rows * width
+      by_lane(k => starts[at + k])
     }
 
-    (start, odds, tankards) = (chances.start, chances.odds[rival], totals.tankards)
+    cells = Chances { odds, start }.by_cell()
+    for k in 0..width { @rival[row * width + k] = cells[k] }
+
+    // The plays don't depend on the learner's card, so they needn't be gathered.
+    rate = fading else continue
     edit plays = totals.plays[rival]
     learning.each_choice(start, Reach.of(start, odds, learner), odds, (choice, before, chance) => {
-      plays[choice] = fading.add_plays(plays[choice], before, chance, tankards)
+      plays[choice] = rate.add_plays(plays[choice], before, chance, tankards)
     })
   }
 }

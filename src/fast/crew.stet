@@ -16,7 +16,8 @@ pub fn train(edit lessons: AllLessons, from: Count, to: Count, threads: Int) -> 
 
   if not fits(lessons) { return false }
   shares = divide(threads)
-  var workers = parallel.filled_by(shares.size, own => Worker.load(lessons, shares, own))
+  var workers = List.filled_by(shares.size, own => Worker.load(lessons, shares, own))
+  for edit one in workers { one.begin(training.learner_in(from)) }
 
   // While the threads read one iteration's gains, they write the next one's.
   var gathered = List.filled(shares.size, common.no_gains()), gathering = copy gathered
@@ -37,15 +38,16 @@ pub fn train(edit lessons: AllLessons, from: Count, to: Count, threads: Int) -> 
   true
 }
 
-// Returns each thread's tankards.
-fn divide(threads: Int) -> List<List<Card>> {
-  require threads >= 1
-
-  count = min(threads, top_card)
-  List.filled_by(count, share => {
-    (low, high) = (share * top_card / count, (share + 1) * top_card / count)
-    List.filled_by(high - low, i => low + i + 1)
-  })
+// Returns each thread's tankards. Three of them fill two vectors and two still need both, so more
+// than four threads don't help until there's one for each tankard. Threads pass gains to those that
+// have the same knock, so a knock is kept together where it can be. The caller's thread starts a
+// little before the others, so it gets the share that has most to pass.
+table divide(threads: Int) -> List<List<Card>> {
+  1      => [[1, 2, 3, 4, 5, 6, 7, 8, 9, 10, 11]]
+  2      => [[1, 2, 3, 4, 5], [6, 7, 8, 9, 10, 11]]
+  3      => [[1, 2, 3, 4], [5, 6, 7], [8, 9, 10, 11]]
+  4..=10 => [[4, 11], [1, 2, 3], [5, 6, 7], [8, 9, 10]]
+  else   => [[1], [2], [3], [4], [5], [6], [7], [8], [9], [10], [11]]
 }
 
 // Workers have no room for totals of an illegal move or an impossible card, which training never

@@ -7,7 +7,7 @@ import ./grid { ByRank, Rank, Stakes, Sum, rank_count, same_reach }
 import ./layout { ByRoute, Route, called, checked_through, raised, route_count }
 import ./learning { ByChoice, Odds, Reach, both, rounder }
 import ./lifts { Lift, double, high, low, negate_to_low, triple }
-import ./vec { Vec, all }
+import ./vec { Vec, all, transposed, width }
 
 // Returns the chance that the rival plays on to the next round by each route.
 pub inline fn onward(start: Vec, odds: Odds, learner: Seat) -> ByRoute<Vec> {
@@ -83,7 +83,8 @@ pub fn Scratch.new() -> Scratch {
 
 type Sums { check: Sum, bet: Sum, fold: Sum, call: Sum, raise: Sum, last_fold: Sum, last_call: Sum }
 
-// Plays every deal, and sets the learner's `gains`. `starts` has the chance that the rival plays to
+// Plays every deal, and sets the learner's `gains`, which has a vector of the choices for each rank
+// and subgame. `starts` has the chance that the rival plays to
 // the round with each card. `value_after` and `keep` pass values that are lifted `high`, and take
 // the learner's rank and then the rival's.
 pub inline fn gather(
@@ -91,13 +92,13 @@ pub inline fn gather(
   stakes: Stakes,
   starts: [Vec],
   odds: [ByRank<Odds>; 2],
-  edit gains: ByRank<ByChoice<Vec>>,
+  edit gains: [Vec],
   edit scratch: Scratch,
   value_after: fn(Route, Rank, Rank) -> Vec,
   keep: fn(Rank, Rank, Vec),
 ) {
   // The loops run to this size, since those with a constant count are unrolled, which is slower.
-  require starts.size == rank_count
+  require starts.size == rank_count, gains.size == rank_count * width
 
   var total = same_reach(0.0)
   for rank, start in starts {
@@ -137,7 +138,7 @@ pub inline fn gather(
     }
 
     reach = total - grid.unnudged(scratch.rivals[own].nudged_reach)
-    gains[own] = [
+    by_lane = transposed([
       sums.check.gain(low, reach.unopposed) - all(rounder),
       sums.bet.gain(triple, reach.unopposed) - all(rounder),
       sums.fold.gain_by_folding(stakes.start, reach.facing_bet) - all(rounder),
@@ -145,7 +146,10 @@ pub inline fn gather(
       sums.raise.gain(low, reach.facing_bet) - all(rounder),
       sums.last_fold.gain_by_folding(stakes.bet, reach.facing_raise) - all(rounder),
       sums.last_call.gain(low, reach.facing_raise) - all(rounder),
-    ]
+      all(0.0),
+    ])
+
+    for k in 0..width { gains[own * width + k] = by_lane[k] }
   }
 }
 

@@ -20,7 +20,7 @@ test "each lane gathers what its deals do when played one at a time" (seed: u32,
   stake = by_lane(k => layout.stake(games[k].root))
   starts = List.filled_by(rank_count, rank => by_lane(k => F64(games[k].starts[rank]) * step))
   var values: Grid = [[all(0.0); rank_count]; rank_count], scratch = Scratch.new()
-  var gains = [[all(0.0); choice_count]; rank_count]
+  var gains = [all(0.0); rank_count * width]
   gather(
     learner,
     Stakes.of(stake, turns[games[0].root].betting.round),
@@ -41,7 +41,7 @@ test "each lane gathers what its deals do when played one at a time" (seed: u32,
       }
 
       for choice in 0..choice_count {
-        expect gains[rank][choice].lanes[k] == F64(expected.gains[rank][choice])
+        expect gains[rank * width + k].lanes[choice] == F64(expected.gains[rank][choice])
       }
 
       later = onward(starts[rank], odds[Int(learner.other())][rank], learner)

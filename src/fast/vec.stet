@@ -28,3 +28,17 @@ pub inline fn Vec.mul_add(self, factor: Vec, addend: Vec) -> Vec {
 pub inline fn Vec.at_least(self, other: Vec) -> Vec {
   by_lane(k => if @lanes[k] > other.lanes[k] { @lanes[k] } else { other.lanes[k] })
 }
+
+// Returns vectors in which lane k of number n is lane n of `rows[k]`.
+pub inline fn transposed(rows: [Vec; width]) -> [Vec; width] { zipped(zipped(zipped(rows))) }
+
+inline fn zipped(rows: [Vec; width]) -> [Vec; width] {
+  var mixed = rows
+  for i in 0..width / 2 {
+    (a, b) = (rows[i].lanes, rows[i + width / 2].lanes)
+    mixed[2 * i] = Vec { lanes: [a[0], b[0], a[1], b[1], a[2], b[2], a[3], b[3]] }
+    mixed[2 * i + 1] = Vec { lanes: [a[4], b[4], a[5], b[5], a[6], b[6], a[7], b[7]] }
+  }
+
+  mixed
+}

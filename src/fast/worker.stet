@@ -7,7 +7,7 @@ import ../brim { Card, Round, Seat }
 import ../spots
 import ../training { AllLessons }
 import ../tree { TurnId }
-import ./common { Cell, Common, Gains }
+import ./common { Cell, Common, Gains, cell_count }
 import ./early_round
 import ./grid { ByRank, Grid, Rank, Stakes, card_of, rank_count }
 import ./last_round { Side }
@@ -27,12 +27,9 @@ type Block {
 // Eight subgames of the last round.
 type Ending { stake: Vec, sides: [Side; 2] }
 
-// The lanes of a worker's own gains that are added to a row of the common ones. They all have one
-// tankard. A lane that has nothing to add names a row of zeros.
-type Transfer { from: [Source; width] }
-type Source { row: u8, lane: SmallLane }
-type SmallLane = u8 where it < width
-type Transfers { to: common.Row, each: List<Transfer> }
+// The worker's gains have a vector for each rank and each lane of a block. Those that add up to a
+// cell's are named by `sources`, from the cell's entry in `starts` up to the next one's.
+type Transfers { starts: [u16; cell_count + 1], sources: List<u16> }
 
 // The second round's values, by the learner's rank, the rival's, and then the lane. The first round
 // reads a vector for each route, which may run on into lanes that it doesn't use.
@@ -48,8 +45,8 @@ pub type Worker {
   blind: List<Block>,
   knocked: List<Block>,
   endings: List<ByRoute<Ending>>,
-  gains: List<ByRank<ByChoice<Vec>>>,
-  transfers: List<Transfers>,
+  gains: List<Vec>,
+  transfers: Transfers,
   peak: Vec,
   scratch: Box<Scratch>,
 }
@@ -95,7 +92,6 @@ fn Subgame.last_spot(self, route: layout.Route, rank: Rank) -> Spot {
 pub fn Worker.load(lessons: AllLessons, shares: [List<Card>], own: Int) -> Worker {
   tankards = shares[own]
   (blind, knocked) = (subgames(tankards, :blind), subgames(tankards, :knocked))
-  shared = Common.load(lessons, shares, own)
   var peak = all(0.0), endings = List<ByRoute<Ending>>()
   endings.reserve(knocked.size.ceil_div(width))
   for games in knocked.chunks(width) { endings.push(load_endings(lessons, games, edit peak)) }
@@ -104,11 +100,11 @@ pub fn Worker.load(lessons: AllLessons, shares: [List<Card>], own: Int) -> Worke
   Worker {
     tankards,
     tankard_count: tankards.size,
-    blind: blind.chunks(width).map(games => Block.new(games, shared)),
-    knocked: knocked.chunks(width).map(games => Block.new(games, shared)),
-    common: shared,
+    blind: blind.chunks(width).map(games => Block.new(games)),
+    knocked: knocked.chunks(width).map(games => Block.new(games)),
+    common: Common.load(lessons, shares, own),
     endings,
-    gains: List.filled(block_count + 1, [[all(0.0); choice_count]; rank_count]),
+    gains: List.filled(block_count * block_size, all(0.0)),
     transfers: plan_transfers(blind, knocked),
     peak,
     scratch: Box.of(Scratch {
@@ -121,11 +117,12 @@ pub fn Worker.load(lessons: AllLessons, shares: [List<Card>], own: Int) -> Worke
   }
 }
 
-fn Block.new(games: [Subgame], shared: Common) -> Block {
+fn Block.new(games: [Subgame]) -> Block {
+  zero = all(0.0)
   var block = Block {
     stake: all(0.0),
     cells: [[common.unused; width]; rank_count],
-    odds: [[shared.chances[0].odds[0]; rank_count]; 2],
+    odds: [[Odds { bet: zero, fold: zero, raise: zero, last_call: zero }; rank_count]; 2],
     starts: [all(0.0); rank_count],
   }
 
@@ -134,7 +131,6 @@ fn Block.new(games: [Subgame], shared: Common) -> Block {
     for rank in 0..rank_count { block.cells[rank][lane] = game.cell(rank) }
   }
 
-  for seat in Seat.all { fetch(edit block, seat, shared) }
   block
 }
 
@@ -181,34 +177,38 @@ pub fn Worker.store(self, edit lessons: AllLessons) {
   }
 }
 
-// In `gains`, the first round's blocks come first, then the second's, and last a block of zeros.
-fn plan_transfers(blind: [Subgame], knocked: [Subgame]) -> List<Transfers> {
-  first_knocked = blind.size.round_up(width)
-  zeros = Source { row: u8((first_knocked + knocked.size).ceil_div(width) * rank_count), lane: 0 }
-  var plan = List.filled_by(common.row_count, to => Transfers { to, each: [] })
-  for tankard in blind.map(game => game.tankard) {
-    for edit transfers in plan {
-      if common.is_reached(transfers.to, tankard) {
-        transfers.each.push(Transfer { from: [zeros; width] })
-      }
-    }
+const block_size = rank_count * width
 
-    for (first, games) in [(0, blind), (first_knocked, knocked)] {
-      for i, game in games {
-        if game.tankard != tankard { continue }
-        for rank in 0..rank_count {
-          cell = game.cell(rank)
-          edit each = plan[cell.row].each
-          each[each.size - 1].from[cell.lane] = Source {
-            row: u8((first + i) / width * rank_count + rank),
-            lane: u8(i % width),
-          }
-        }
+// In `gains`, the first round's blocks come before the second's.
+fn plan_transfers(blind: [Subgame], knocked: [Subgame]) -> Transfers {
+  var pairs = List<(Cell, u16)>()
+  for (first, games) in [(0, blind), (blind.size.ceil_div(width), knocked)] {
+    for i, game in games {
+      for rank in 0..rank_count {
+        pairs.push(
+          (game.cell(rank), u16((first + i / width) * block_size + rank * width + i % width))
+        )
       }
     }
   }
 
-  plan.filter(transfers => not transfers.each.is_empty())
+  pairs.sort()
+  var starts = [u16(0); cell_count + 1]
+  for cell in 0..=cell_count {
+    starts[cell] = u16(pairs.partition_point(pair => Int(pair.0) < cell))
+  }
+
+  Transfers { starts, sources: pairs.map(pair => pair.1) }
+}
+
+// Readies a worker whose first iteration has this learner. After that, the learner's odds are
+// always those that were fetched when it was the rival.
+pub fn Worker.begin(edit self, learner: Seat) { @follow_rival(learner.other(), none) }
+
+simd fn Worker.follow_rival(edit self, learner: Seat, fading: Fading?) {
+  @common.follow_rival(learner, fading)
+  fetch(edit @knocked, learner.other(), @common)
+  fetch(edit @blind, learner.other(), @common)
 }
 
 // Returns whether every float has been exact so far.
@@ -223,10 +223,9 @@ pub fn Worker.learn(edit self, learner: Seat, gathered: [Gains]) {
 
 // Plays this thread's deals, and sets its gains for the common spots.
 pub fn Worker.play(edit self, learner: Seat, fading: Fading, edit gathered: Gains) {
-  @common.follow_rival(learner, fading)
+  @follow_rival(learner, fading)
   edit scratch = @scratch.value
-  for i, edit block in @knocked {
-    fetch(edit block, learner.other(), @common)
+  for i, block in @knocked {
     find_starts(learner, block, edit scratch.starts)
     for route, edit ending in @endings[i] {
       peak = last_round.play(
@@ -241,29 +240,40 @@ pub fn Worker.play(edit self, learner: Seat, fading: Fading, edit gathered: Gain
       @peak = @peak.at_least(peak)
     }
 
-    play_knocked(learner, block, block.starts, i, edit @gains[@blind.size + i], edit scratch)
+    play_knocked(
+      learner,
+      block,
+      block.starts,
+      i,
+      edit @gains.chunk(@blind.size + i, block_size),
+      edit scratch,
+    )
   }
 
-  for i, edit block in @blind {
-    fetch(edit block, learner.other(), @common)
-    play_blind(learner, block, block.starts, i, @tankard_count, edit @gains[i], edit scratch)
+  for i, block in @blind {
+    play_blind(
+      learner,
+      block,
+      block.starts,
+      i,
+      @tankard_count,
+      edit @gains.chunk(i, block_size),
+      edit scratch,
+    )
   }
 
-  transfer(@transfers, @gains, edit gathered)
+  transfer(@transfers, @gains, edit @common, edit gathered)
 }
 
 // Copies the seat's odds from the common spots, along with the chance that it plays to them.
-simd fn fetch(edit block: Block, seat: Seat, shared: Common) {
-  for rank, cells in block.cells {
-    edit odds = block.odds[Int(seat)][rank]
-    for k, cell in cells {
-      from = shared.chances[cell.row]
-      chances = from.odds[Int(seat)]
-      odds.bet.lanes[k] = chances.bet.lanes[cell.lane]
-      odds.fold.lanes[k] = chances.fold.lanes[cell.lane]
-      odds.raise.lanes[k] = chances.raise.lanes[cell.lane]
-      odds.last_call.lanes[k] = chances.last_call.lanes[cell.lane]
-      block.starts[rank].lanes[k] = from.start.lanes[cell.lane]
+inline fn fetch(edit blocks: [Block], seat: Seat, shared: Common) {
+  for edit block in blocks {
+    for rank, cells in block.cells {
+      var rows = [all(0.0); width]
+      for k in 0..width { rows[k] = shared.rival[Int(cells[k])] }
+      chances = common.Chances.of_cells(rows)
+      block.odds[Int(seat)][rank] = chances.odds
+      block.starts[rank] = chances.start
     }
   }
 }
@@ -287,10 +297,10 @@ simd fn play_knocked(
   block: Block,
   starts: [Vec],
   index: Int,
-  edit gains: ByRank<ByChoice<Vec>>,
+  edit gains: [Vec],
   edit scratch: Scratch,
 ) {
-  require starts.size == rank_count, 0 <= index < max_lanes / width
+  require starts.size == rank_count, gains.size == block_size, 0 <= index < max_lanes / width
 
   as_constant(learner, seat => {
     early_round.gather(
@@ -315,10 +325,10 @@ simd fn play_blind(
   starts: [Vec],
   index: Int,
   tankard_count: TankardCount,
-  edit gains: ByRank<ByChoice<Vec>>,
+  edit gains: [Vec],
   edit scratch: Scratch,
 ) {
-  require starts.size == rank_count, 0 <= index < 2
+  require starts.size == rank_count, gains.size == block_size, 0 <= index < 2
 
   as_constant(learner, seat => {
     early_round.gather(
@@ -342,20 +352,10 @@ inline fn as_constant(seat: Seat, run: fn(Seat)) {
   if seat is :first { run(:first) } else { run(:second) }
 }
 
-simd fn transfer(plan: [Transfers], gains: [ByRank<ByChoice<Vec>>], edit gathered: Gains) {
-  for transfers in plan {
-    var sums = [all(0.0); choice_count]
-    for one in transfers.each {
-      for choice in 0..choice_count {
-        sums[choice] += by_lane(k => {
-          from = one.from[k]
-          gains[Int(from.row) / rank_count][Int(from.row) % rank_count][choice].lanes[Int(
-            from.lane
-          )]
-        })
-      }
-    }
-
-    gathered[transfers.to] = sums
-  }
+simd fn transfer(plan: Transfers, gains: [Vec], edit shared: Common, edit gathered: Gains) {
+  shared.gather(edit gathered, cell => {
+    var sum = all(0.0)
+    for at in plan.starts[cell]..plan.starts[cell + 1] { sum += gains[Int(plan.sources[Int(at)])] }
+    sum
+  })
 }
