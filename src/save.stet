@@ -18,18 +18,36 @@ pub table Unusable | message: LogLine {
   damaged          | "the save is damaged"
 }
 
+const body_start = header.size + digest_size
+
+// The file of a long training is about this large, and growing a list to it would leave copies.
+const usual_bytes = 1 << 19
+
 pub fn encode(player: Player) -> List<u8> {
-  body = bytes.encode(player)
-  concat([header, sha256.sha256(body), body])
+  var file = List<u8>()
+  file.reserve(usual_bytes)
+  file.extend(header)
+  file.grow_to(body_start, 0)
+  bytes.encode_to(player, edit file)
+  digest = sha256.sha256(file[body_start..])
+  file[header.size..body_start].copy_from(digest)
+  file
 }
 
 pub fn decode(file: [u8]) -> Player {
-  rest = file.strip_prefix(header) else fail Unusable.foreign
-  if rest.size < digest_size { fail Unusable.damaged }
-  body = rest[digest_size..]
-  if rest[..digest_size] != sha256.sha256(body)[..] { fail Unusable.damaged }
-  bytes.try_decode<Player>(body) else fail Unusable.damaged
+  _ = checked_digest(file)
+  bytes.try_decode<Player>(file[body_start..]) else fail Unusable.damaged
 }
+
+// Returns the file's digest, if it's right for the rest of the file.
+fn checked_digest(file: [u8]) -> List<u8> {
+  if not file.starts_with(header) { fail Unusable.foreign }
+  if file.size < body_start { fail Unusable.damaged }
+  if digest_in(file) != sha256.sha256(file[body_start..])[..] { fail Unusable.damaged }
+  digest_in(file)
+}
+
+fn digest_in(file: [u8]) -> List<u8> { copy file[header.size..body_start] }
 
 // Returns the start of the save file's SHA-256, for comparing players by eye.
 pub fn fingerprint(player: Player) -> Text { codec.hex(sha256.sha256(encode(player))[..8]) }
@@ -42,24 +60,32 @@ pub fn load(path: Path) -> Player {
   decode(file)
 }
 
-// Saves the player, unless another run has already saved one that's further on. Returns the
-// iterations that the file has afterwards.
-pub fn store(path: Path, player: Player) -> Count {
-  var saved = player.iterations
+// What a file holds after a store. If the next store finds a whole file with this digest, it knows
+// what's in it without decoding it.
+pub type Receipt { pub readonly iterations: Count, digest: List<u8> }
+
+// Saves the player, unless another run has already saved one that's further on.
+pub fn store(path: Path, player: Player, last: Receipt? = none) -> Receipt {
+  var receipt = Receipt { iterations: player.iterations, digest: [] }
   io.update(path, max_bytes: max_bytes, had => {
-    (file, iterations) = replacement(had, player)
-    saved = iterations
+    (file, iterations) = replacement(had, player, last)
+    receipt = Receipt { iterations, digest: digest_in(file) }
     file
   })
 
-  saved
+  receipt
 }
 
-fn replacement(had: [u8]?, player: Player) -> (List<u8>, Count) {
+fn replacement(had: [u8]?, player: Player, last: Receipt? = none) -> (List<u8>, Count) {
   if had is some(file) {
-    iterations = decode(file).iterations
+    iterations = iterations_in(file, last)
     if iterations > player.iterations { return (copy file, iterations) }
   }
 
   (encode(player), player.iterations)
+}
+
+fn iterations_in(file: [u8], last: Receipt?) -> Count {
+  if last is some(known) and checked_digest(file) == known.digest { return known.iterations }
+  decode(file).iterations
 }

@@ -65,6 +65,19 @@ test "a save is only ever replaced by one that's at least as far on" {
   expect replacement("my diary".bytes, trained(1)) fails :foreign
 }
 
+test "a receipt only vouches for the very file that it came with" {
+  receipt = Receipt { iterations: 2, digest: digest_in(sample) }
+  expect replacement(sample, trained(1), receipt) == (sample, 2)
+  expect replacement(sample, trained(3), receipt) == (encode(trained(3)), 3)
+  expect replacement(encode(trained(4)), trained(3), receipt) == (encode(trained(4)), 4)
+  expect replacement(forge(-1, turn_count), trained(3), receipt) fails :damaged
+  expect replacement("my diary".bytes, trained(3), receipt) fails :foreign
+
+  var damaged = copy sample
+  damaged[damaged.size - 1] ^= 1
+  expect replacement(damaged, trained(3), receipt) fails :damaged
+}
+
 // A program that only stores, so that a simulation has time for every fault and every order.
 data Storing { file: cli.File, iterations: Count }
 

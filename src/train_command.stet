@@ -15,11 +15,16 @@ pub fn run(path: Path, target: Count, threads: Int) {
 
   Console.print("iterations  coins a hand that a perfect opponent wins")
   report(player)
+  var last: save.Receipt? = none
   loop {
     before = player.iterations
     player.train_to(next_stop(before, target), threads)
-    saved = save.store(path, player)
-    if saved > target { fail AlreadyPast { iterations: saved } }  // Another run overtook this one.
+    saved = save.store(path, player, last)
+    if saved.iterations > target {
+      fail AlreadyPast { iterations: saved.iterations }  // Another run overtook this one.
+    }
+
+    last = saved
     if player.iterations > before { report(player) }
     if player.iterations == target { break }
   }
