@@ -83,17 +83,20 @@ pub type Common {
 // `shares` has each thread's tankards, and this copy is for the thread whose number is `own`.
 pub fn Common.load(lessons: AllLessons, shares: [List<Card>], own: Int) -> Common {
   var common = Common { rival: [all(0.0); cell_count], peak: all(0.0), totals: [] }
-  for row in 0..row_count {
-    threads = List
+  rows = List
+    .filled_by(row_count, row => row)
+    .filter(row => shares[own].any(tankard => is_reached(row, tankard)))
+  common.totals.reserve(rows.size)
+  for row in rows {
+    others = List
       .filled_by(shares.size, i => i)
-      .filter(i => shares[i].any(tankard => is_reached(row, tankard)))
-    if not threads.has(own) { continue }
+      .filter(i => i != own and shares[i].any(tankard => is_reached(row, tankard)))
     var totals = Totals {
       row,
-      others: threads.filter(i => i != own),
+      others,
       gains: [all(0.0); choice_count],
       tankards: by_lane(k => F64(tankard_count(row, k))),
-      odds: [learning.match_regrets(layout.no_regrets(), edit common.peak); 2],
+      odds: [Odds.zero(); 2],
       regrets: [layout.no_regrets(); 2],
       plays: [layout.no_plays(); 2],
     }
@@ -103,10 +106,9 @@ pub fn Common.load(lessons: AllLessons, shares: [List<Card>], own: Int) -> Commo
         spot = spot_at(row, lane) else continue
         layout.load(lessons, spot, seat, lane, edit totals.regrets[seat], edit totals.plays[seat])
       }
-
-      totals.odds[seat] = learning.match_regrets(totals.regrets[seat], edit common.peak)
     }
 
+    common.peak = common.peak.at_least(learning.match_all(totals.regrets, edit totals.odds))
     common.totals.push(totals)
   }
 

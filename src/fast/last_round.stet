@@ -60,6 +60,10 @@ pub simd fn play(
     reach = size_up(:second, stakes, starts, fading, edit sides[0], edit rivals)
     play_deals(:second, stakes, rivals, reach, edit sides[1], edit values, starts.size)
   }
+
+  // This is a loop of its own, so that the deals don't wait for its divisions.
+  edit side = sides[Int(learner)]
+  learning.match_all(side.regrets, edit side.odds)
 }
 
 // Works out all that depends only on the rival's card, and returns the total of its reaches.
@@ -122,12 +126,13 @@ inline fn play_deals(
   edit side: Side,
   edit values: Grid,
   count: Int,
-) -> Vec {
+) {
   require count == rank_count
 
   bet_lift = if learner is :first { triple } else { low }
   var beaten = same_reach(0.0)
   for own in 0..count {
+    side.regrets.prefetch(own)
     odds = side.odds[own]
     var sums = Sums {
       check: Sum(low),
@@ -167,14 +172,6 @@ inline fn play_deals(
 
     learning.absorb(edit side.regrets[own], gains)
   }
-
-  // This is a loop of its own, so that the one above doesn't wait for the divisions.
-  var peak = all(0.0)
-  for own in 0..count {
-    side.odds[own] = learning.match_regrets(side.regrets[own], edit peak)
-  }
-
-  peak
 }
 
 // All that the deals need to know about the learner's card, given who would win a showdown.

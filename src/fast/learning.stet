@@ -33,6 +33,10 @@ pub type ByChoice<T> = [T; choice_count]
 // A seat's chances in one round. The other three follow from these.
 pub data Odds { bet: Vec, fold: Vec, raise: Vec, last_call: Vec }
 
+pub fn Odds.zero() -> Odds {
+  Odds { bet: all(0.0), fold: all(0.0), raise: all(0.0), last_call: all(0.0) }
+}
+
 pub inline fn Odds.check(self) -> Vec { 1.0 - @bet }
 
 pub inline fn Odds.call(self) -> Vec { 1.0 - @fold - @raise }
@@ -79,6 +83,15 @@ pub inline fn match_regrets(regrets: ByChoice<Vec>, edit peak: Vec) -> Odds {
     raise: chance_above(boundary(unraised, per_regret)),
     last_call: chance_above(boundary(regrets[last_fold], per_pair * unopposed)),
   }
+}
+
+// Does that for each of several spots, and returns the largest sum of one turn's regrets.
+pub simd fn match_all(regrets: [ByChoice<Vec>], edit odds: [Odds]) -> Vec {
+  require odds.size == regrets.size
+
+  var peak = all(0.0)
+  for i in 0..regrets.size { odds[i] = match_regrets(regrets[i], edit peak) }
+  peak
 }
 
 // Returns `part * per_regret`, rounded down, plus `rounder`. After the six roundings on the way

@@ -31,33 +31,38 @@ type Ending { stake: Vec, sides: [Side; 2] }
 // cell's are named by `sources`, from the cell's entry in `starts` up to the next one's.
 type Transfers { starts: [u16; cell_count + 1], sources: List<u16> }
 
-// The second round's values, by the learner's rank, the rival's, and then the lane. The first round
-// reads a vector for each route, which may run on into lanes that it doesn't use.
-const max_lanes = 56
-type Values = [F64; rank_count * rank_count * max_lanes + width]
-
 type TankardCount = Int where 1 <= it <= brim.top_card
 
 pub type Worker {
   tankards: List<Card>,
-  tankard_count: TankardCount,
   common: Common,
   blind: List<Block>,
   knocked: List<Block>,
-  endings: List<ByRoute<Ending>>,
+  endings: List<Ending>,
   gains: List<Vec>,
   transfers: Transfers,
   peak: Vec,
-  scratch: Box<Scratch>,
+  values: Values,
+  scratch: Scratch,
 }
+
+// The second round's values, by the learner's rank, the rival's, and then the lane. The first round
+// reads a vector for each route, which may run on into lanes that it doesn't use, so there's a
+// `window` of room after every start.
+type Values { numbers: List<F64>, lanes: LaneCount, tankards: TankardCount }
+type LaneCount = Int where 0 <= it <= window
+const window = 64
+
+inline fn Values.start(self, own: Rank, rival: Rank) -> Int { (own * rank_count + rival) * @lanes }
 
 type Scratch {
   starts: ByRoute<ByRank<Vec>>,
-  last_values: ByRoute<Grid>,
-  values: Values,
+  last_values: GridByRoute,
   early: early_round.Scratch,
   last: last_round.Scratch,
 }
+
+type GridByRoute = List<Grid> where it.size == route_count
 
 // A subgame, and for the second round's, the route to it.
 data Subgame { root: TurnId, tankard: Card, route: layout.Route? }
@@ -83,46 +88,45 @@ fn Subgame.cell(self, rank: Rank) -> Cell {
   common.knocked_cell(@tankard, route, card)
 }
 
-fn Subgame.last_spot(self, route: layout.Route, rank: Rank) -> Spot {
-  slot = spots.slot_of(:turned, @tankard)
-  Spot { root: layout.after(@root, route), slot, card: card_of(rank, @tankard) }
+fn Subgame.last_spot(self, root: TurnId, rank: Rank) -> Spot {
+  Spot { root, slot: spots.slot_of(:turned, @tankard), card: card_of(rank, @tankard) }
 }
 
 // `shares` has each thread's tankards, and this is the thread whose number is `own`.
 pub fn Worker.load(lessons: AllLessons, shares: [List<Card>], own: Int) -> Worker {
   tankards = shares[own]
   (blind, knocked) = (subgames(tankards, :blind), subgames(tankards, :knocked))
-  var peak = all(0.0), endings = List<ByRoute<Ending>>()
-  endings.reserve(knocked.size.ceil_div(width))
-  for games in knocked.chunks(width) { endings.push(load_endings(lessons, games, edit peak)) }
-
-  block_count = blind.size.ceil_div(width) + endings.size
+  var peak = all(0.0)
+  endings = load_endings(lessons, knocked, edit peak)
+  lanes = knocked.size.round_up(width)
   Worker {
     tankards,
-    tankard_count: tankards.size,
-    blind: blind.chunks(width).map(games => Block.new(games)),
-    knocked: knocked.chunks(width).map(games => Block.new(games)),
     common: Common.load(lessons, shares, own),
+    blind: blind.chunks(width).list().map(games => Block.new(games)),
+    knocked: knocked.chunks(width).list().map(games => Block.new(games)),
     endings,
-    gains: List.filled(block_count * block_size, all(0.0)),
+    gains: List.filled((blind.size.round_up(width) + lanes) * rank_count, all(0.0)),
     transfers: plan_transfers(blind, knocked),
     peak,
-    scratch: Box.of(Scratch {
+    values: Values {
+      numbers: List.filled(rank_count * rank_count * lanes + window, 0.0),
+      lanes,
+      tankards: tankards.size,
+    },
+    scratch: Scratch {
       starts: [[all(0.0); rank_count]; route_count],
-      last_values: [[[all(0.0); rank_count]; rank_count]; route_count],
-      values: [0.0; rank_count * rank_count * max_lanes + width],
+      last_values: List.filled(route_count, [[all(0.0); rank_count]; rank_count]),
       early: early_round.Scratch.new(),
       last: last_round.Scratch.new(),
-    }),
+    },
   }
 }
 
 fn Block.new(games: [Subgame]) -> Block {
-  zero = all(0.0)
   var block = Block {
     stake: all(0.0),
     cells: [[common.unused; width]; rank_count],
-    odds: [[Odds { bet: zero, fold: zero, raise: zero, last_call: zero }; rank_count]; 2],
+    odds: [[Odds.zero(); rank_count]; 2],
     starts: [all(0.0); rank_count],
   }
 
@@ -134,29 +138,30 @@ fn Block.new(games: [Subgame]) -> Block {
   block
 }
 
-simd fn load_endings(lessons: AllLessons, games: [Subgame], edit peak: Vec) -> ByRoute<Ending> {
-  side = Side {
+// Returns the endings for each block in turn, by route.
+fn load_endings(lessons: AllLessons, games: [Subgame], edit peak: Vec) -> List<Ending> {
+  blank = Side {
     regrets: [layout.no_regrets(); rank_count],
-    odds: [learning.match_regrets(layout.no_regrets(), edit peak); rank_count],
+    odds: [Odds.zero(); rank_count],
     plays: [layout.no_plays(); rank_count],
   }
 
-  var endings = [Ending { stake: all(0.0), sides: [side; 2] }; route_count]
-  for route, edit ending in endings {
-    for lane, game in games {
-      ending.stake.lanes[lane] = layout.stake(layout.after(game.root, route))
+  count = games.size.ceil_div(width) * route_count
+  var endings = List.filled(count, Ending { stake: all(0.0), sides: [blank; 2] })
+  for i, edit ending in endings {
+    for lane, game in games.chunk_up_to(i / route_count, width) {
+      root = layout.after(game.root, i % route_count)
+      ending.stake.lanes[lane] = layout.stake(root)
       for rank in 0..rank_count {
-        spot = game.last_spot(route, rank)
-        for seat, edit own in ending.sides {
-          layout.load(lessons, spot, seat, lane, edit own.regrets[rank], edit own.plays[rank])
+        spot = game.last_spot(root, rank)
+        for seat, edit side in ending.sides {
+          layout.load(lessons, spot, seat, lane, edit side.regrets[rank], edit side.plays[rank])
         }
       }
     }
 
-    for edit own in ending.sides {
-      for rank in 0..rank_count {
-        own.odds[rank] = learning.match_regrets(own.regrets[rank], edit peak)
-      }
+    for edit side in ending.sides {
+      peak = peak.at_least(learning.match_all(side.regrets, edit side.odds))
     }
   }
 
@@ -165,12 +170,14 @@ simd fn load_endings(lessons: AllLessons, games: [Subgame], edit peak: Vec) -> B
 
 pub fn Worker.store(self, edit lessons: AllLessons) {
   @common.store(edit lessons)
-  for i, game in subgames(@tankards, :knocked) {
-    for route, ending in @endings[i / width] {
+  games = subgames(@tankards, :knocked)
+  for i, ending in @endings {
+    for lane, game in games.chunk_up_to(i / route_count, width) {
+      root = layout.after(game.root, i % route_count)
       for rank in 0..rank_count {
-        spot = game.last_spot(route, rank)
-        for seat, own in ending.sides {
-          layout.store(edit lessons, spot, seat, i % width, own.regrets[rank], own.plays[rank])
+        spot = game.last_spot(root, rank)
+        for seat, side in ending.sides {
+          layout.store(edit lessons, spot, seat, lane, side.regrets[rank], side.plays[rank])
         }
       }
     }
@@ -224,10 +231,10 @@ pub fn Worker.learn(edit self, learner: Seat, gathered: [Gains]) {
 // Plays this thread's deals, and sets its gains for the common spots.
 pub fn Worker.play(edit self, learner: Seat, fading: Fading, edit gathered: Gains) {
   @follow_rival(learner, fading)
-  edit scratch = @scratch.value
+  edit scratch = @scratch
   for i, block in @knocked {
-    find_starts(learner, block, edit scratch.starts)
-    for route, edit ending in @endings[i] {
+    find_starts(learner, block.starts, block.odds[Int(learner.other())], edit scratch.starts)
+    for route, edit ending in @endings.chunk(i, route_count) {
       peak = last_round.play(
         learner,
         ending.stake,
@@ -240,26 +247,13 @@ pub fn Worker.play(edit self, learner: Seat, fading: Fading, edit gathered: Gain
       @peak = @peak.at_least(peak)
     }
 
-    play_knocked(
-      learner,
-      block,
-      block.starts,
-      i,
-      edit @gains.chunk(@blind.size + i, block_size),
-      edit scratch,
-    )
+    edit gains = @gains.chunk(@blind.size + i, block_size)
+    play_knocked(learner, block, block.starts, i, edit @values, edit gains, edit scratch)
   }
 
   for i, block in @blind {
-    play_blind(
-      learner,
-      block,
-      block.starts,
-      i,
-      @tankard_count,
-      edit @gains.chunk(i, block_size),
-      edit scratch,
-    )
+    edit gains = @gains.chunk(i, block_size)
+    play_blind(learner, block, block.starts, i, @values, edit gains, edit scratch)
   }
 
   transfer(@transfers, @gains, edit @common, edit gathered)
@@ -278,29 +272,27 @@ inline fn fetch(edit blocks: [Block], seat: Seat, shared: Common) {
   }
 }
 
-simd fn find_starts(learner: Seat, block: Block, edit starts: ByRoute<ByRank<Vec>>) {
-  for rank in 0..rank_count {
-    onward = if learner is :first {
-      early_round.onward(block.starts[rank], block.odds[1][rank], :first)
-    } else {
-      early_round.onward(block.starts[rank], block.odds[0][rank], :second)
+simd fn find_starts(learner: Seat, starts: [Vec], odds: [Odds], edit later: ByRoute<ByRank<Vec>>) {
+  require starts.size == rank_count, odds.size == rank_count
+
+  as_constant(learner, seat => {
+    for rank, start in starts {
+      onward = early_round.onward(start, odds[rank], seat)
+      for route in 0..route_count { later[route][rank] = onward[route] }
     }
-
-    for route in 0..route_count { starts[route][rank] = onward[route] }
-  }
+  })
 }
-
-inline fn cell_start(own: Rank, rival: Rank) -> Int { (own * rank_count + rival) * max_lanes }
 
 simd fn play_knocked(
   learner: Seat,
   block: Block,
   starts: [Vec],
   index: Int,
+  edit values: Values,
   edit gains: [Vec],
   edit scratch: Scratch,
 ) {
-  require starts.size == rank_count, gains.size == block_size, 0 <= index < max_lanes / width
+  require starts.size == rank_count, gains.size == block_size, 0 <= index < window / width
 
   as_constant(learner, seat => {
     early_round.gather(
@@ -312,8 +304,9 @@ simd fn play_knocked(
       edit scratch.early,
       (route, own, rival) => scratch.last_values[route][own][rival],
       (own, rival, value) => {
-        at = cell_start(own, rival) + index * width
-        for k in 0..width { scratch.values[at + k] = value.lanes[k] }
+        at = values.start(own, rival) + index * width
+        edit lanes = values.numbers[at..at + width]
+        for k in 0..width { lanes[k] = value.lanes[k] }
       },
     )
   })
@@ -324,7 +317,7 @@ simd fn play_blind(
   block: Block,
   starts: [Vec],
   index: Int,
-  tankard_count: TankardCount,
+  values: Values,
   edit gains: [Vec],
   edit scratch: Scratch,
 ) {
@@ -339,8 +332,9 @@ simd fn play_blind(
       edit gains,
       edit scratch.early,
       (route, own, rival) => {
-        at = cell_start(own, rival) + route * tankard_count + index * width
-        by_lane(k => scratch.values[at + k])
+        at = values.start(own, rival)
+        lanes = values.numbers[at..at + window]
+        by_lane(k => lanes[route * values.tankards + index * width + k])
       },
       (_, _, _) => {},
     )
