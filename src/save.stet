@@ -20,8 +20,8 @@ pub table Unusable | message: LogLine {
 
 const body_start = header.size + digest_size
 
-// The file of a long training is about this large, and growing a list to it would leave copies.
-const usual_bytes = 1 << 19
+// The file of a long training is a little smaller than this, and growing a list would leave copies.
+const usual_bytes = 600_000
 
 pub fn encode(player: Player) -> List<u8> {
   var file = List<u8>()

@@ -26,13 +26,18 @@ cmp one one-core
 "$PROGRAM" train resumed --iterations 1000 --threads 2 > /dev/null
 cmp one resumed
 
-# Two runs at once, and a third that's killed, all on one save.
-"$PROGRAM" train shared --threads 2 > /dev/null &
+# A long training gives the player that the plain version did, on one thread and on every core.
+"$PROGRAM" train long --iterations 50000 --threads 1 | grep -q 'fingerprint is 4c81b25e7cc93990\.'
+"$PROGRAM" train long-on-all --iterations 50000 > /dev/null
+cmp long long-on-all
+
+# Two runs at once, and a third that's killed, all on one save. They're long enough to overlap.
+"$PROGRAM" train shared --iterations 50000 --threads 2 > /dev/null &
 other=$!
-timeout -s KILL 0.1 "$PROGRAM" train shared > /dev/null || [ $? = 137 ]
-"$PROGRAM" train shared --threads 3 > /dev/null
+timeout -s KILL 0.1 "$PROGRAM" train shared --iterations 50000 > /dev/null || [ $? = 137 ]
+"$PROGRAM" train shared --iterations 50000 --threads 3 > /dev/null
 wait "$other"
-cmp one shared
+cmp long shared
 
 # Over thousands of hands, it takes the money of someone who always checks and calls.
 yes c | head -n 20000 | "$PROGRAM" play one --seed 1 | tail -n 1 > evening

@@ -50,6 +50,13 @@ table divide(threads: Int) -> List<List<Card>> {
   else   => [[1], [2], [3], [4], [5], [6], [7], [8], [9], [10], [11]]
 }
 
+// However many threads there are, every tankard's deals go to exactly one of them.
+pub proof fn every_tankard_has_one_share(threads: Int, tankard: Card) {
+  require threads >= 1
+  claim 1 <= divide(threads).size <= threads
+  claim divide(threads).sum(share => share.count(card => card == tankard)) == 1
+}
+
 // Workers have no room for totals of an illegal move or an impossible card, which training never
 // makes but a save can hold.
 fn fits(lessons: AllLessons) -> Bool {
