@@ -85,7 +85,7 @@ test "whatever fails, the save is the old one or the new one" with scenarios {
 
 fn saved_after(iterations: Count) -> List<u8> {
   var player = training.Player.new()
-  player.train_to(iterations, 1)
+  player.plain_train_to(iterations, 1)
   save.encode(player)
 }
 

@@ -1,5 +1,6 @@
-// Divides the deals among threads. The smallest unit is a *row*, which is all the deals with one
-// tankard and one card for the rival. The rows where those are the same card are simply empty.
+// Divides the plain version's deals among threads. The smallest unit is a *row*, which is all the
+// deals with one tankard and one card for the rival. The rows where those are the same card are
+// simply empty.
 must only panic explicitly
 
 import ./brim { Card, top_card }

@@ -1,4 +1,5 @@
-// The hot loop: plays a run of deals against a frozen strategy, and tallies the regrets.
+// The plain version's loop: plays a run of deals against a frozen strategy, and tallies the
+// regrets.
 //
 // One seat is the *learner* and the other its *rival*. The deals in one call share a tankard, and
 // are played side by side in a grid, with a row for the rival's card and a lane for the learner's.

@@ -21,7 +21,12 @@ test "and so it does in the plain version" {
 
 test "so does a longer training, when many chances have become tiny or zero" {
   expected = trained(120, 1)
-  for threads in [3, 50] { expect trained(120, threads) == expected }
+  for threads in [3, 50] {
+    expect trained(120, threads) == expected
+    var player = Player.new()
+    player.plain_train_to(120, threads)
+    expect player == expected
+  }
 }
 
 test "training in two parts is the same as training straight through" {
