@@ -24,7 +24,7 @@ give the fingerprint `58701d2717952abb` everywhere. That's the start of the save
 
 | 50,000 iterations, with reports and saves | One thread | Four threads |
 |-|-|-|
-| With AVX-512 | 1.8 s, 5.1 MB | 0.8 s, 5.7 MB |
+| With AVX-512 | 1.8 s, 5.3 MB | 0.8 s, 5.8 MB |
 | With AVX2 only | 3.6 s | 1.6 s |
 
 An x86-64 processor that's too old for AVX2 multiplies and adds in software. That hasn't been timed,

@@ -20,12 +20,9 @@ pub table Unusable | message: LogLine {
 
 const body_start = header.size + digest_size
 
-// The file of a long training is a little smaller than this, and growing a list would leave copies.
-const usual_bytes = 600_000
-
 pub fn encode(player: Player) -> List<u8> {
   var file = List<u8>()
-  file.reserve(usual_bytes)
+  file.reserve(max_bytes / 2)  // Unused room costs no memory, but growing would leave copies.
   file.extend(header)
   file.grow_to(body_start, 0)
   bytes.encode_to(player, edit file)
