@@ -29,8 +29,9 @@
 - `--threads` sets how many shares the deals are divided into, except that 5 to 10 give four shares
   and more than 11 give eleven, as the others would be no faster. No more of them run at once than
   there are cores.
-- A save whose totals are far larger than training makes, or are for moves or cards that can't be,
-  trains to the same player as ever, but about twelve times more slowly. It can use up to 121 shares.
+- A save whose totals are far larger than training makes, or are for moves, cards or clues that
+  can't be, trains to the same player as ever, but about twelve times more slowly. It can use up to
+  121 shares.
 - The perfect opponent's figure is the average over both seats.
 - At the table you speak first in the first hand, and then the seats alternate. Coins are only a
   score, so nobody runs out. A hand that you leave, by `q` or the end of input, doesn't count.

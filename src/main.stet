@@ -1,4 +1,6 @@
 // The command line of the tavern cardsharp.
+must only panic explicitly
+
 import cli
 import cores
 import io

@@ -15,17 +15,22 @@ fn Sharp.new(player: Player, seed: i128) -> Sharp {
   Sharp { player, dice: random.stream(seed, 1), voice: Voice(random.stream(seed, 2)) }
 }
 
+// What you've won in all. The limit only leaves room to add to it.
+type Purse = Int where -(1 << 62) <= it <= 1 << 62
+
 pub fn run(player: Player, seed: i128) {
   // The deck has its own generator, so that a seed deals the same cards however they're played.
   var deck = random.stream(seed, 0), sharp = Sharp(player, seed)
-  var input = io.stdin(), hands = 0, purse = 0
+  var input = io.stdin(), hands = 0, purse: Purse = 0
   Console.print("The cardsharp kicks out a stool for you. The game is Brim.")
   Console.print("Answer with a move or its first letter, ? for the rules, or q to leave.")
   loop {
     you: Seat = if hands % 2 == 0 { :first } else { :second }
-    Console.print("\n--- Hand {hands + 1} ---")
-    purse += play_hand(edit sharp, shuffle(edit deck), you, edit input) else break
-    hands += 1
+    number = hands.checked_add(1) else panic("nobody plays for that long")
+    Console.print("\n--- Hand {number} ---")
+    won = play_hand(edit sharp, shuffle(edit deck), you, edit input) else break
+    purse = Purse.of(purse + won) else panic("nobody plays for that long")
+    hands = number
     Console.print("You're {standing(purse)}.")
   }
 
@@ -144,7 +149,7 @@ fn pour_text(pour: Card, tankard: Card) -> Text {
   if pour > tankard { "{pour} spills" } else { "{pour} fits" }
 }
 
-fn standing(purse: Int) -> Text {
+fn standing(purse: Purse) -> Text {
   if purse == 0 { return "even" }
   "{coins(purse.abs())} {if purse > 0 { "up" } else { "down" }}"
 }

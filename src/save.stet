@@ -44,7 +44,11 @@ fn checked_digest(file: [u8]) -> List<u8> {
   digest_in(file)
 }
 
-fn digest_in(file: [u8]) -> List<u8> { copy file[header.size..body_start] }
+fn digest_in(file: [u8]) -> List<u8> {
+  require file.size >= body_start
+
+  copy file[header.size..body_start]
+}
 
 // Returns the start of the save file's SHA-256, for comparing players by eye.
 pub fn fingerprint(player: Player) -> Text { codec.hex(sha256.sha256(encode(player))[..8]) }

@@ -25,7 +25,7 @@ fn lay_out() -> [Turn; turn_count] {
 }
 
 fn add_turn(edit found: List<Turn>, betting: Betting) -> TurnId {
-  id = found.size
+  id = TurnId.of(found.size) else panic("these rules need a larger turn_count")
   found.push(Turn { betting, next: [Next.illegal; 3] })
   for move in Move.all {
     if not betting.allows(move) { continue }

@@ -38,6 +38,9 @@ pub fn is_reached(row: Row, tankard: Card) -> Bool {
   row < blind_rows or first_row(tankard) <= row < first_row(tankard) + knock_rows
 }
 
+// One thread's tankards.
+pub type Share = List<Card> where 1 <= it.size <= top_card
+
 // One thread's gains in one iteration, for the rows that other threads have too.
 pub type Gains = [Parcel; row_count]
 
@@ -77,16 +80,21 @@ type Totals {
 pub type Common {
   pub readonly rival: [Vec; cell_count],
   pub readonly peak: Vec,
+  pub readonly threads: Size,
   totals: List<Totals>,
 }
+  claim @totals.size >= blind_rows
+  claim every totals in @totals { totals.others.all(thread => 0 <= thread < @threads) }
 
 // `shares` has each thread's tankards, and this copy is for the thread whose number is `own`.
-pub fn Common.load(lessons: AllLessons, shares: [List<Card>], own: Int) -> Common {
-  var common = Common { rival: [all(0.0); cell_count], peak: all(0.0), totals: [] }
-  rows = List
-    .filled_by(row_count, row => row)
-    .filter(row => shares[own].any(tankard => is_reached(row, tankard)))
-  common.totals.reserve(rows.size)
+pub fn Common.load(lessons: AllLessons, shares: [Share], own: Int) -> Common {
+  require 0 <= own < shares.size
+  proved require layout.plays_fit(lessons)
+  claim result.threads == shares.size
+
+  rows = rows_of(shares[own])
+  var loaded = List<Totals>(), peak = all(0.0)
+  loaded.reserve(rows.size)
   for row in rows {
     others = List
       .filled_by(shares.size, i => i)
@@ -108,11 +116,22 @@ pub fn Common.load(lessons: AllLessons, shares: [List<Card>], own: Int) -> Commo
       }
     }
 
-    common.peak = common.peak.at_least(learning.match_all(totals.regrets, edit totals.odds))
-    common.totals.push(totals)
+    peak = peak.at_least(learning.match_all(totals.regrets, edit totals.odds))
+    loaded.push(totals)
   }
 
-  common
+  Common { rival: [all(0.0); cell_count], peak, threads: shares.size, totals: loaded }
+}
+
+fn rows_of(share: Share) -> List<Row> {
+  claim result.size >= blind_rows
+
+  var rows: List<Row> = List.filled_by(blind_rows, row => row)
+  for row in blind_rows..row_count {
+    if share.any(tankard => is_reached(row, tankard)) { rows.push(row) }
+  }
+
+  rows
 }
 
 pub fn Common.store(self, edit lessons: AllLessons) {
@@ -161,6 +180,8 @@ pub inline fn Common.gather(edit self, edit gathered: Gains, gains_of: fn(Int) -
 // Adds up the threads' gains, and brings the regrets and odds of the seat that made them up to
 // date.
 pub simd fn Common.learn(edit self, learner: Seat, gathered: [Gains]) {
+  proved require gathered.size == @threads
+
   for totals in @totals {
     for thread in totals.others { gathered[thread].prefetch(totals.row) }
   }

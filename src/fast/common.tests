@@ -6,7 +6,7 @@ fn trained(iterations: Int) -> Player {
   player
 }
 
-const every_tankard: List<Card> = List.filled_by(top_card, i => i + 1)
+const every_tankard: Share = List.filled_by(top_card, i => i + 1)
 
 fn spot_of(cell: Cell) -> Spot? { spot_at(Int(cell) / width, Int(cell) % width) }
 
@@ -43,7 +43,7 @@ test "the rival's plays grow as they do in whole numbers" {
 
 test "a thread adds up the gains of all the threads that share its spots, and no others" {
   var gathered = [no_gains(); 3], lessons: AllLessons = Player.new().lessons
-  shares: List<List<Card>> = [[1, 2], [3, 4, 5], [6, 7, 8, 9, 10, 11]]
+  shares: List<Share> = [[1, 2], [3, 4, 5], [6, 7, 8, 9, 10, 11]]
   var copies = List.filled_by(3, thread => Common.load(lessons, shares, thread))
   for thread, gain in [5.0, -2.0, 100.0] {
     copies[thread].gather(edit gathered[thread], cell => {

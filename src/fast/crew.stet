@@ -1,13 +1,14 @@
 // Trains on vectors, with the tankards divided among threads, and gives exactly the player that
 // `Player.plain_train_to` does.
 import parallel
-import ../brim { Card, Move, top_card }
-import ../spots { lanes }
-import ../training { AllLessons, Count }
-import ../tree { turns }
-import ./common
+import ../brim { Card, Round, top_card }
+import ../spots { Lane, Slot, lanes, max_slots }
+import ../training { AllLessons, Count, Lessons }
+import ../tree { TurnId, turn_count, turns }
+import ./common { Share }
 import ./learning { Fading, max_plays, max_regrets }
 import ./worker { Worker }
+import ./layout
 
 // Plays the iterations in `from..to`. If any total is or becomes too large for a float to be exact,
 // it returns false and leaves the lessons as they were.
@@ -42,7 +43,7 @@ pub fn train(edit lessons: AllLessons, from: Count, to: Count, threads: Int) -> 
 // than four threads don't help until there's one for each tankard. Threads pass gains to those that
 // have the same knock, so a knock is kept together where it can be. The caller's thread starts a
 // little before the others, so it gets the share that has most to pass.
-table divide(threads: Int) -> List<List<Card>> {
+table divide(threads: Int) -> List<Share> {
   1      => [[1, 2, 3, 4, 5, 6, 7, 8, 9, 10, 11]]
   2      => [[1, 2, 3, 4, 5], [6, 7, 8, 9, 10, 11]]
   3      => [[1, 2, 3, 4], [5, 6, 7], [8, 9, 10, 11]]
@@ -57,23 +58,59 @@ pub proof fn every_tankard_has_one_share(threads: Int, tankard: Card) {
   claim divide(threads).sum(share => share.count(card => card == tankard)) == 1
 }
 
-// Workers have no room for totals of an illegal move or an impossible card, which training never
-// makes but a save can hold.
+// Workers have no room for totals of an illegal move, or an impossible card or clue, which training
+// never makes but a save can hold.
 fn fits(lessons: AllLessons) -> Bool {
-  for id, turn in turns {
-    round = turn.betting.round
-    for slot in 0..spots.slot_count(round) {
-      spot = lessons[id][slot]
-      for card in 0..lanes {
-        is_dealt = card > 0 and not (round is :turned and card == slot + 1)
-        for m in 0..3 {
-          is_used = is_dealt and turn.next[m] is not :illegal
-          if spot.regrets[card][m] > (if is_used { max_regrets } else { 0 }) { return false }
-          if spot.plays[card][m] > (if is_used { max_plays } else { 0 }) { return false }
-        }
-      }
+  claim result == every id in 0..turn_count { has_room(lessons, id) }
+  claim if result { layout.plays_fit(lessons) }
+
+  for id in 0..turn_count {
+    invariant every done in 0..id { has_room(lessons, done) }
+
+    for slot in 0..max_slots {
+      invariant every done in 0..slot { has_room_at(lessons[id][done], id, done) }
+
+      if not spot_fits(lessons[id][slot], id, slot) { return false }
     }
   }
 
   true
+}
+
+fn spot_fits(spot: Lessons, id: TurnId, slot: Slot) -> Bool {
+  claim result == has_room_at(spot, id, slot)
+
+  round = turns[id].betting.round
+  is_clue = slot < spots.slot_count(round)
+  every card in 0..lanes {
+    is_dealt = is_clue and card > 0 and not (round is :turned and card == slot + 1)
+    every m in 0..3 {
+      is_used = is_dealt and turns[id].next[m] is not :illegal
+      spot.regrets[card][m] <= (if is_used { max_regrets } else { 0 })
+        and spot.plays[card][m] <= (if is_used { max_plays } else { 0 })
+    }
+  }
+}
+
+spec fn has_room(lessons: AllLessons, id: TurnId) -> Bool {
+  every slot in 0..max_slots { has_room_at(lessons[id][slot], id, slot) }
+}
+
+// No total is over its limit, and each is 0 unless a deal can lead to that move.
+spec fn has_room_at(spot: Lessons, id: TurnId, slot: Slot) -> Bool {
+  every card in 0..lanes {
+    every m in 0..3 {
+      (regret, plays) = (spot.regrets[card][m], spot.plays[card][m])
+      can_be = can_hold(turns[id].betting.round, slot, card) and turns[id].next[m] is not :illegal
+      regret <= max_regrets and plays <= max_plays and (can_be or regret + plays == 0)
+    }
+  }
+}
+
+spec fn can_hold(round: Round, slot: Slot, card: Lane) -> Bool {
+  claim result
+    == (card > 0 and slot < spots.slot_count(round) and not (round is :turned and card == slot + 1))
+
+  card > 0
+    and any tankard in 1..=top_card { tankard != card and spots.slot_of(round, tankard) == slot }
 }

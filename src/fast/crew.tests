@@ -90,3 +90,10 @@ test "and any for a move or a card that can't be" {
   if each(true, false) { spot.regrets[card][m] = 1 << 20 } else { spot.plays[card][m] = 9 }
   expect_left_to_plain(player)
 }
+
+test "or for a clue that its round doesn't have" {
+  var player = Player.new()
+  edit spot = player.lessons[tree.opening][1]
+  if each(true, false) { spot.regrets[5][1] = 1 } else { spot.plays[5][1] = 1 }
+  expect_left_to_plain(player)
+}

@@ -1,7 +1,7 @@
 // Finds a round's turns and moves in the betting tree. A round is named by its first turn,
 // or *root*.
 import ../brim { Card, Move, Seat }
-import ../spots { Slot }
+import ../spots { ByTurn, Slot, lanes, max_slots }
 import ../tally { coin }
 import ../training { AllLessons }
 import ../tree { TurnId, turns }
@@ -69,8 +69,10 @@ pub fn stake(root: TurnId) -> F64 { F64(turns[root].betting.pot()) / 2.0 * F64(c
 // Where one lane's totals are in a Player.
 pub data Spot { root: TurnId, slot: Slot, card: Card }
 
+type SeatNumber = Int where 0 <= it < 2
+
 // By a round's root and the seat. The other turns' entries aren't used.
-const places = all_places()
+const places: ByTurn<[ByChoice<Place>; 2]> = all_places()
 
 fn all_places() -> List<[ByChoice<Place>; 2]> {
   var found = List.filled(turns.size, [[Place { turn: 0, move: :call }; choice_count]; 2])
@@ -88,14 +90,26 @@ pub fn no_regrets() -> ByChoice<Vec> { [all(learning.regret_as_float(0)); choice
 
 pub fn no_plays() -> ByChoice<Vec> { [all(learning.plays_as_float(0)); choice_count] }
 
+pub spec fn plays_fit(lessons: AllLessons) -> Bool {
+  every id in 0..turns.size {
+    every slot in 0..max_slots {
+      every card in 0..lanes {
+        every m in 0..3 { lessons[id][slot].plays[card][m] <= learning.max_plays }
+      }
+    }
+  }
+}
+
 pub fn load(
   lessons: AllLessons,
   spot: Spot,
-  seat: Int,
+  seat: SeatNumber,
   lane: Lane,
   edit regrets: ByChoice<Vec>,
   edit plays: ByChoice<Vec>,
 ) {
+  proved require plays_fit(lessons)
+
   for choice, at in places[spot.root][seat] {
     learned = lessons[at.turn][spot.slot]
     regrets[choice].lanes[lane] = learning.regret_as_float(learned.regrets[spot.card][Int(at.move)])
@@ -106,7 +120,7 @@ pub fn load(
 pub fn store(
   edit lessons: AllLessons,
   spot: Spot,
-  seat: Int,
+  seat: SeatNumber,
   lane: Lane,
   regrets: ByChoice<Vec>,
   plays: ByChoice<Vec>,

@@ -7,7 +7,7 @@
 must only panic explicitly
 
 import ../brim { Seat }
-import ../chances { certain }
+import ../chances { Weight, certain, max_weight }
 import ../training { Fade, slowest_fade }
 import ./vec { Vec, all }
 
@@ -53,7 +53,9 @@ const trace_regret = 1.0 / F64(1 << 50) / F64(1 << 50)
 
 pub fn regret_as_float(regret: Int) -> F64 { max(F64(regret), trace_regret) }
 
-pub fn regret_as_int(regret: F64) -> Int { regret.to_int() else panic("a regret is finite") }
+pub fn regret_as_int(regret: F64) -> Weight {
+  regret.to_int(0, max_weight) else panic("only regrets that are exact are stored")
+}
 
 // Fades the regrets and adds the gains to them. Each gain has `rounder` added to it.
 pub inline fn absorb(edit regrets: ByChoice<Vec>, gains: ByChoice<Vec>) {
@@ -152,8 +154,8 @@ pub fn plays_as_float(plays: Int) -> F64 {
   F64(no_plays + plays) * step
 }
 
-pub fn plays_as_int(plays: F64) -> Int {
-  (plays / step - F64(no_plays)).to_int() else panic("plays are finite")
+pub fn plays_as_int(plays: F64) -> Weight {
+  (plays / step - F64(no_plays)).to_int(0, max_plays) else panic("fading limits the plays")
 }
 
 // How plays fade in one iteration.

@@ -7,7 +7,7 @@ import ../brim { Card, Round, Seat }
 import ../spots
 import ../training { AllLessons }
 import ../tree { TurnId }
-import ./common { Cell, Common, Gains, cell_count }
+import ./common { Cell, Common, Gains, Share, cell_count }
 import ./early_round
 import ./grid { ByRank, Grid, Rank, Stakes, card_of, rank_count }
 import ./last_round { Side }
@@ -30,12 +30,13 @@ type Ending { stake: Vec, sides: [Side; 2] }
 // The worker's gains have a vector for each rank and each lane of a block. Those that add up to a
 // cell's are named by `sources`, from the cell's entry in `starts` up to the next one's.
 type Transfers { starts: [u16; cell_count + 1], sources: List<u16> }
+  claim every cell in 0..=cell_count { @starts[cell] <= @sources.size }
 
 type TankardCount = Int where 1 <= it <= brim.top_card
 
 pub type Worker {
-  tankards: List<Card>,
-  common: Common,
+  tankards: Share,
+  pub readonly common: Common,
   blind: List<Block>,
   knocked: List<Block>,
   endings: List<Ending>,
@@ -45,11 +46,18 @@ pub type Worker {
   values: Values,
   scratch: Scratch,
 }
+  claim @blind.size == @tankards.size.ceil_div(width)
+  claim @knocked.size == (route_count * @tankards.size).ceil_div(width)
+  claim @endings.size == route_count * @knocked.size
+  claim @gains.size == (@blind.size + @knocked.size) * block_size
+  claim every source in @transfers.sources { source < @gains.size }
 
 // The second round's values, by the learner's rank, the rival's, and then the lane. The first round
 // reads a vector for each route, which may run on into lanes that it doesn't use, so there's a
 // `window` of room after every start.
 type Values { numbers: List<F64>, lanes: LaneCount, tankards: TankardCount }
+  claim @numbers.size == rank_count * rank_count * @lanes + window
+
 type LaneCount = Int where 0 <= it <= window
 const window = 64
 
@@ -67,7 +75,9 @@ type GridByRoute = List<Grid> where it.size == route_count
 // A subgame, and for the second round's, the route to it.
 data Subgame { root: TurnId, tankard: Card, route: layout.Route? }
 
-fn subgames(tankards: [Card], round: Round) -> List<Subgame> {
+fn subgames(tankards: Share, round: Round) -> List<Subgame> {
+  claim result.size == tankards.size * (if round is :blind { 1 } else { route_count })
+
   if round is :blind {
     return tankards.map(tankard => Subgame { root: tree.opening, tankard, route: none })
   }
@@ -93,7 +103,11 @@ fn Subgame.last_spot(self, root: TurnId, rank: Rank) -> Spot {
 }
 
 // `shares` has each thread's tankards, and this is the thread whose number is `own`.
-pub fn Worker.load(lessons: AllLessons, shares: [List<Card>], own: Int) -> Worker {
+pub fn Worker.load(lessons: AllLessons, shares: [Share], own: Int) -> Worker {
+  require 0 <= own < shares.size
+  proved require layout.plays_fit(lessons)
+  claim result.common.threads == shares.size
+
   tankards = shares[own]
   (blind, knocked) = (subgames(tankards, :blind), subgames(tankards, :knocked))
   var peak = all(0.0)
@@ -102,8 +116,8 @@ pub fn Worker.load(lessons: AllLessons, shares: [List<Card>], own: Int) -> Worke
   Worker {
     tankards,
     common: Common.load(lessons, shares, own),
-    blind: blind.chunks(width).list().map(games => Block.new(games)),
-    knocked: knocked.chunks(width).list().map(games => Block.new(games)),
+    blind: blocks_of(blind),
+    knocked: blocks_of(knocked),
     endings,
     gains: List.filled((blind.size.round_up(width) + lanes) * rank_count, all(0.0)),
     transfers: plan_transfers(blind, knocked),
@@ -122,7 +136,15 @@ pub fn Worker.load(lessons: AllLessons, shares: [List<Card>], own: Int) -> Worke
   }
 }
 
+fn blocks_of(games: [Subgame]) -> List<Block> {
+  claim result.size == games.size.ceil_div(width)
+
+  List.filled_by(games.size.ceil_div(width), i => Block.new(games.chunk_up_to(i, width)))
+}
+
 fn Block.new(games: [Subgame]) -> Block {
+  require games.size <= width
+
   var block = Block {
     stake: all(0.0),
     cells: [[common.unused; width]; rank_count],
@@ -140,6 +162,9 @@ fn Block.new(games: [Subgame]) -> Block {
 
 // Returns the endings for each block in turn, by route.
 fn load_endings(lessons: AllLessons, games: [Subgame], edit peak: Vec) -> List<Ending> {
+  proved require layout.plays_fit(lessons)
+  claim result.size == games.size.ceil_div(width) * route_count
+
   blank = Side {
     regrets: [layout.no_regrets(); rank_count],
     odds: [Odds.zero(); rank_count],
@@ -188,6 +213,10 @@ const block_size = rank_count * width
 
 // In `gains`, the first round's blocks come before the second's.
 fn plan_transfers(blind: [Subgame], knocked: [Subgame]) -> Transfers {
+  require blind.size <= window, knocked.size <= window
+  spec gain_count = (blind.size.ceil_div(width) + knocked.size.ceil_div(width)) * block_size
+  claim every source in result.sources { source < gain_count }
+
   var pairs = List<(Cell, u16)>()
   for (first, games) in [(0, blind), (blind.size.ceil_div(width), knocked)] {
     for i, game in games {
@@ -225,6 +254,8 @@ pub fn Worker.is_exact(self) -> Bool {
 
 // Adds up what all the threads gathered in the iteration before.
 pub fn Worker.learn(edit self, learner: Seat, gathered: [Gains]) {
+  proved require gathered.size == @common.threads
+
   @common.learn(learner, gathered)
 }
 
@@ -347,6 +378,8 @@ inline fn as_constant(seat: Seat, run: fn(Seat)) {
 }
 
 simd fn transfer(plan: Transfers, gains: [Vec], edit shared: Common, edit gathered: Gains) {
+  proved require every source in plan.sources { source < gains.size }
+
   shared.gather(edit gathered, cell => {
     var sum = all(0.0)
     for at in plan.starts[cell]..plan.starts[cell + 1] { sum += gains[Int(plan.sources[Int(at)])] }
