@@ -13,6 +13,7 @@ pub type ByCard<T> = [T; lanes]
 
 // In the order of `Move.all`.
 pub type ByMove<T> = [T; 3]
+pub type MoveNumber = Int where 0 <= it < 3
 
 // The early rounds have fewer clues, and leave the rest of their slots empty.
 pub const max_slots = top_card

@@ -9,8 +9,11 @@ must only panic explicitly
 
 import ./brim { Card, Ending, Move, Seat, max_stake, top_card }
 import ./chances { Chance, Chances, certain, chance_bits }
-import ./spots { ByCard, ByClue, ByMove, ByTurn, Lane, lanes, max_slots }
-import ./tree { Next, TurnId, turn_count, turns }
+import ./definition { Deals }
+import ./spots { ByCard, ByClue, ByMove, ByTurn, Lane, MoveNumber, lanes, max_slots }
+import ./tree { Next, TurnId, branches, turn_count, turns }
+
+part proofs/tally
 
 // The chances that everyone plays by during one iteration.
 pub type Policy = ByTurn<ByClue<ByCard<Chances>>>
@@ -63,9 +66,33 @@ fn all_signs() -> ByCard<ByCard<ByCard<Sign>>> {
   all
 }
 
+// Whether a turn's entries are what this run of the deals should give.
+pub spec fn is_tallied(entries: ByMove<ByCard<Entry>>, deals: Deals, run: Run, id: TurnId) -> Bool {
+  opaque
+
+  every m in 0..3 { are_gains(entries[m], deals, run, id, m) }
+}
+
+pub spec fn are_gains(
+  entries: ByCard<Entry>,
+  deals: Deals,
+  run: Run,
+  id: TurnId,
+  m: MoveNumber,
+) -> Bool {
+  every card in 0..lanes {
+    entries[card] == deals.gains(id, m, card, run.low, run.high + 1)
+  }
+}
+
 type Walk { policy: read Policy, learner: Seat, run: Run }
 
 pub fn gather(policy: Policy, learner: Seat, run: Run) -> Tally {
+  spec deals = Deals { policy, learner, tankard: run.tankard }
+  claim result.tankard == run.tankard
+  claim every id in 0..turn_count { is_tallied(result.entries[id], deals, run, id) }
+
+  proof tree.is_in_order(tree.opening)
   var tally = Tally { tankard: run.tankard, entries: List.filled(turn_count, [[0; lanes]; 3]) }
   var reach: ByCard<Chance> = [0; lanes], values: Grid = [[0; lanes]; lanes]
   for rival in run.low..=run.high {
@@ -79,61 +106,186 @@ pub fn gather(policy: Policy, learner: Seat, run: Run) -> Tally {
 // Works out each deal's value at this turn, and tallies the turn and all that follow it. `reach` is
 // the chance that the rival plays to here with each card. Where it's 0, the row is skipped.
 simd fn Walk.visit(self, id: TurnId, reach: ByCard<Chance>, edit values: Grid, edit tally: Tally) {
+  spec deals = @deals()
+  spec end = branches[id].end
+  proved require is_reach(reach, deals, @run, id), are_blank(tally, id, end)
+  claim are_values(values, deals, @run, id)
+  claim are_tallied(tally, deals, @run, id, end) and only_differ_in(tally, old tally, id, end)
+
+  proof tree.is_in_order(id)
   turn = turns[id]
-  chances = @policy[id][spots.slot_of(turn.betting.round, @run.tankard)]
   is_learning = turn.betting.seat == @learner
 
   var after: ByMove<Grid> = [[[0; lanes]; lanes]; 3]
-  for m, move in Move.all {
-    var onward = reach
-    if not is_learning {
-      for rival in 0..lanes { onward[rival] = both(reach[rival], chances[rival].of(move)) }
-      for rival in 0..lanes { tally.entries[id][m][rival] = onward[rival] }
-    }
+  var entries: ByMove<ByCard<Entry>> = [[0; lanes]; 3]
+  for m in 0..3 {
+    invariant every k in 0..m { are_values_after(after[k], deals, @run, id, k) }
+    invariant every k in m..3 { is_zero(after[k]) }
+    invariant is_learning or every k in 0..m { are_gains(entries[k], deals, @run, id, k) }
+    invariant are_tallied(tally, deals, @run, id + 1, tree.end_of_moves(id, m))
+    invariant only_differ_in(tally, old tally, id + 1, tree.end_of_moves(id, m))
 
-    match turn.next[m] {
-      :turn(later) => if onward.any(chance => chance > 0) {
-        @visit(later, onward, edit after[m], edit tally)
-      }
-      :ends(ending) => @settle(ending, edit after[m])
-      :illegal => {}
+    onward = if is_learning { reach } else { @follow_rival(id, m, reach, edit entries[m]) }
+    prove is_reach_after(onward, deals, @run, id, m)
+    @visit_move(id, m, onward, edit after[m], edit tally)
+  }
+
+  @blend_all(id, reach, after, edit values)
+  if is_learning {
+    for m in 0..3 {
+      invariant every k in 0..m { are_gains(entries[k], deals, @run, id, k) }
+
+      entries[m] = @regrets(id, m, after[m], values, reach)
     }
   }
 
-  if not is_learning {
-    for rival in @run.low..=@run.high {
-      if reach[rival] == 0 { continue }
-      for own in 0..lanes {
-        values[rival][own] = blend(chances[rival], after, rival, own)
+  prove is_tallied(entries, deals, @run, id)
+  tally.entries[id] = entries
+}
+
+// Does the same for whatever comes after one move.
+simd fn Walk.visit_move(
+  self,
+  id: TurnId,
+  m: MoveNumber,
+  reach: ByCard<Chance>,
+  edit values: Grid,
+  edit tally: Tally,
+) {
+  spec deals = @deals()
+  spec start = tree.end_of_moves(id, m)
+  spec end = tree.end_of_moves(id, m + 1)
+  proved require is_reach_after(reach, deals, @run, id, m), are_blank(tally, start, end)
+  proved require is_zero(values)
+  claim are_values_after(values, deals, @run, id, m)
+  claim are_tallied(tally, deals, @run, start, end) and only_differ_in(tally, old tally, start, end)
+
+  prove tree.is_linked(id, m) by { tree.is_in_order(id) }
+  match turns[id].next[m] {
+    :turn(later) => if reach.any(chance => chance > 0) {
+      @visit(later, reach, edit values, edit tally)
+    } else {
+      prove is_unreached(deals, @run, later)
+      prove every t in 0..turn_count {
+        if start <= t < end { is_tallied(tally.entries[t], deals, @run, t) }
+      } by {
+        can_skip(tally.entries[t], deals, @run, later, t)
       }
     }
+    :ends(ending) => @settle(ending, edit values)
+    :illegal => {}
+  }
+}
 
-    return
+inline fn Walk.chances(self, id: TurnId) -> read ByCard<Chances> {
+  @policy[id][spots.slot_of(turns[id].betting.round, @run.tankard)]
+}
+
+// Returns the chance that the rival plays to its turn and makes this move, and sets `plays` to it.
+inline fn Walk.follow_rival(
+  self,
+  id: TurnId,
+  m: MoveNumber,
+  reach: ByCard<Chance>,
+  edit plays: ByCard<Entry>,
+) -> ByCard<Chance> {
+  spec deals = @deals()
+  proved require is_reach(reach, deals, @run, id), turns[id].betting.seat != @learner
+  claim is_reach_after(result, deals, @run, id, m) and are_gains(plays, deals, @run, id, m)
+
+  chances = @chances(id)
+  var onward = reach
+  for rival in 0..lanes {
+    invariant every done in 0..rival {
+      onward[done] == both(reach[done], chances[done].of(Move.all[m]))
+    }
+
+    onward[rival] = both(reach[rival], chances[rival].of(Move.all[m]))
   }
 
-  for rival in @run.low..=@run.high {
+  prove is_reach_after(onward, deals, @run, id, m)
+  for rival in 0..lanes { plays[rival] = onward[rival] }
+  prove every card in 0..lanes {
+    plays[card] == deals.gains(id, m, card, @run.low, @run.high + 1)
+  } by {
+    plays_have_one_row(deals, id, m, card, @run.low, @run.high + 1)
+  }
+
+  onward
+}
+
+// Sets each deal's value at this turn, from its values after each move.
+inline fn Walk.blend_all(
+  self,
+  id: TurnId,
+  reach: ByCard<Chance>,
+  after: ByMove<Grid>,
+  edit values: Grid,
+) {
+  spec deals = @deals()
+  proved require is_reach(reach, deals, @run, id)
+  proved require every m in 0..3 { are_values_after(after[m], deals, @run, id, m) }
+  claim are_values(values, deals, @run, id)
+
+  chances = @chances(id)
+  for rival in @run.low..@run.high + 1 {
+    invariant every done in @run.low..rival {
+      reach[done] == 0 or is_row(values[done], deals, id, done)
+    }
+
     if reach[rival] == 0 { continue }
     var row: ByCard<Value> = [0; lanes]
-    for own in 0..lanes { row[own] = blend(chances[own], after, rival, own) }
-    values[rival] = row
-  }
+    if turns[id].betting.seat == @learner {
+      for own in 0..lanes {
+        invariant every done in 0..own { row[done] == deals.value(id, done, rival) }
 
-  for m in 0..3 {
-    if turn.next[m] is not :illegal {
-      tally.entries[id][m] = regrets(@run, after[m], values, reach)
+        proof blends_to_value(chances[own], after, deals, @run, id, own, rival)
+        row[own] = blend(chances[own], after, rival, own)
+      }
+    } else {
+      for own in 0..lanes {
+        invariant every done in 0..own { row[done] == deals.value(id, done, rival) }
+
+        proof blends_to_value(chances[rival], after, deals, @run, id, own, rival)
+        row[own] = blend(chances[rival], after, rival, own)
+      }
     }
+
+    values[rival] = row
   }
 }
 
 // Returns how much better one move would have done than the policy, for each of the learner's
 // cards.
-inline fn regrets(run: Run, after: Grid, values: Grid, reach: ByCard<Chance>) -> ByCard<Entry> {
+inline fn Walk.regrets(
+  self,
+  id: TurnId,
+  m: MoveNumber,
+  after: Grid,
+  values: Grid,
+  reach: ByCard<Chance>,
+) -> ByCard<Entry> {
+  spec deals = @deals()
+  proved require is_reach(reach, deals, @run, id), turns[id].betting.seat == @learner
+  proved require are_values_after(after, deals, @run, id, m), are_values(values, deals, @run, id)
+  claim are_gains(result, deals, @run, id, m)
+
   var sums: ByCard<Entry> = [0; lanes]
-  for rival in run.low..run.high + 1 {
+  is_illegal = turns[id].next[m] is :illegal
+  for rival in @run.low..@run.high + 1 {
     // Each row adds at most one deal's regret, which is why the sums fit in 32 bits.
     invariant every own in 0..lanes { sums[own].abs() <= (rival - 1) * max_regret }
+    invariant every own in 0..lanes { sums[own] == deals.gains(id, m, own, @run.low, rival) }
 
-    if reach[rival] == 0 { continue }
+    if reach[rival] == 0 or is_illegal {
+      prove every own in 0..lanes { deals.gain(id, m, own, rival) == 0 }
+      continue
+    }
+
+    prove every own in 0..lanes {
+      scale(after[rival][own] - values[rival][own], reach[rival]) == deals.gain(id, m, own, rival)
+    }
+
     for own in 0..lanes {
       sums[own] += scale(after[rival][own] - values[rival][own], reach[rival])
     }
@@ -143,18 +295,39 @@ inline fn regrets(run: Run, after: Grid, values: Grid, reach: ByCard<Chance>) ->
 }
 
 inline fn Walk.settle(self, ending: Ending, edit values: Grid) {
-  for rival in @run.low..=@run.high {
-    row = signs[@run.tankard][rival]
-    match ending {
+  spec deals = @deals()
+  claim every rival in @run.low..=@run.high { are_payoffs(values[rival], deals, ending, rival) }
+
+  for rival in @run.low..@run.high + 1 {
+    invariant every done in @run.low..rival { are_payoffs(values[done], deals, ending, done) }
+
+    values[rival] = @payoffs(ending, rival)
+  }
+}
+
+inline fn Walk.payoffs(self, ending: Ending, rival: Card) -> ByCard<Value> {
+  spec deals = @deals()
+  claim are_payoffs(result, deals, ending, rival)
+
+  row = signs[@run.tankard][rival]
+  var payoffs: ByCard<Value> = [0; lanes]
+  for own in 0..lanes {
+    invariant every done in 0..own { payoffs[done] == deals.payoff(ending, done, rival) }
+
+    proof sign_is_right(@run.tankard, rival, own)
+    payoffs[own] = match ending {
       :folded(quitter, stake) => {
-        won = i32(if quitter == @learner { -stake } else { stake }) * coin
-        for own in 0..lanes {
-          values[rival][own] = if row[own] == 0 { 0 } else { won }
+        if row[own] == 0 {
+          0
+        } else {
+          i32(if quitter == @learner { -stake } else { stake }) * coin
         }
       }
-      :showdown(stake) => for own in 0..lanes { values[rival][own] = row[own] * i32(stake) * coin }
+      :showdown(stake) => row[own] * i32(stake) * coin
     }
   }
+
+  payoffs
 }
 
 // Returns the chance that two things both happen. It rounds up, so that it's only 0 if one of them
