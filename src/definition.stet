@@ -1,10 +1,147 @@
 // What training should give, one deal at a time. It has no threads and skips nothing. Only proofs
 // use it.
 import ./brim { Card, Deal, Ending, Move, Seat, top_card }
-import ./chances { certain }
-import ./spots { Lane, MoveNumber }
+import ./chances { Chances, Weight, certain, max_weight }
+import ./shares { row_count }
+import ./spots { ByCard, ByClue, Lane, MoveNumber, Slot, lanes, max_slots }
 import ./tally { Policy, coin }
+import ./training { AllLessons, Count, Fade, Lessons, Player, slowest_fade }
 import ./tree { TurnId, turn_count, turns }
+
+// The player once it has had `target` iterations in all.
+pub spec fn trained(player: Player, target: Count) -> Player {
+  decreases target
+  claim result.iterations == max(target, player.iterations)
+
+  if target <= player.iterations { return player }
+  Player { iterations: target, lessons: iterated(trained(player, target - 1).lessons, target - 1) }
+}
+
+// Stopping on the way changes nothing.
+pub proof fn can_resume(player: Player, stop: Count, target: Count) {
+  require stop <= target
+  decreases target
+  claim trained(trained(player, stop), target) == trained(player, target)
+
+  if target > stop { can_resume(player, stop, target - 1) }
+}
+
+// One more iteration, for a player that has had `done`.
+pub spec fn iterated(lessons: AllLessons, done: Count) -> AllLessons {
+  opaque
+
+  require done < Int.max_value()
+  claim every id in 0..turn_count {
+    result[id] == Iteration.of(lessons, done).turn_after(lessons[id], id)
+  }
+
+  range_list(0, turn_count).map(id => Iteration.of(lessons, done).turn_after(lessons[id], id))
+}
+
+pub spec fn policy_of(lessons: AllLessons) -> Policy {
+  opaque
+
+  claim every id in 0..turn_count { result[id] == turn_policy(lessons[id], id) }
+
+  range_list(0, turn_count).map(id => turn_policy(lessons[id], id))
+}
+
+pub spec fn turn_policy(lessons: ByClue<Lessons>, id: TurnId) -> ByClue<ByCard<Chances>> {
+  by_clue(slot => spot_policy(lessons[slot], id, slot))
+}
+
+// Each move is played in proportion to its regret. Where nobody can be, it just calls.
+pub spec fn spot_policy(spot: Lessons, id: TurnId, slot: Slot) -> ByCard<Chances> {
+  if is_spot(id, slot) { matched(spot.regrets, id) } else { [tally.only_call; lanes] }
+}
+
+pub spec fn matched(regrets: ByCard<[Weight; 3]>, id: TurnId) -> ByCard<Chances> {
+  by_card(card => {
+    if card == 0 {
+      tally.only_call
+    } else {
+      chances.in_proportion(regrets[card], turns[id].betting)
+    }
+  })
+}
+
+pub spec fn is_spot(id: TurnId, slot: Slot) -> Bool {
+  slot < spots.slot_count(turns[id].betting.round)
+}
+
+// `policy` is frozen for the whole iteration, and `fade` is how fast the plays fade.
+pub spec data Iteration { policy: Policy, learner: Seat, fade: Fade }
+
+pub spec fn Iteration.of(lessons: AllLessons, done: Count) -> Iteration {
+  require done < Int.max_value()
+
+  Iteration {
+    policy: policy_of(lessons),
+    learner: training.learner_in(done),
+    fade: training.play_fade(done + 1),
+  }
+}
+
+pub spec fn Iteration.turn_after(self, lessons: ByClue<Lessons>, id: TurnId) -> ByClue<Lessons> {
+  by_clue(slot => @spot_after(lessons[slot], id, slot))
+}
+
+// The learner's regrets grow, and so do the rival's plays.
+pub spec fn Iteration.spot_after(self, spot: Lessons, id: TurnId, slot: Slot) -> Lessons {
+  if not is_spot(id, slot) { return spot }
+  if turns[id].betting.seat == @learner {
+    Lessons { ..spot, regrets: @grown(spot.regrets, id, slot, slowest_fade) }
+  } else {
+    Lessons { ..spot, plays: @grown(spot.plays, id, slot, @fade) }
+  }
+}
+
+pub spec fn Iteration.grown(
+  self,
+  totals: ByCard<[Weight; 3]>,
+  id: TurnId,
+  slot: Slot,
+  fade: Fade,
+) -> ByCard<[Weight; 3]> {
+  by_card(card => [
+    grown_total(
+      totals[card][0],
+      fade,
+      gain_of_rows(@policy, @learner, Total { id, slot, m: 0, card }, row_count),
+    ),
+    grown_total(
+      totals[card][1],
+      fade,
+      gain_of_rows(@policy, @learner, Total { id, slot, m: 1, card }, row_count),
+    ),
+    grown_total(
+      totals[card][2],
+      fade,
+      gain_of_rows(@policy, @learner, Total { id, slot, m: 2, card }, row_count),
+    ),
+  ])
+}
+
+// Training has no upper limit here, and is proved to give the same, so that one is never needed.
+pub spec fn grown_total(total: Weight, fade: Fade, gain: Int) -> Weight {
+  min(max(total - (total >> fade) + gain, 0), max_weight)
+}
+
+// Names one of a player's regrets or plays.
+pub data Total { id: TurnId, slot: Slot, m: MoveNumber, card: Lane }
+
+// What the first `count` rows of deals add to a total. Rows go by tankard and then the rival's
+// card.
+pub spec fn gain_of_rows(policy: Policy, learner: Seat, total: Total, count: Int) -> Int {
+  require 0 <= count <= row_count
+  decreases count
+
+  if count == 0 { return 0 }
+  (tankard, rival) = ((count - 1) / top_card + 1, (count - 1) % top_card + 1)
+  before = gain_of_rows(policy, learner, total, count - 1)
+  if spots.slot_of(turns[total.id].betting.round, tankard) != total.slot { return before }
+  before + Deals { policy, learner, tankard }.gain(total.id, total.m, total.card, rival)
+}
 
 // The deals that have one tankard, in one iteration.
 pub spec data Deals { policy: Policy, learner: Seat, tankard: Card }
@@ -84,4 +221,24 @@ pub spec fn Deals.gains(self, id: TurnId, m: MoveNumber, card: Lane, low: Card, 
 
   if end <= low { return 0 }
   @gains(id, m, card, low, end - 1) + @gain(id, m, card, end - 1)
+}
+
+spec fn by_card<T: Exact + Copy>(item: fn(Lane) -> T) -> ByCard<T> {
+  opaque
+
+  claim every card in 0..lanes { identical(result[card], item(card)) }
+
+  var items = [item(0); lanes]
+  for card in 0..lanes { items[card] = item(card) }
+  items
+}
+
+spec fn by_clue<T: Exact + Copy>(item: fn(Slot) -> T) -> ByClue<T> {
+  opaque
+
+  claim every slot in 0..max_slots { identical(result[slot], item(slot)) }
+
+  var items = [item(0); max_slots]
+  for slot in 0..max_slots { items[slot] = item(slot) }
+  items
 }

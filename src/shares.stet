@@ -27,7 +27,7 @@ pub fn run_of(share: Int, count: ShareCount, tankard: Card) -> Run? {
   if low <= high { Run { tankard, low, high } } else { none }
 }
 
-fn first_row(share: Int, count: ShareCount) -> Int {
+pub fn first_row(share: Int, count: ShareCount) -> Int {
   require 0 <= share <= count
 
   share * row_count / count

@@ -10,7 +10,7 @@ must only panic explicitly
 import ./brim { Card, Ending, Move, Seat, max_stake, top_card }
 import ./chances { Chance, Chances, certain, chance_bits }
 import ./definition { Deals }
-import ./spots { ByCard, ByClue, ByMove, ByTurn, Lane, MoveNumber, lanes, max_slots }
+import ./spots { ByCard, ByClue, ByMove, ByTurn, Lane, MoveNumber, lanes }
 import ./tree { Next, TurnId, branches, turn_count, turns }
 
 part proofs/tally
@@ -18,10 +18,8 @@ part proofs/tally
 // The chances that everyone plays by during one iteration.
 pub type Policy = ByTurn<ByClue<ByCard<Chances>>>
 
-// Calling is legal at every turn, so this is a valid policy to start filling in.
-pub fn always_call() -> Policy {
-  List.filled(turn_count, [[Chances { fold: 0, call: certain, raise: 0 }; lanes]; max_slots])
-}
+// Calling is legal at every turn, so this fills the parts of a policy that nobody can be at.
+pub const only_call = Chances { fold: 0, call: certain, raise: 0 }
 
 // One coin in fixed point. It's as large as it can be while an Entry fits in 32 bits.
 pub const coin = 1 << 22

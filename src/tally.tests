@@ -6,7 +6,7 @@ import ./chances
 fn wild_policy(seed: u16) -> Policy {
   var rng = random.new(seed)
   weights: [Int] = [0, 1, 5, 30_000, 60_000]
-  var policy = always_call()
+  var policy: Policy = List.filled(turn_count, [[only_call; lanes]; spots.max_slots])
   for id, turn in turns {
     for edit by_card in policy[id] {
       for edit odds in by_card {

@@ -3,13 +3,16 @@ must only panic explicitly
 
 import bytes { Bytes }
 import parallel
-import ./brim { Seat, top_card }
+import ./brim { Card, Seat, top_card }
 import ./chances { Chances, Weight, max_weight }
+import ./definition { Deals, Iteration, Total, gain_of_rows }
 import ./fast/crew
 import ./shares { ShareCount, row_count }
 import ./spots { ByCard, ByClue, ByMove, ByTurn, Slot, lanes, max_slots }
-import ./tally { Policy, Tally, max_entry }
-import ./tree { Turn, TurnId, turn_count, turns }
+import ./tally { Policy, Run, Tally, max_entry }
+import ./tree { TurnId, turn_count, turns }
+
+part proofs/training
 
 pub type Count = Int where it >= 0
 
@@ -32,6 +35,7 @@ pub fn Player.new() -> Player {
 pub fn Player.train_to(edit self, target: Count, threads: Int) {
   require target >= @iterations, threads >= 1
   claim @iterations == target
+  claim crew.train returned true or self == definition.trained(old self, target)
 
   if target > @iterations and crew.train(edit @lessons, @iterations, target, threads) {
     @iterations = target
@@ -49,21 +53,64 @@ pub fn learner_in(iteration: Count) -> Seat {
 pub fn Player.plain_train_to(edit self, target: Count, threads: Int) {
   require target >= @iterations, threads >= 1
   claim @iterations == target
+  claim self == definition.trained(old self, target)
 
   share_count = shares.share_count(threads)
-  var policy: Policy = tally.always_call()
-  for id, turn in turns {
-    for slot in 0..spots.slot_count(turn.betting.round) {
-      match_regrets(@lessons[id][slot], turn, edit policy[id][slot])
-    }
-  }
-
+  var policy: Policy = policy_from(@lessons)
   while @iterations < target {
+    invariant old @iterations <= @iterations <= target
+    invariant self == definition.trained(old self, @iterations)
+    invariant policy == definition.policy_of(@lessons)
+
+    spec before = self
     learner = learner_in(@iterations)
     tallies = gather_all(policy, learner, share_count)
     @iterations += 1
     @learn(tallies, learner, share_count, edit policy)
+    prove @lessons == definition.iterated(before.lessons, before.iterations)
   }
+}
+
+// Stopping anywhere and going on gives the player that training straight through does, whatever the
+// number of threads in each of the three.
+pub fn plain_training_repeats(
+  start: Player,
+  stop: Count,
+  target: Count,
+  threads: [Int; 3],
+) -> Bool {
+  require start.iterations <= stop <= target, threads.all(count => count >= 1)
+  claim result
+
+  var straight = copy start, resumed = copy start
+  straight.plain_train_to(target, threads[0])
+  resumed.plain_train_to(stop, threads[1])
+  resumed.plain_train_to(target, threads[2])
+  proof definition.can_resume(start, stop, target)
+  resumed == straight
+}
+
+fn policy_from(lessons: AllLessons) -> Policy {
+  claim result == definition.policy_of(lessons)
+
+  List.filled_by(turn_count, id => policy_at(lessons[id], id))
+}
+
+fn policy_at(lessons: ByClue<Lessons>, id: TurnId) -> ByClue<ByCard<Chances>> {
+  claim result == definition.turn_policy(lessons, id)
+
+  var policy = [[tally.only_call; lanes]; max_slots]
+  for slot in 0..spots.slot_count(turns[id].betting.round) {
+    invariant every done in 0..slot {
+      policy[done] == definition.spot_policy(lessons[done], id, done)
+    }
+
+    invariant every left in slot..max_slots { policy[left] == [tally.only_call; lanes] }
+
+    policy[slot] = match_regrets(lessons[slot], id)
+  }
+
+  policy
 }
 
 const max_tallies = row_count * top_card
@@ -72,19 +119,59 @@ type Tallies = List<Tally> where it.size <= max_tallies
 
 // Each thread plays its share of the deals, and keeps tallies of its own.
 fn gather_all(policy: Policy, learner: Seat, count: ShareCount) -> Tallies {
-  gathered = parallel.filled_by(count, share => {
-    var own: OwnTallies = []
-    for tankard in 1..=top_card {
-      run = shares.run_of(share, count, tankard) else continue
-      own.push(tally.gather(policy, learner, run))
-    }
+  claim add_up_to_rows(result, policy, learner, 0, row_count)
 
-    own
-  })
-
+  gathered = parallel.filled_by(count, share => gather_share(policy, learner, share, count))
   var all = List<Tally>()
-  for own in take gathered { all.append(own) }
+  for share, own in take gathered {
+    invariant all.size <= share * top_card
+    invariant add_up_to_rows(all, policy, learner, 0, shares.first_row(share, count))
+
+    proof rows_join(
+      all,
+      own,
+      policy,
+      learner,
+      0,
+      shares.first_row(share, count),
+      shares.first_row(share + 1, count),
+    )
+    all.append(own)
+  }
+
   all
+}
+
+fn gather_share(policy: Policy, learner: Seat, share: Int, count: ShareCount) -> OwnTallies {
+  require 0 <= share < count
+  spec start = shares.first_row(share, count)
+  spec end = shares.first_row(share + 1, count)
+  claim add_up_to_rows(result, policy, learner, start, end)
+
+  prove 0 <= start <= end <= row_count
+  var own: OwnTallies = []
+  for tankard in 1..top_card + 1 {
+    invariant own.size < tankard
+    invariant add_up_to_rows(own, policy, learner, start, min(max(row_of(tankard, 1), start), end))
+
+    run = shares.run_of(share, count, tankard) else continue
+    one = tally.gather(policy, learner, run)
+    prove row_of(tankard, run.low) == min(max(row_of(tankard, 1), start), end)
+    prove row_of(tankard, run.high + 1) == min(max(row_of(tankard + 1, 1), start), end)
+    proof tally_is_rows(one, policy, learner, run)
+    proof rows_join(
+      own,
+      [one],
+      policy,
+      learner,
+      start,
+      row_of(tankard, run.low),
+      row_of(tankard, run.high + 1),
+    )
+    own.push(one)
+  }
+
+  own
 }
 
 // Adds the tallies to the lessons, and brings the learner's policy up to date. Here the threads
@@ -96,15 +183,52 @@ fn Player.learn(
   count: ShareCount,
   edit policy: Policy,
 ) {
+  proved require policy == definition.policy_of(@lessons)
+  proved require add_up_to_rows(tallies, policy, learner, 0, row_count)
+  claim @iterations == old @iterations and policy == definition.policy_of(@lessons)
+  claim every id in 0..turn_count {
+    @lessons[id]
+      == Iteration { policy: old policy, learner, fade: play_fade(@iterations) }.turn_after(
+        (old @lessons)[id],
+        id,
+      )
+  }
+
   fade = play_fade(@iterations)
+  now: ProofOnly<Iteration> = proof_only(Iteration { policy, learner, fade })
+  spec before = @lessons
   size = turn_count.ceil_div(count)
   edit lessons = @lessons[..]
   edit chances = policy[..]
   parallel.each_index(turn_count.ceil_div(size), part => {
+    invariant lessons.size == turn_count and chances.size == turn_count
+    invariant every id in 0..turn_count {
+      lessons[id] == (if id < part * size { now.turn_after(before[id], id) } else { before[id] })
+    }
+
+    invariant every id in 0..turn_count { chances[id] == definition.turn_policy(lessons[id], id) }
+
     edit own_lessons = lessons.chunk_up_to(part, size)
     edit own_chances = chances.chunk_up_to(part, size)
     for i in 0..own_lessons.size {
-      learn_turn(part * size + i, tallies, learner, fade, edit own_lessons[i], edit own_chances[i])
+      invariant every j in 0..own_lessons.size {
+        id = part * size + j
+        own_lessons[j] == (if j < i { now.turn_after(before[id], id) } else { before[id] })
+      }
+
+      invariant every j in 0..own_lessons.size {
+        own_chances[j] == definition.turn_policy(own_lessons[j], part * size + j)
+      }
+
+      learn_turn(
+        part * size + i,
+        tallies,
+        learner,
+        fade,
+        edit own_lessons[i],
+        edit own_chances[i],
+        now,
+      )
     }
   })
 }
@@ -116,16 +240,40 @@ simd fn learn_turn(
   fade: Fade,
   edit lessons: ByClue<Lessons>,
   edit chances: ByClue<ByCard<Chances>>,
+  now: ProofOnly<Iteration>,
 ) {
+  proved require now.learner == learner, now.fade == fade
+  proved require add_up_to_rows(tallies, now.policy, learner, 0, row_count)
+  proved require chances == definition.turn_policy(lessons, id)
+  claim lessons == now.turn_after(old lessons, id)
+  claim chances == definition.turn_policy(lessons, id)
+
   turn = turns[id]
   for slot in 0..spots.slot_count(turn.betting.round) {
+    invariant every done in 0..slot {
+      lessons[done] == now.spot_after((old lessons)[done], id, done)
+    }
+
+    invariant every left in slot..max_slots { lessons[left] == (old lessons)[left] }
+    invariant every each in 0..max_slots {
+      chances[each] == definition.spot_policy(lessons[each], id, each)
+    }
+
     gains = add_up(tallies, id, slot)
+    prove every m in 0..3 {
+      every card in 0..lanes {
+        gains[m][card] == gain_of_rows(now.policy, learner, Total { id, slot, m, card }, row_count)
+      }
+    }
+
     edit spot = lessons[slot]
     if turn.betting.seat == learner {
       absorb(edit spot.regrets, gains, slowest_fade)
-      match_regrets(spot, turn, edit chances[slot])
+      prove spot.regrets == now.grown((old lessons)[slot].regrets, id, slot, slowest_fade)
+      chances[slot] = match_regrets(spot, id)
     } else {
       absorb(edit spot.plays, gains, fade)
+      prove spot.plays == now.grown((old lessons)[slot].plays, id, slot, fade)
     }
   }
 }
@@ -135,11 +283,27 @@ type Gain = Int where -max_gain <= it <= max_gain
 
 // Adds up all the threads' entries for one spot. Nothing is rounded or cut off until that's done.
 inline fn add_up(tallies: Tallies, id: TurnId, slot: Slot) -> ByMove<ByCard<Gain>> {
+  claim every m in 0..3 {
+    every card in 0..lanes {
+      result[m][card] == sum_for(tallies, Total { id, slot, m, card })
+    }
+  }
+
   round = turns[id].betting.round
   var gains: ByMove<ByCard<Gain>> = [[0; lanes]; 3]
   for done, one in tallies {
     invariant every m in 0..3 {
       every card in 0..lanes { gains[m][card].abs() <= done * max_entry }
+    }
+
+    invariant every m in 0..3 {
+      every card in 0..lanes {
+        gains[m][card] == sum_for(tallies[..done], Total { id, slot, m, card })
+      }
+    }
+
+    prove every total: Total {
+      sum_for(tallies[..done + 1], total) == sum_for(tallies[..done], total) + entry_for(one, total)
     }
 
     if spots.slot_of(round, one.tankard) != slot { continue }
@@ -163,6 +327,12 @@ pub fn play_fade(iterations: Count) -> Fade {
 
 // A regret that would be negative is forgotten, which is the "plus" of CFR+.
 inline fn absorb(edit totals: ByCard<ByMove<Weight>>, gains: ByMove<ByCard<Gain>>, fade: Fade) {
+  claim every card in 0..lanes {
+    every m in 0..3 {
+      totals[card][m] == definition.grown_total((old totals)[card][m], fade, gains[m][card])
+    }
+  }
+
   for card in 0..lanes {
     for m in 0..3 {
       total = totals[card][m]
@@ -172,8 +342,13 @@ inline fn absorb(edit totals: ByCard<ByMove<Weight>>, gains: ByMove<ByCard<Gain>
 }
 
 // Plays each move in proportion to the regret for not having played it.
-inline fn match_regrets(lessons: Lessons, turn: Turn, edit by_card: ByCard<Chances>) {
-  for card in 1..=top_card {
-    by_card[card] = chances.in_proportion(lessons.regrets[card], turn.betting)
+inline fn match_regrets(lessons: Lessons, id: TurnId) -> ByCard<Chances> {
+  claim result == definition.matched(lessons.regrets, id)
+
+  var by_card = [tally.only_call; lanes]
+  for card in 1..lanes {
+    by_card[card] = chances.in_proportion(lessons.regrets[card], turns[id].betting)
   }
+
+  by_card
 }

@@ -14,6 +14,7 @@ import ./layout
 // it returns false and leaves the lessons as they were.
 pub fn train(edit lessons: AllLessons, from: Count, to: Count, threads: Int) -> Bool {
   require from < to, threads >= 1
+  claim result or lessons == old lessons
 
   if not fits(lessons) { return false }
   shares = divide(threads)
