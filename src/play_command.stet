@@ -2,11 +2,13 @@
 import io
 import random { Rng }
 import ./brim { Betting, Card, Clue, Deal, Ending, Move, Seat, top_card }
-import ./chances { certain }
+import ./chances { Roll, certain }
 import ./strategy { Sight }
 import ./talk { Voice }
 import ./training { Player }
-import ./tree { turns }
+import ./tree { Next, TurnId, turns }
+
+part proofs/play_command
 
 // The cardsharp in person. It's never given a Deal, only a Sight.
 type Sharp { player: read Player, dice: Rng, voice: Voice }
@@ -47,12 +49,43 @@ fn shuffle(edit deck: Rng) -> Deal {
 
 // Returns the coins that you win, or none if you leave before the hand is over.
 fn play_hand(edit sharp: Sharp, deal: Deal, you: Seat, edit input: io.Reader) -> Int? {
+  // The cardsharp is only asked at its own turn, and is only shown what it may see there.
+  claim before Sharp.act(_, sight) {
+    is_at(:turn(sight.turn))
+      and turns[sight.turn].betting.seat != you
+      and sight == Sight.of(deal, sight.turn)
+  }
+
+  // The move that's made for it is the one that it chose at that turn.
+  claim before make_move(turn, move) {
+    is_at(:turn(turn))
+      and (turns[turn].betting.seat == you
+        or last Sharp.act(_, sight) returned chosen and sight.turn == turn and chosen == move)
+  }
+
+  claim before settle(ending, dealt, seat, _) {
+    is_at(:ends(ending)) and dealt == deal and seat == you
+  }
+
+  // All else that's printed is made from your own card, the betting and the round's clue.
+  claim before announce_hand(pour) { pour == deal.card(you) }
+  claim before ask(_, pour, _) { pour == deal.card(you) }
+  claim before announce(clue) {
+    any turn in 0..turns.size {
+      is_at(:turn(turn)) and clue == turns[turn].betting.round.clue(deal.tankard)
+    }
+  }
+
+  claim never uses Stdout except [announce_hand, announce, ask, Sharp.act, settle]
+
   var turn = tree.opening, announced = Clue.hidden
-  Console.print("You each ante {coins(brim.ante)}. Your pour is {deal.card(you)}.")
+  announce_hand(deal.card(you))
   loop {
+    invariant is_at(:turn(turn))
+
     betting = turns[turn].betting
     clue = betting.round.clue(deal.tankard)
-    if clue != announced { Console.print(announcement(clue)) }
+    if clue != announced { announce(clue) }
     announced = clue
 
     move = if betting.seat == you {
@@ -61,13 +94,36 @@ fn play_hand(edit sharp: Sharp, deal: Deal, you: Seat, edit input: io.Reader) ->
       sharp.act(Sight.of(deal, turn))
     }
 
-    match turns[turn].next[Int(move)] {
+    match make_move(turn, move) {
       :turn(later) => turn = later
       :ends(ending) => return settle(ending, deal, you, edit sharp.voice)
-      :illegal => panic("both players only pick legal moves")
+      :illegal => never
     }
   }
 }
+
+fn make_move(turn: TurnId, move: Move) -> Next {
+  proved require turns[turn].betting.allows(move)
+  claim result is not :illegal
+
+  proof tree.follows_the_rules(turn, move)
+  turns[turn].next[Int(move)]
+}
+
+// Whether the moves that have been made in this hand lead here.
+spec fn is_at(place: Next) -> Bool {
+  if make_move called {
+    last make_move returned next and next == place
+  } else {
+    place == :turn(tree.opening)
+  }
+}
+
+fn announce_hand(pour: Card) {
+  Console.print("You each ante {coins(brim.ante)}. Your pour is {pour}.")
+}
+
+fn announce(clue: Clue) { Console.print(announcement(clue)) }
 
 table announcement(clue: Clue) -> Text {
   :hidden           => "The tankard lies face down."
@@ -78,11 +134,18 @@ table announcement(clue: Clue) -> Text {
 }
 
 fn Sharp.act(edit self, sight: Sight) -> Move {
+  claim result == strategy.choose(@player, sight, next_roll(old @dice))
+  claim announce_move(move: result) called and announce_move.calls.size == 1
+
   betting = turns[sight.turn].betting
   move = strategy.choose(@player, sight, @dice.below(certain))
-  Console.print("The cardsharp {betting.word(move)}s{amount(betting, move)}.")
+  announce_move(betting, move)
   if @voice.on_move(betting, sight.clue, move) is some(line) { say(line) }
   move
+}
+
+fn announce_move(betting: Betting, move: Move) {
+  Console.print("The cardsharp {betting.word(move)}s{amount(betting, move)}.")
 }
 
 fn say(line: Str) { Console.print("    \"{line}\"") }
@@ -91,6 +154,8 @@ type Reply = move(Move) | rules | quit | unclear
 
 // Returns none if the person leaves, or the input ends.
 fn ask(betting: Betting, pour: Card, edit input: io.Reader) -> Move? {
+  claim if succeeds and result is some(move) { betting.allows(move) }
+
   offers = legal_moves(betting).map(move => "{betting.word(move)}{amount(betting, move)}")
   loop {
     io.write_stdout("[pour {pour}, pot {betting.pot()}] {offers.join(", ")}? ")

@@ -42,6 +42,18 @@ test "the cardsharp acts and talks the same whatever you hold" (deal: Deal, you:
   }
 }
 
+test "and whatever the tankard is, until that's announced" (deal: Deal, you: Seat, seed: u8) {
+  replies = each("b\nc\n", "c\nc\nf\n").repeat(9)
+  expected = conduct(veteran, deal, you, seed, replies)
+  for tankard in 1..=top_card {
+    if tankard == deal.first or tankard == deal.second { continue }
+    sounds_alike = (tankard <= 4) == (deal.tankard <= 4) and (tankard >= 8) == (deal.tankard >= 8)
+    until = if sounds_alike { "It holds" } else { "knocks on the tankard" }
+    printed = conduct(veteran, Deal { ..deal, tankard }, you, seed, replies)
+    expect printed.cut_text(until).0 == expected.cut_text(until).0
+  }
+}
+
 // An untrained player moves the same way with any card, so any difference would be a tell.
 const novice = Player.new()
 

@@ -41,6 +41,31 @@ fn add_turn(edit found: List<Turn>, betting: Betting) -> TurnId {
   id
 }
 
+// Every move leads where the rules say, and is only missing if they forbid it.
+pub proof fn follows_the_rules(id: TurnId, move: Move) {
+  claim is_by_the_rules(id, move)
+
+  prove are_moves_checked
+  prove all_are_by_the_rules()
+}
+
+pub fn is_by_the_rules(id: TurnId, move: Move) -> Bool {
+  betting = turns[id].betting
+  match turns[id].next[Int(move)] {
+    :turn(later) => betting.allows(move) and betting.after(move) == :goes_on(turns[later].betting)
+    :ends(ending) => betting.allows(move) and betting.after(move) == :ends(ending)
+    :illegal => not betting.allows(move)
+  }
+}
+
+fn all_are_by_the_rules() -> Bool {
+  every id in 0..turn_count {
+    is_by_the_rules(id, :fold) and is_by_the_rules(id, :call) and is_by_the_rules(id, :raise)
+  }
+}
+
+const are_moves_checked: Bool = all_are_by_the_rules()
+
 // For proofs: the move that leads to a turn, and the end of its *branch*, which is that turn and
 // all that can follow it.
 pub data Branch { parent: TurnId, move: MoveNumber, end: Int }
