@@ -10,6 +10,9 @@ import ./save
 import ./train_command
 import ./training { Count }
 
+// No file is written or removed except by saving a player.
+claim never uses files except [files.read, save.store]
+
 // Learns the bluffing game Brim, and then deals you in.
 data Options { command: Command }
 

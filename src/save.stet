@@ -20,7 +20,19 @@ pub table Unusable | message: LogLine {
 
 const body_start = header.size + digest_size
 
+spec fn is_whole(file: [u8]) -> Bool {
+  file.starts_with(header)
+    and file.size >= body_start
+    and file[header.size..body_start] == sha256.sha256_of(file[body_start..])[..]
+}
+
+spec fn is_save_of(file: [u8], player: Player) -> Bool {
+  is_whole(file) and bytes.spells(file[body_start..], player)
+}
+
 pub fn encode(player: Player) -> List<u8> {
+  claim is_save_of(result, player)
+
   var file = List<u8>()
   file.reserve(max_bytes / 2)  // Unused room costs no memory, but growing would leave copies.
   file.extend(header)
@@ -32,12 +44,24 @@ pub fn encode(player: Player) -> List<u8> {
 }
 
 pub fn decode(file: [u8]) -> Player {
+  claim every player: Player {
+    if is_save_of(file, player) { succeeds and result == player }
+  }
+
+  claim if succeeds { is_whole(file) }
+
   _ = checked_digest(file)
   bytes.try_decode<Player>(file[body_start..]) else fail Unusable.damaged
 }
 
+// Training resumes from the very player that was saved.
+pub proof fn reads_back(player: Player) { claim decode(encode(player)) == player }
+
 // Returns the file's digest, if it's right for the rest of the file.
 fn checked_digest(file: [u8]) -> List<u8> {
+  claim succeeds == is_whole(file)
+  claim if succeeds { result == file[header.size..body_start] }
+
   if not file.starts_with(header) { fail Unusable.foreign }
   if file.size < body_start { fail Unusable.damaged }
   if digest_in(file) != sha256.sha256(file[body_start..])[..] { fail Unusable.damaged }
@@ -67,6 +91,8 @@ pub type Receipt { pub readonly iterations: Count, digest: List<u8> }
 
 // Saves the player, unless another run has already saved one that's further on.
 pub fn store(path: Path, player: Player, last: Receipt? = none) -> Receipt {
+  claim never uses files except [io.update]
+
   var receipt = Receipt { iterations: player.iterations, digest: [] }
   io.update(path, max_bytes: max_bytes, had => {
     (file, iterations) = replacement(had, player, last)
@@ -78,12 +104,34 @@ pub fn store(path: Path, player: Player, last: Receipt? = none) -> Receipt {
 }
 
 fn replacement(had: [u8]?, player: Player, last: Receipt? = none) -> (List<u8>, Count) {
+  // A file that's damaged or isn't a save is never replaced.
+  claim if had is some(file) and not is_whole(file) { fails }
+
+  // Nor is a save that's further on, and any other is. A receipt is believed if its digest matches.
+  claim every saved: Player {
+    if had is some(file) and is_save_of(file, saved) and not is_misled(last, file, saved) {
+      succeeds
+        and result.1 == max(saved.iterations, player.iterations)
+        and is_save_of(result.0, if saved.iterations > player.iterations { saved } else { player })
+    }
+  }
+
+  claim if had is none { succeeds and is_save_of(result.0, player) }
+
   if had is some(file) {
     iterations = iterations_in(file, last)
     if iterations > player.iterations { return (copy file, iterations) }
   }
 
   (encode(player), player.iterations)
+}
+
+spec fn is_misled(last: Receipt?, file: [u8], saved: Player) -> Bool {
+  require file.size >= body_start
+
+  last is some(known)
+    and known.digest == file[header.size..body_start]
+    and known.iterations != saved.iterations
 }
 
 fn iterations_in(file: [u8], last: Receipt?) -> Count {

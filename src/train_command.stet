@@ -10,6 +10,14 @@ pub data AlreadyPast { iterations: Count }
 pub fn run(path: Path, target: Count, threads: Int) {
   require threads >= 1
 
+  // It only says that it's done once the player that was asked for is in the file that was named.
+  claim before save.store(file, _, _) { file == path }
+  claim if succeeds {
+    last save.store(_, player, _) returned saved
+      and player.iterations == target
+      and saved.iterations <= target
+  }
+
   var player = save.load(path) catch io.Error { reason: :missing, .. } { Player.new() }
   if player.iterations > target { fail AlreadyPast { iterations: player.iterations } }
 
