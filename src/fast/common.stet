@@ -85,6 +85,16 @@ pub type Common {
 }
   claim @totals.size >= blind_rows
   claim every totals in @totals { totals.others.all(thread => 0 <= thread < @threads) }
+  claim all(0.0).is_at_most(@peak) and every totals in @totals { totals.is_under(@peak) }
+  claim every method { (old @peak).is_at_most(@peak) }
+
+pub spec fn Common.is_under(self, peak: Vec) -> Bool {
+  every totals in @totals { totals.is_under(peak) }
+}
+
+spec fn Totals.is_under(self, peak: Vec) -> Bool {
+  learning.are_under(@regrets[0], peak) and learning.are_under(@regrets[1], peak)
+}
 
 // `shares` has each thread's tankards, and this copy is for the thread whose number is `own`.
 pub fn Common.load(lessons: AllLessons, shares: [Share], own: Int) -> Common {
@@ -96,6 +106,8 @@ pub fn Common.load(lessons: AllLessons, shares: [Share], own: Int) -> Common {
   var loaded = List<Totals>(), peak = all(0.0)
   loaded.reserve(rows.size)
   for row in rows {
+    invariant all(0.0).is_at_most(peak) and every totals in loaded { totals.is_under(peak) }
+
     others = List
       .filled_by(shares.size, i => i)
       .filter(i => i != own and shares[i].any(tankard => is_reached(row, tankard)))
@@ -189,6 +201,8 @@ pub simd fn Common.learn(edit self, learner: Seat, gathered: [Gains]) {
   seat = Int(learner)
   var peak = @peak
   for edit totals in @totals {
+    invariant @peak.is_at_most(peak) and every each in @totals { each.is_under(peak) }
+
     var gains = copy totals.gains
     for choice in 0..choice_count { gains[choice] += all(rounder) }
     for thread in totals.others { gathered[thread][totals.row].add_to(edit gains) }

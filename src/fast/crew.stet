@@ -15,6 +15,7 @@ import ./layout
 pub fn train(edit lessons: AllLessons, from: Count, to: Count, threads: Int) -> Bool {
   require from < to, threads >= 1
   claim result or lessons == old lessons
+  claim if result { fits(old lessons) }
 
   if not fits(lessons) { return false }
   shares = divide(threads)

@@ -97,3 +97,13 @@ test "or for a clue that its round doesn't have" {
   if each(true, false) { spot.regrets[5][1] = 1 } else { spot.plays[5][1] = 1 }
   expect_left_to_plain(player)
 }
+
+test "regrets that were too large are remembered after they have shrunk" {
+  // It nearly always folds here, so it gains less for folding than fading takes away.
+  var player = Player.new()
+  at = layout.place(each(tree.opening, last_root), :first, learning.last_call)
+  player.lessons[at.turn][0].regrets[top_card] = [max_regrets - 1000, 1001, 0]
+  expect fits(player.lessons)
+  expect plainly_trained(player, 4).lessons[at.turn][0].regrets[top_card].sum() < max_regrets
+  expect_left_to_plain(player)
+}

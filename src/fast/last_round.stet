@@ -12,6 +12,14 @@ import ./vec { Vec, all }
 // What one seat has learned about these subgames.
 pub data Side { regrets: ByRank<ByChoice<Vec>>, odds: ByRank<Odds>, plays: ByRank<ByChoice<Vec>> }
 
+pub spec fn Side.is_under(self, peak: Vec) -> Bool {
+  every rank in 0..rank_count { learning.are_under(@regrets[rank], peak) }
+}
+
+pub spec fn Side.is_positive(self) -> Bool {
+  every rank in 0..rank_count { learning.are_positive(@regrets[rank]) }
+}
+
 // All that the deals need to know about one of the rival's cards.
 type Rival { reach: Reach, raise: Vec, bet: Vec, if_beaten: Outcome, if_better: Outcome }
 
@@ -50,6 +58,8 @@ pub simd fn play(
 ) -> Vec {
   // The loops run to this size, since those with a constant count are unrolled, which is slower.
   require starts.size == rank_count
+  claim all(0.0).is_at_most(result) and sides[Int(learner)].is_under(result)
+  claim identical(sides[Int(learner.other())].regrets, (old sides)[Int(learner.other())].regrets)
 
   stakes = Stakes.of(stake, :turned)
   edit rivals = scratch.rivals
@@ -76,6 +86,7 @@ inline fn size_up(
   edit rivals: ByRank<Rival>,
 ) -> Reach {
   require starts.size == rank_count
+  claim identical(side.regrets, old side.regrets)
 
   var total = same_reach(0.0)
   for rank in 0..starts.size {
@@ -128,10 +139,13 @@ inline fn play_deals(
   count: Int,
 ) {
   require count == rank_count
+  claim side.is_positive()
 
   bet_lift = if learner is :first { triple } else { low }
   var beaten = same_reach(0.0)
   for own in 0..count {
+    invariant every done in 0..own { learning.are_positive(side.regrets[done]) }
+
     side.regrets.prefetch(own)
     odds = side.odds[own]
     var sums = Sums {

@@ -108,7 +108,8 @@ pub fn load(
   edit regrets: ByChoice<Vec>,
   edit plays: ByChoice<Vec>,
 ) {
-  proved require plays_fit(lessons)
+  proved require plays_fit(lessons), learning.are_positive(regrets)
+  claim learning.are_positive(regrets)
 
   for choice, at in places[spot.root][seat] {
     learned = lessons[at.turn][spot.slot]

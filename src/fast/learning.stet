@@ -9,7 +9,7 @@ must only panic explicitly
 import ../brim { Seat }
 import ../chances { Weight, certain, max_weight }
 import ../training { Fade, slowest_fade }
-import ./vec { Vec, all }
+import ./vec { Vec, all, width }
 
 pub const rounder = F64(3 << 51)
 
@@ -57,8 +57,34 @@ pub fn regret_as_int(regret: F64) -> Weight {
   regret.to_int(0, max_weight) else panic("only regrets that are exact are stored")
 }
 
+pub spec fn are_positive(regrets: ByChoice<Vec>) -> Bool {
+  every choice in 0..choice_count {
+    every k in 0..width { regrets[choice].lanes[k] >= trace_regret }
+  }
+}
+
+// Whether the regrets are all positive, and each turn's add up to no more than `peak`.
+pub spec fn are_under(regrets: ByChoice<Vec>, peak: Vec) -> Bool {
+  opaque
+
+  are_positive(regrets) and every k in 0..width {
+    regrets[check].lanes[k] + regrets[bet].lanes[k] <= peak.lanes[k]
+      and regrets[fold].lanes[k] + regrets[call].lanes[k] + regrets[raise].lanes[k] <= peak.lanes[k]
+      and regrets[last_fold].lanes[k] + regrets[last_call].lanes[k] <= peak.lanes[k]
+  }
+}
+
+pub proof fn stay_under(regrets: ByChoice<Vec>, peak: Vec, higher: Vec) {
+  require are_under(regrets, peak), peak.is_at_most(higher)
+
+  about are_under(regrets, peak), are_under(regrets, higher)
+  claim are_under(regrets, higher)
+}
+
 // Fades the regrets and adds the gains to them. Each gain has `rounder` added to it.
 pub inline fn absorb(edit regrets: ByChoice<Vec>, gains: ByChoice<Vec>) {
+  claim are_positive(regrets)
+
   lost = 1.0 / F64(1 << slowest_fade)
   for choice in 0..choice_count {
     faded = regrets[choice].mul_add(all(1.0 - lost), all(0.5 - lost / 2.0))
@@ -68,6 +94,9 @@ pub inline fn absorb(edit regrets: ByChoice<Vec>, gains: ByChoice<Vec>) {
 
 // Returns chances in proportion to the regrets, and raises `peak` to each turn's sum of them.
 pub inline fn match_regrets(regrets: ByChoice<Vec>, edit peak: Vec) -> Odds {
+  proved require are_positive(regrets), all(0.0).is_at_most(peak)
+  claim are_under(regrets, peak) and (old peak).is_at_most(peak)
+
   unopposed = regrets[check] + regrets[bet]
   unraised = regrets[fold] + regrets[call]
   facing_bet = unraised + regrets[raise]
@@ -90,9 +119,18 @@ pub inline fn match_regrets(regrets: ByChoice<Vec>, edit peak: Vec) -> Odds {
 // Does that for each of several spots, and returns the largest sum of one turn's regrets.
 pub simd fn match_all(regrets: [ByChoice<Vec>], edit odds: [Odds]) -> Vec {
   require odds.size == regrets.size
+  proved require every i in 0..regrets.size { are_positive(regrets[i]) }
+  claim all(0.0).is_at_most(result)
+  claim every i in 0..regrets.size { are_under(regrets[i], result) }
 
   var peak = all(0.0)
-  for i in 0..regrets.size { odds[i] = match_regrets(regrets[i], edit peak) }
+  for i in 0..regrets.size {
+    invariant all(0.0).is_at_most(peak)
+    invariant every done in 0..i { are_under(regrets[done], peak) }
+
+    odds[i] = match_regrets(regrets[i], edit peak)
+  }
+
   peak
 }
 

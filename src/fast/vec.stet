@@ -25,6 +25,11 @@ pub inline fn Vec.mul_add(self, factor: Vec, addend: Vec) -> Vec {
   by_lane(k => @lanes[k].mul_add(factor.lanes[k], addend.lanes[k]))
 }
 
+// This is false if any lane of either is NaN.
+pub spec fn Vec.is_at_most(self, other: Vec) -> Bool {
+  every k in 0..width { @lanes[k] <= other.lanes[k] }
+}
+
 pub inline fn Vec.at_least(self, other: Vec) -> Vec {
   by_lane(k => if @lanes[k] > other.lanes[k] { @lanes[k] } else { other.lanes[k] })
 }

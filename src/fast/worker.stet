@@ -27,6 +27,10 @@ type Block {
 // Eight subgames of the last round.
 type Ending { stake: Vec, sides: [Side; 2] }
 
+spec fn Ending.is_under(self, peak: Vec) -> Bool {
+  @sides[0].is_under(peak) and @sides[1].is_under(peak)
+}
+
 // The worker's gains have a vector for each rank and each lane of a block. Those that add up to a
 // cell's are named by `sources`, from the cell's entry in `starts` up to the next one's.
 type Transfers { starts: [u16; cell_count + 1], sources: List<u16> }
@@ -51,6 +55,9 @@ pub type Worker {
   claim @endings.size == route_count * @knocked.size
   claim @gains.size == (@blind.size + @knocked.size) * block_size
   claim every source in @transfers.sources { source < @gains.size }
+  claim all(0.0).is_at_most(@peak) and every ending in @endings { ending.is_under(@peak) }
+  // A regret that has once been too large is never forgotten.
+  claim every method { (old self).is_exact() or not @is_exact() }
 
 // The second round's values, by the learner's rank, the rival's, and then the lane. The first round
 // reads a vector for each route, which may run on into lanes that it doesn't use, so there's a
@@ -164,6 +171,37 @@ fn Block.new(games: [Subgame]) -> Block {
 fn load_endings(lessons: AllLessons, games: [Subgame], edit peak: Vec) -> List<Ending> {
   proved require layout.plays_fit(lessons)
   claim result.size == games.size.ceil_div(width) * route_count
+  proved require all(0.0).is_at_most(peak)
+  claim all(0.0).is_at_most(peak) and every ending in result { ending.is_under(peak) }
+
+  count = games.size.ceil_div(width) * route_count
+  var endings = List<Ending>()
+  endings.reserve(count)
+  for i in 0..count {
+    invariant endings.size == i
+    invariant all(0.0).is_at_most(peak) and every ending in endings { ending.is_under(peak) }
+
+    var ending = Ending.load(lessons, games.chunk_up_to(i / route_count, width), i % route_count)
+    spec before = peak
+    for seat, edit side in ending.sides {
+      invariant before.is_at_most(peak) and ending.is_positive()
+      invariant every done in 0..seat { ending.sides[done].is_under(peak) }
+
+      peak = peak.at_least(learning.match_all(side.regrets, edit side.odds))
+    }
+
+    prove ending.is_under(peak)
+    endings.push(ending)
+  }
+
+  endings
+}
+
+// Its odds are left for the caller to work out.
+fn Ending.load(lessons: AllLessons, games: [Subgame], route: layout.Route) -> Ending {
+  require games.size <= width
+  proved require layout.plays_fit(lessons)
+  claim result.is_positive()
 
   blank = Side {
     regrets: [layout.no_regrets(); rank_count],
@@ -171,29 +209,30 @@ fn load_endings(lessons: AllLessons, games: [Subgame], edit peak: Vec) -> List<E
     plays: [layout.no_plays(); rank_count],
   }
 
-  count = games.size.ceil_div(width) * route_count
-  var endings = List.filled(count, Ending { stake: all(0.0), sides: [blank; 2] })
-  for i, edit ending in endings {
-    for lane, game in games.chunk_up_to(i / route_count, width) {
-      root = layout.after(game.root, i % route_count)
-      ending.stake.lanes[lane] = layout.stake(root)
-      for rank in 0..rank_count {
-        spot = game.last_spot(root, rank)
-        for seat, edit side in ending.sides {
-          layout.load(lessons, spot, seat, lane, edit side.regrets[rank], edit side.plays[rank])
-        }
-      }
-    }
+  var ending = Ending { stake: all(0.0), sides: [blank; 2] }
+  for lane, game in games {
+    invariant ending.is_positive()
 
-    for edit side in ending.sides {
-      peak = peak.at_least(learning.match_all(side.regrets, edit side.odds))
+    root = layout.after(game.root, route)
+    ending.stake.lanes[lane] = layout.stake(root)
+    for rank in 0..rank_count {
+      invariant ending.is_positive()
+
+      spot = game.last_spot(root, rank)
+      for seat, edit side in ending.sides {
+        layout.load(lessons, spot, seat, lane, edit side.regrets[rank], edit side.plays[rank])
+      }
     }
   }
 
-  endings
+  ending
 }
 
+spec fn Ending.is_positive(self) -> Bool { @sides[0].is_positive() and @sides[1].is_positive() }
+
 pub fn Worker.store(self, edit lessons: AllLessons) {
+  proved require @is_exact()
+
   @common.store(edit lessons)
   games = subgames(@tankards, :knocked)
   for i, ending in @endings {
@@ -249,6 +288,11 @@ simd fn Worker.follow_rival(edit self, learner: Seat, fading: Fading?) {
 
 // Returns whether every float has been exact so far.
 pub fn Worker.is_exact(self) -> Bool {
+  spec limit = all(F64(learning.max_regrets))
+  claim if result {
+    @common.is_under(limit) and every ending in @endings { ending.is_under(limit) }
+  }
+
   @peak.at_least(@common.peak).lanes.all(peak => peak <= F64(learning.max_regrets))
 }
 
