@@ -18,9 +18,9 @@ test "a new player learns just what the plain version teaches it" {
   expect_plain_result(Player.new(), each(1, 2, 70), each(1, 4))
 }
 
-// A player that no training would give, with totals of every size that workers take.
-fn wild_player(seed: u32, iterations: Count) -> Player {
-  var rng = random.new(seed), player = Player { ..Player.new(), iterations }
+// `draw` returns the regret and the plays for each move that can be made.
+fn drawn_player(iterations: Count, draw: fn() -> (Int, Int)) -> Player {
+  var player = Player { ..Player.new(), iterations }
   for id, turn in turns {
     round = turn.betting.round
     for slot in 0..spots.slot_count(round) {
@@ -29,8 +29,7 @@ fn wild_player(seed: u32, iterations: Count) -> Player {
         if round is :turned and card == slot + 1 { continue }
         for m in 0..3 {
           if turn.next[m] is :illegal { continue }
-          spot.regrets[card][m] = min(rng.below(3), 1) * rng.below(1 << rng.below(30))
-          spot.plays[card][m] = rng.below(max_plays >> rng.below(52))
+          (spot.regrets[card][m], spot.plays[card][m]) = draw()
         }
       }
     }
@@ -39,9 +38,43 @@ fn wild_player(seed: u32, iterations: Count) -> Player {
   player
 }
 
+// A player that no training would give, with totals of every size that workers take.
+fn wild_player(seed: u32, iterations: Count) -> Player {
+  var rng = random.new(seed)
+  drawn_player(iterations, () => {
+    (min(rng.below(3), 1) * rng.below(1 << rng.below(30)), rng.below(max_plays >> rng.below(52)))
+  })
+}
+
 test "and so does any other, at any age and on any threads" (seed: u32, age: u8, threads: u8) {
   iterations = (1 << Int(age % 26)) - 1 + Int(seed % 2)
   expect_plain_result(wild_player(seed, iterations), 3, Int(threads % 12) + 1)
+}
+
+// It makes every move often, so a deal that's lost, repeated or misplaced shows in its regrets.
+fn busy_player(iterations: Count) -> Player {
+  var rng = random.new(1)
+  drawn_player(iterations, () => (rng.between(1 << 29, 1 << 30), rng.between(1, max_plays)))
+}
+
+test "every division of the deals teaches that, whichever seat learns first" {
+  expect_plain_result(busy_player(each(100, 101)), 3, each(1..=top_card))
+}
+
+test "the workers hold every total that fits" {
+  (start, shares) = (busy_player(0), divide(each(1..=top_card)))
+  var lessons: AllLessons = Player.new().lessons
+  for own in 0..shares.size { Worker.load(start.lessons, shares, own).store(edit lessons) }
+  expect lessons == start.lessons
+}
+
+test "large regrets and the largest plays stay exact, up to the last iteration" {
+  var rng = random.new(2)
+  start = drawn_player(each(0, 1 << 23, Int.max_value() - 3), () => {
+    (max_regrets / 4 - rng.below(1 << 20), max_plays - rng.below(2))
+  })
+
+  expect_plain_result(start, 3, each(1, top_card))
 }
 
 test "every tankard goes to exactly one thread, and the shares are even" {
@@ -106,4 +139,17 @@ test "regrets that were too large are remembered after they have shrunk" {
   expect fits(player.lessons)
   expect plainly_trained(player, 4).lessons[at.turn][0].regrets[top_card].sum() < max_regrets
   expect_left_to_plain(player)
+}
+
+test "resuming gives the same player, even if the two versions take turns" {
+  // As above, this regret starts too large and soon fades.
+  var start = Player.new()
+  at = layout.place(last_root, :first, learning.last_call)
+  start.lessons[at.turn][0].regrets[top_card] = [max_regrets - 1000, 1001, 0]
+
+  var resumed = copy start
+  resumed.train_to(each(3, 4), 7)
+  expect train(edit resumed.lessons, resumed.iterations, 8, 3)
+  start.train_to(8, 2)
+  expect resumed.lessons == start.lessons
 }

@@ -100,6 +100,10 @@ pub inline fn gather(
   // The loops run to this size, since those with a constant count are unrolled, which is slower.
   require starts.size == rank_count, gains.size == rank_count * width
 
+  // Each of the deals is played exactly once.
+  claim before play_deal(own: a, rank: b) { a != b and not play_deal(own: a, rank: b) called }
+  claim play_deal.calls.size == rank_count * (rank_count - 1)
+
   var total = same_reach(0.0)
   for rank, start in starts {
     chances = odds[Int(learner.other())][rank]
@@ -112,6 +116,8 @@ pub inline fn gather(
   }
 
   for own in 0..starts.size {
+    invariant has_played_up_to(own, 0)
+
     turns = own_turns(odds[Int(learner)][own], stakes)
     sum = Sum(low)
     var sums = Sums {
@@ -125,16 +131,10 @@ pub inline fn gather(
     }
 
     for other in 0..starts.size - 1 {
-      rank = other + Int(other >= own)
-      after = [
-        value_after(0, own, rank),
-        value_after(1, own, rank),
-        value_after(2, own, rank),
-        value_after(3, own, rank),
-        value_after(4, own, rank),
-      ]
+      invariant has_played_up_to(own, other + Int(other >= own))
 
-      keep(own, rank, play_deal(learner, turns, scratch.rivals[rank], after, edit sums))
+      rank = other + Int(other >= own)
+      keep(own, rank, play_deal(learner, turns, scratch.rivals, own, rank, value_after, edit sums))
     }
 
     reach = total - grid.unnudged(scratch.rivals[own].nudged_reach)
@@ -153,19 +153,36 @@ pub inline fn gather(
   }
 }
 
+spec fn has_played_up_to(own: Int, rank: Int) -> Bool {
+  play_deal.calls.size == grid.deal_number(own, rank)
+    and every play_deal(own: a, rank: b) returned _ {
+      grid.deal_number(a, b) < grid.deal_number(own, rank)
+    }
+}
+
 // Plays one deal, from its last turns back to its first, and returns its value. Each of the
 // learner's turns has a bias that leaves the gaps between it and its moves lifted `low`.
 inline fn play_deal(
   learner: Seat,
-  own: Turns,
-  rival: Rival,
-  after: ByRoute<Vec>,
+  turns: Turns,
+  rivals: ByRank<Rival>,
+  own: Rank,
+  rank: Rank,
+  value_after: fn(Route, Rank, Rank) -> Vec,
   edit sums: Sums,
 ) -> Vec {
+  rival = rivals[rank]
   reach = rival.nudged_reach
+  after = [
+    value_after(0, own, rank),
+    value_after(1, own, rank),
+    value_after(2, own, rank),
+    value_after(3, own, rank),
+    value_after(4, own, rank),
+  ]
 
   // The learner bets, and the rival may raise.
-  facing_raise = own.facing_raise.of(after[raised(learner)])
+  facing_raise = turns.facing_raise.of(after[raised(learner)])
   minus_facing_raise = all(high.bias) - facing_raise
   sums.last_fold.add(minus_facing_raise, reach.facing_raise)
   sums.last_call.add(after[raised(learner)] - facing_raise, reach.facing_raise)
@@ -175,7 +192,7 @@ inline fn play_deal(
   // The rival bets, and the learner may raise.
   if_called = after[called(learner.other())]
   if_raised = rival.turns.facing_raise.of(after[raised(learner.other())])
-  rival_bet = own.facing_bet.of(if_called, if_raised, high.bias - low.bias)
+  rival_bet = turns.facing_bet.of(if_called, if_raised, high.bias - low.bias)
   minus_rival_bet = all(high.bias) - rival_bet
   sums.fold.add(minus_rival_bet, reach.facing_bet)
   sums.call.add(if_called - rival_bet, reach.facing_bet)
@@ -189,7 +206,7 @@ inline fn play_deal(
   }
 
   gap = own_bet - checked
-  check_gap = negate_to_low(own.unopposed.of(gap))
+  check_gap = negate_to_low(turns.unopposed.of(gap))
   sums.check.add(check_gap, reach.unopposed)
   sums.bet.add(gap + check_gap, reach.unopposed)
   unopposed = checked - check_gap

@@ -24,6 +24,11 @@ pub proof fn higher_ranks_win(a: Rank, b: Rank, tankard: Card) {
   claim brim.beats(card_of(a, tankard), card_of(b, tankard), tankard) == (a > b)
 }
 
+// Counts the deals that come before this one, by the learner's rank and then the rival's.
+pub spec fn deal_number(own: Int, rival: Int) -> Int {
+  own * (rank_count - 1) + rival - Int(rival > own)
+}
+
 // What the learner expects to win, lifted `high`, by its own rank and then the rival's. The cells
 // where those are the same are never used.
 pub type Grid = ByRank<ByRank<Vec>>

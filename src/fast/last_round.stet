@@ -4,7 +4,7 @@
 must only panic explicitly
 
 import ../brim { Seat }
-import ./grid { ByRank, Grid, Stakes, Sum, rank_count, same_reach }
+import ./grid { ByRank, Grid, Rank, Stakes, Sum, rank_count, same_reach }
 import ./learning { ByChoice, Fading, Odds, Reach, choice_count }
 import ./lifts { double, high, low, negate_to_low, triple }
 import ./vec { Vec, all }
@@ -141,10 +141,15 @@ inline fn play_deals(
   require count == rank_count
   claim side.is_positive()
 
+  // Each of the deals is played exactly once.
+  claim before Hand.play(own: a, rank: b) { a != b and not Hand.play(own: a, rank: b) called }
+  claim Hand.play.calls.size == rank_count * (rank_count - 1)
+
   bet_lift = if learner is :first { triple } else { low }
   var beaten = same_reach(0.0)
   for own in 0..count {
     invariant every done in 0..own { learning.are_positive(side.regrets[done]) }
+    invariant has_played_up_to(own, 0)
 
     side.regrets.prefetch(own)
     odds = side.odds[own]
@@ -159,12 +164,16 @@ inline fn play_deals(
     edit row = values[own]
     winning = Hand.of(learner, odds, stakes, stakes)
     for rank in 0..own {
-      row[rank] = winning.play(learner, rivals[rank], rivals[rank].if_beaten, edit sums)
+      invariant has_played_up_to(own, rank)
+
+      row[rank] = winning.play(learner, rivals, own, rank, edit sums)
     }
 
     losing = Hand.of(learner, odds, stakes, -stakes)
     for rank in own + 1..rank_count {
-      row[rank] = losing.play(learner, rivals[rank], rivals[rank].if_better, edit sums)
+      invariant has_played_up_to(own, rank)
+
+      row[rank] = losing.play(learner, rivals, own, rank, edit sums)
     }
 
     // `lead` is the reach of the cards that this one beats, less that of the others.
@@ -188,6 +197,13 @@ inline fn play_deals(
   }
 }
 
+spec fn has_played_up_to(own: Int, rank: Int) -> Bool {
+  Hand.play.calls.size == grid.deal_number(own, rank)
+    and every Hand.play(own: a, rank: b) returned _ {
+      grid.deal_number(a, b) < grid.deal_number(own, rank)
+    }
+}
+
 // All that the deals need to know about the learner's card, given who would win a showdown.
 // `facing_raise` is minus that turn's value, lifted `low`, and the others are factors and addends.
 type Hand { facing_raise: Vec, raise: Vec, facing_bet: Vec, bet: Vec, unopposed: Vec }
@@ -208,7 +224,16 @@ inline fn Hand.of(learner: Seat, odds: Odds, stakes: Stakes, shown: Stakes) -> H
 }
 
 // Plays one deal, from its last turns back to its first, and returns its value.
-inline fn Hand.play(self, learner: Seat, rival: Rival, outcome: Outcome, edit sums: Sums) -> Vec {
+inline fn Hand.play(
+  self,
+  learner: Seat,
+  rivals: ByRank<Rival>,
+  own: Rank,
+  rank: Rank,
+  edit sums: Sums,
+) -> Vec {
+  rival = rivals[rank]
+  outcome = if rank < own { rival.if_beaten } else { rival.if_better }
   reach = rival.reach
   sums.facing_raise.add(@facing_raise, reach.facing_raise)
   own_bet = @facing_raise.mul_add(rival.raise, outcome.facing_bet)

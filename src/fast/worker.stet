@@ -85,6 +85,18 @@ data Subgame { root: TurnId, tankard: Card, route: layout.Route? }
 fn subgames(tankards: Share, round: Round) -> List<Subgame> {
   claim result.size == tankards.size * (if round is :blind { 1 } else { route_count })
 
+  // So every one of the tankards has just one lane for each way to the round.
+  claim every i, tankard in tankards {
+    if round is :blind {
+      result[i].tankard == tankard and result[i].route is none
+    } else {
+      every route in 0..route_count {
+        game = result[route * tankards.size + i]
+        game.tankard == tankard and game.route == route
+      }
+    }
+  }
+
   if round is :blind {
     return tankards.map(tankard => Subgame { root: tree.opening, tankard, route: none })
   }
