@@ -186,6 +186,7 @@ pub spec fn Deals.value_after(self, id: TurnId, m: MoveNumber, own: Lane, rival:
 // The chance that the rival plays to this turn with this card.
 pub spec fn Deals.reach(self, id: TurnId, rival: Card) -> Int {
   decreases (id, 0)
+  claim 0 <= result <= certain
 
   if id == tree.opening {
     return if rival == @tankard { 0 } else { certain }
@@ -197,6 +198,7 @@ pub spec fn Deals.reach(self, id: TurnId, rival: Card) -> Int {
 
 pub spec fn Deals.reach_after(self, id: TurnId, m: MoveNumber, rival: Card) -> Int {
   decreases (id, 1)
+  claim 0 <= result <= certain
 
   if turns[id].betting.seat == @learner { return @reach(id, rival) }
   (@reach(id, rival) * @chance(id, m, rival)).ceil_div(certain)

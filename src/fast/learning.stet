@@ -7,9 +7,15 @@
 must only panic explicitly
 
 import ../brim { Seat }
-import ../chances { Weight, certain, max_weight }
+import ../chances { Chance, Weight, certain, max_weight }
+import ../definition { Total }
+import ../shares
+import ../tally { Policy }
 import ../training { Fade, slowest_fade }
+import ../tree
 import ./vec { Vec, all, width }
+
+part proofs/learning
 
 pub const rounder = F64(3 << 51)
 
@@ -134,11 +140,13 @@ pub simd fn match_all(regrets: [ByChoice<Vec>], edit odds: [Odds]) -> Vec {
   peak
 }
 
+const margin_bits = 34
+
 // Returns `part * per_regret`, rounded down, plus `rounder`. After the six roundings on the way
 // here, the product is off by less than 2^-34. An exact quotient that isn't whole is over 2^-33
 // from being so, as its divisor is at most `max_regrets`. So a margin of 2^-34 tells the two apart.
 inline fn boundary(part: Vec, per_regret: Vec) -> Vec {
-  part.mul_add(per_regret, all(1.0 / F64(1 << 34) - 0.5)) + all(rounder)
+  part.mul_add(per_regret, all(1.0 / F64(1 << margin_bits) - 0.5)) + all(rounder)
 }
 
 inline fn chance_below(boundary: Vec) -> Vec { boundary.mul_add(all(step), all(-rounder * step)) }

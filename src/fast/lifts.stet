@@ -12,7 +12,13 @@
 // whole number that doesn't depend on `number`, so it's taken off outside the hot loop.
 must only panic explicitly
 
+import ../chances { certain }
+import ../tally { max_regret }
+import ./grid { rank_count }
+import ./learning { exact_limit }
 import ./vec { Vec, all }
+
+part proofs/lifts
 
 // A lifted number has `bias` added to it, and is multiplied by a chance less `nudge`. The rounded
 // product is then `bias * chance + excess` too large.
