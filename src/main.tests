@@ -56,6 +56,12 @@ test "training leaves alone a file that it can't go on from" with scenarios {
       == refusal("can't use that file: it isn't a save from this version of cardsharp")
     expect read_file("diary") == "dear diary"
 
+    huge = List.filled((4 << 20) + 1, u8(7))
+    write_file("film", huge)
+    expect run_command("train film")
+      == refusal("can't use that file: it isn't a save from this version of cardsharp")
+    expect read_file_bytes("film") == huge
+
     write_file("torn", "cardsharp 1\nabc")
     expect run_command("train torn") == refusal("can't use that file: the save is damaged")
 
@@ -110,6 +116,16 @@ test "an evening at the table" with scenarios {
     _ = succeed("train s -n 50")
     expect run_command("play s --seed 1", input: "c\nb\nr\nhuh\nc\nc\nc\nc\nq\n")
       == CommandResult { stdout: evening.utf8_lossy() }
+  })
+}
+
+test "evenings with no seed differ, and playing leaves the save alone" with scenarios {
+  with_tool(() => {
+    _ = succeed("train s -n 2")
+    replies = "c\n".repeat(50)
+    (first, second) = (run_command("play s", input: replies), run_command("play s", input: replies))
+    expect first.exit_code == 0 and second.exit_code == 0 and first.stdout != second.stdout
+    expect read_file_bytes("s") == two_iterations
   })
 }
 
