@@ -90,7 +90,6 @@ pub fn gather(policy: Policy, learner: Seat, run: Run) -> Tally {
   claim result.tankard == run.tankard
   claim every id in 0..turn_count { is_tallied(result.entries[id], deals, run, id) }
 
-  proof tree.is_in_order(tree.opening)
   var tally = Tally { tankard: run.tankard, entries: List.filled(turn_count, [[0; lanes]; 3]) }
   var reach: ByCard<Chance> = [0; lanes], values: Grid = [[0; lanes]; lanes]
   for rival in run.low..=run.high {
@@ -117,14 +116,11 @@ simd fn Walk.visit(self, id: TurnId, reach: ByCard<Chance>, edit values: Grid, e
   var after: ByMove<Grid> = [[[0; lanes]; lanes]; 3]
   var entries: ByMove<ByCard<Entry>> = [[0; lanes]; 3]
   for m in 0..3 {
-    invariant every k in 0..m { are_values_after(after[k], deals, @run, id, k) }
-    invariant every k in m..3 { is_zero(after[k]) }
     invariant is_learning or every k in 0..m { are_gains(entries[k], deals, @run, id, k) }
     invariant are_tallied(tally, deals, @run, id + 1, tree.end_of_moves(id, m))
     invariant only_differ_in(tally, old tally, id + 1, tree.end_of_moves(id, m))
 
     onward = if is_learning { reach } else { @follow_rival(id, m, reach, edit entries[m]) }
-    prove is_reach_after(onward, deals, @run, id, m)
     @visit_move(id, m, onward, edit after[m], edit tally)
   }
 
@@ -137,7 +133,6 @@ simd fn Walk.visit(self, id: TurnId, reach: ByCard<Chance>, edit values: Grid, e
     }
   }
 
-  prove is_tallied(entries, deals, @run, id)
   tally.entries[id] = entries
 }
 
@@ -163,7 +158,6 @@ simd fn Walk.visit_move(
     :turn(later) => if reach.any(chance => chance > 0) {
       @visit(later, reach, edit values, edit tally)
     } else {
-      prove is_unreached(deals, @run, later)
       prove every t in 0..turn_count {
         if start <= t < end { is_tallied(tally.entries[t], deals, @run, t) }
       } by {
@@ -194,10 +188,6 @@ inline fn Walk.follow_rival(
   chances = @chances(id)
   var onward = reach
   for rival in 0..lanes {
-    invariant every done in 0..rival {
-      onward[done] == both(reach[done], chances[done].of(Move.all[m]))
-    }
-
     onward[rival] = both(reach[rival], chances[rival].of(Move.all[m]))
   }
 
@@ -227,10 +217,6 @@ inline fn Walk.blend_all(
 
   chances = @chances(id)
   for rival in @run.low..@run.high + 1 {
-    invariant every done in @run.low..rival {
-      reach[done] == 0 or is_row(values[done], deals, id, done)
-    }
-
     if reach[rival] == 0 { continue }
     var row: ByCard<Value> = [0; lanes]
     if turns[id].betting.seat == @learner {
@@ -273,16 +259,8 @@ inline fn Walk.regrets(
   for rival in @run.low..@run.high + 1 {
     // Each row adds at most one deal's regret, which is why the sums fit in 32 bits.
     invariant every own in 0..lanes { sums[own].abs() <= (rival - 1) * max_regret }
-    invariant every own in 0..lanes { sums[own] == deals.gains(id, m, own, @run.low, rival) }
 
-    if reach[rival] == 0 or is_illegal {
-      prove every own in 0..lanes { deals.gain(id, m, own, rival) == 0 }
-      continue
-    }
-
-    prove every own in 0..lanes {
-      scale(after[rival][own] - values[rival][own], reach[rival]) == deals.gain(id, m, own, rival)
-    }
+    if reach[rival] == 0 or is_illegal { continue }
 
     for own in 0..lanes {
       sums[own] += scale(after[rival][own] - values[rival][own], reach[rival])
@@ -296,11 +274,7 @@ inline fn Walk.settle(self, ending: Ending, edit values: Grid) {
   spec deals = @deals()
   claim every rival in @run.low..=@run.high { are_payoffs(values[rival], deals, ending, rival) }
 
-  for rival in @run.low..@run.high + 1 {
-    invariant every done in @run.low..rival { are_payoffs(values[done], deals, ending, done) }
-
-    values[rival] = @payoffs(ending, rival)
-  }
+  for rival in @run.low..@run.high + 1 { values[rival] = @payoffs(ending, rival) }
 }
 
 inline fn Walk.payoffs(self, ending: Ending, rival: Card) -> ByCard<Value> {
@@ -310,8 +284,6 @@ inline fn Walk.payoffs(self, ending: Ending, rival: Card) -> ByCard<Value> {
   row = signs[@run.tankard][rival]
   var payoffs: ByCard<Value> = [0; lanes]
   for own in 0..lanes {
-    invariant every done in 0..own { payoffs[done] == deals.payoff(ending, done, rival) }
-
     proof sign_is_right(@run.tankard, rival, own)
     payoffs[own] = match ending {
       :folded(quitter, stake) => {

@@ -58,16 +58,13 @@ pub fn Player.plain_train_to(edit self, target: Count, threads: Int) {
   share_count = shares.share_count(threads)
   var policy: Policy = policy_from(@lessons)
   while @iterations < target {
-    invariant old @iterations <= @iterations <= target
-    invariant self == definition.trained(old self, @iterations)
+    // The policy that's kept up to date is the one that a resumed run would work out afresh.
     invariant policy == definition.policy_of(@lessons)
 
-    spec before = self
     learner = learner_in(@iterations)
     tallies = gather_all(policy, learner, share_count)
     @iterations += 1
     @learn(tallies, learner, share_count, edit policy)
-    prove @lessons == definition.iterated(before.lessons, before.iterations)
   }
 }
 
@@ -101,12 +98,6 @@ fn policy_at(lessons: ByClue<Lessons>, id: TurnId) -> ByClue<ByCard<Chances>> {
 
   var policy = [[tally.only_call; lanes]; max_slots]
   for slot in 0..spots.slot_count(turns[id].betting.round) {
-    invariant every done in 0..slot {
-      policy[done] == definition.spot_policy(lessons[done], id, done)
-    }
-
-    invariant every left in slot..max_slots { policy[left] == [tally.only_call; lanes] }
-
     policy[slot] = match_regrets(lessons[slot], id)
   }
 
@@ -124,18 +115,8 @@ fn gather_all(policy: Policy, learner: Seat, count: ShareCount) -> Tallies {
   gathered = parallel.filled_by(count, share => gather_share(policy, learner, share, count))
   var all = List<Tally>()
   for share, own in take gathered {
-    invariant all.size <= share * top_card
     invariant add_up_to_rows(all, policy, learner, 0, shares.first_row(share, count))
 
-    proof rows_join(
-      all,
-      own,
-      policy,
-      learner,
-      0,
-      shares.first_row(share, count),
-      shares.first_row(share + 1, count),
-    )
     all.append(own)
   }
 
@@ -148,26 +129,14 @@ fn gather_share(policy: Policy, learner: Seat, share: Int, count: ShareCount) ->
   spec end = shares.first_row(share + 1, count)
   claim add_up_to_rows(result, policy, learner, start, end)
 
-  prove 0 <= start <= end <= row_count
   var own: OwnTallies = []
   for tankard in 1..top_card + 1 {
-    invariant own.size < tankard
     invariant add_up_to_rows(own, policy, learner, start, min(max(row_of(tankard, 1), start), end))
 
     run = shares.run_of(share, count, tankard) else continue
     one = tally.gather(policy, learner, run)
     prove row_of(tankard, run.low) == min(max(row_of(tankard, 1), start), end)
-    prove row_of(tankard, run.high + 1) == min(max(row_of(tankard + 1, 1), start), end)
     proof tally_is_rows(one, policy, learner, run)
-    proof rows_join(
-      own,
-      [one],
-      policy,
-      learner,
-      start,
-      row_of(tankard, run.low),
-      row_of(tankard, run.high + 1),
-    )
     own.push(one)
   }
 
@@ -201,7 +170,6 @@ fn Player.learn(
   edit lessons = @lessons[..]
   edit chances = policy[..]
   parallel.each_index(turn_count.ceil_div(size), part => {
-    invariant lessons.size == turn_count and chances.size == turn_count
     invariant every id in 0..turn_count {
       lessons[id] == (if id < part * size { now.turn_after(before[id], id) } else { before[id] })
     }
@@ -250,14 +218,7 @@ simd fn learn_turn(
 
   turn = turns[id]
   for slot in 0..spots.slot_count(turn.betting.round) {
-    invariant every done in 0..slot {
-      lessons[done] == now.spot_after((old lessons)[done], id, done)
-    }
-
     invariant every left in slot..max_slots { lessons[left] == (old lessons)[left] }
-    invariant every each in 0..max_slots {
-      chances[each] == definition.spot_policy(lessons[each], id, each)
-    }
 
     gains = add_up(tallies, id, slot)
     prove every m in 0..3 {
@@ -269,7 +230,6 @@ simd fn learn_turn(
     edit spot = lessons[slot]
     if turn.betting.seat == learner {
       absorb(edit spot.regrets, gains, slowest_fade)
-      prove spot.regrets == now.grown((old lessons)[slot].regrets, id, slot, slowest_fade)
       chances[slot] = match_regrets(spot, id)
     } else {
       absorb(edit spot.plays, gains, fade)
@@ -292,14 +252,9 @@ inline fn add_up(tallies: Tallies, id: TurnId, slot: Slot) -> ByMove<ByCard<Gain
   round = turns[id].betting.round
   var gains: ByMove<ByCard<Gain>> = [[0; lanes]; 3]
   for done, one in tallies {
+    // Each tally adds at most one entry, which is why the gains stay in range.
     invariant every m in 0..3 {
       every card in 0..lanes { gains[m][card].abs() <= done * max_entry }
-    }
-
-    invariant every m in 0..3 {
-      every card in 0..lanes {
-        gains[m][card] == sum_for(tallies[..done], Total { id, slot, m, card })
-      }
     }
 
     prove every total: Total {

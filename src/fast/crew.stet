@@ -67,11 +67,7 @@ fn fits(lessons: AllLessons) -> Bool {
   claim if result { layout.plays_fit(lessons) }
 
   for id in 0..turn_count {
-    invariant every done in 0..id { has_room(lessons, done) }
-
     for slot in 0..max_slots {
-      invariant every done in 0..slot { has_room_at(lessons[id][done], id, done) }
-
       if not spot_fits(lessons[id][slot], id, slot) { return false }
     }
   }

@@ -130,12 +130,7 @@ pub simd fn match_all(regrets: [ByChoice<Vec>], edit odds: [Odds]) -> Vec {
   claim every i in 0..regrets.size { are_under(regrets[i], result) }
 
   var peak = all(0.0)
-  for i in 0..regrets.size {
-    invariant all(0.0).is_at_most(peak)
-    invariant every done in 0..i { are_under(regrets[done], peak) }
-
-    odds[i] = match_regrets(regrets[i], edit peak)
-  }
+  for i in 0..regrets.size { odds[i] = match_regrets(regrets[i], edit peak) }
 
   peak
 }

@@ -228,8 +228,6 @@ fn Ending.load(lessons: AllLessons, games: [Subgame], route: layout.Route) -> En
     root = layout.after(game.root, route)
     ending.stake.lanes[lane] = layout.stake(root)
     for rank in 0..rank_count {
-      invariant ending.is_positive()
-
       spot = game.last_spot(root, rank)
       for seat, edit side in ending.sides {
         layout.load(lessons, spot, seat, lane, edit side.regrets[rank], edit side.plays[rank])

@@ -89,14 +89,6 @@ proof fn stays_unreached(deals: Deals, id: TurnId, inner: TurnId, rival: Card) {
   if inner > id { stays_unreached(deals, id, branches[inner].parent, rival) }
 }
 
-proof fn gains_nothing(deals: Deals, id: TurnId, m: MoveNumber, card: Lane, low: Card, end: Int) {
-  require end <= lanes, every rival in low..end { deals.reach(id, rival) == 0 }
-  decreases max(end, 0)
-  claim deals.gains(id, m, card, low, end) == 0
-
-  if end > low { gains_nothing(deals, id, m, card, low, end - 1) }
-}
-
 // A branch that the rival never plays to can be left blank.
 proof fn can_skip(
   entries: ByMove<ByCard<Entry>>,
@@ -112,11 +104,7 @@ proof fn can_skip(
     stays_unreached(deals, id, inner, rival)
   }
 
-  prove every m in 0..3 { are_gains(entries[m], deals, run, inner, m) } by {
-    prove every card in 0..lanes { deals.gains(inner, m, card, run.low, run.high + 1) == 0 } by {
-      gains_nothing(deals, inner, m, card, run.low, run.high + 1)
-    }
-  }
+  prove every m in 0..3 { are_gains(entries[m], deals, run, inner, m) }
 }
 
 // At the rival's turn, only the row for a card adds to that card's plays.

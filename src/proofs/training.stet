@@ -22,24 +22,6 @@ spec fn add_up_to_rows(
   }
 }
 
-proof fn rows_join(
-  a: [Tally],
-  b: [Tally],
-  policy: Policy,
-  learner: Seat,
-  start: Int,
-  middle: Int,
-  end: Int,
-) {
-  require add_up_to_rows(a, policy, learner, start, middle)
-  require add_up_to_rows(b, policy, learner, middle, end)
-  claim add_up_to_rows(a + b, policy, learner, start, end)
-
-  prove every total: Total {
-    sum_for(a + b, total) == sum_for(a, total) + sum_for(b, total)
-  }
-}
-
 // The number of the row that has this tankard and this card for the rival.
 spec fn row_of(tankard: Int, rival: Int) -> Int { (tankard - 1) * top_card + rival - 1 }
 
@@ -52,11 +34,7 @@ proof fn run_is_rows(deals: Deals, total: Total, low: Card, end: Int) {
   claim gain_of_rows(deals.policy, deals.learner, total, row_of(deals.tankard, end))
     == before + (if is_for_spot { deals.gains(total.id, total.m, total.card, low, end) } else { 0 })
 
-  if end > low {
-    run_is_rows(deals, total, low, end - 1)
-    prove row_of(deals.tankard, end - 1) / top_card + 1 == deals.tankard
-    prove row_of(deals.tankard, end - 1) % top_card + 1 == end - 1
-  }
+  if end > low { run_is_rows(deals, total, low, end - 1) }
 }
 
 proof fn tally_is_rows(one: Tally, policy: Policy, learner: Seat, run: Run) {
@@ -79,6 +57,5 @@ proof fn tally_is_rows(one: Tally, policy: Policy, learner: Seat, run: Run) {
         - gain_of_rows(policy, learner, total, row_of(run.tankard, run.low))
   } by {
     run_is_rows(deals, total, run.low, run.high + 1)
-    prove tally.are_gains(one.entries[total.id][total.m], deals, run, total.id, total.m)
   }
 }

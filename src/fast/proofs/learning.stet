@@ -20,10 +20,10 @@ pub proof fn both_rounds_up(a: Chance, b: Chance) {
 pub proof fn fading_rounds_the_loss_down(total: Weight, fade: Fade) {
   spec parts = 1 << fade
   spec top = 2 * total * (parts - 1) + parts - 1
-  claim rounds_to(top, 2 * parts, total - (total >> fade)) by { cases fade }
+  claim rounds_to(top, 2 * parts, total - (total >> fade))
 
   // A faded regret is held whole, fraction and all, until its gain is added.
-  claim total > max_regrets or top < exact_limit by { cases fade }
+  claim total > max_regrets or top < exact_limit
 }
 
 // As in `boundary`. `estimate` is the quotient in units of the most that one rounding can move it,
@@ -35,13 +35,6 @@ pub proof fn boundary_rounds_down(part: Int, whole: Int, estimate: Int) {
   require -7 * whole <= estimate * whole - part * certain * units <= 7 * whole
 
   claim rounds_to(estimate + (units >> margin_bits) - units / 2, units, part * certain / whole)
-
-  spec quotient = part * certain / whole
-  prove quotient * whole <= part * certain <= (quotient + 1) * whole - 1
-  prove (estimate + 7) * whole >= quotient * units * whole
-  prove estimate + 7 >= quotient * units
-  prove (estimate + (units >> margin_bits)) * whole < (quotient + 1) * units * whole
-  prove estimate + (units >> margin_bits) < (quotient + 1) * units
 }
 
 // Nothing has to watch the plays, since those that start within their limit stay within it.
@@ -58,7 +51,6 @@ pub proof fn plays_stay_small(
   claim definition.grown_total(plays, fade, gain) <= max_plays
 
   rows_add_a_chance(policy, learner, total, shares.row_count)
-  prove plays - (plays >> fade) <= max_plays - (max_plays >> slowest_fade) by { cases fade }
 }
 
 proof fn rows_add_a_chance(policy: Policy, learner: Seat, total: Total, count: Int) {

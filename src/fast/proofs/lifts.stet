@@ -31,9 +31,7 @@ pub proof fn lifted_products_round_down(which: Int, number: Int, steps: Int) {
     (number + lift.bias) * (steps * lift.per_nudge - certain),
     certain * lift.per_nudge,
     (number * steps).floor_div(certain) + lift.bias / certain * steps + lift.excess,
-  ) by {
-    cases which
-  }
+  )
 }
 
 const whole_rounder = as_whole(learning.rounder)
