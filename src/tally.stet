@@ -114,26 +114,32 @@ simd fn Walk.visit(self, id: TurnId, reach: ByCard<Chance>, edit values: Grid, e
   is_learning = turn.betting.seat == @learner
 
   var after: ByMove<Grid> = [[[0; lanes]; lanes]; 3]
-  var entries: ByMove<ByCard<Entry>> = [[0; lanes]; 3]
   for m in 0..3 {
-    invariant is_learning or every k in 0..m { are_gains(entries[k], deals, @run, id, k) }
+    invariant is_learning or every k in 0..m { are_gains(tally.entries[id][k], deals, @run, id, k) }
     invariant are_tallied(tally, deals, @run, id + 1, tree.end_of_moves(id, m))
-    invariant only_differ_in(tally, old tally, id + 1, tree.end_of_moves(id, m))
+    invariant only_differ_in(tally, old tally, id, tree.end_of_moves(id, m))
 
-    onward = if is_learning { reach } else { @follow_rival(id, m, reach, edit entries[m]) }
+    onward = if is_learning {
+      reach
+    } else {
+      @follow_rival(id, m, reach, edit tally.entries[id][m])
+    }
+
     @visit_move(id, m, onward, edit after[m], edit tally)
   }
 
   @blend_all(id, reach, after, edit values)
   if is_learning {
     for m in 0..3 {
-      invariant every k in 0..m { are_gains(entries[k], deals, @run, id, k) }
+      invariant every k in 0..m { are_gains(tally.entries[id][k], deals, @run, id, k) }
+      invariant are_tallied(tally, deals, @run, id + 1, end)
+      invariant only_differ_in(tally, old tally, id, end)
 
-      entries[m] = @regrets(id, m, after[m], values, reach)
+      tally.entries[id][m] = @regrets(id, m, after[m], values, reach)
     }
   }
 
-  tally.entries[id] = entries
+  prove is_tallied(tally.entries[id], deals, @run, id)
 }
 
 // Does the same for whatever comes after one move.
@@ -216,23 +222,29 @@ inline fn Walk.blend_all(
   claim are_values(values, deals, @run, id)
 
   chances = @chances(id)
-  for rival in @run.low..@run.high + 1 {
-    if reach[rival] == 0 { continue }
-    var row: ByCard<Value> = [0; lanes]
-    if turns[id].betting.seat == @learner {
-      for own in 0..lanes {
-        invariant every done in 0..own { row[done] == deals.value(id, done, rival) }
-
-        proof blends_to_value(chances[own], after, deals, @run, id, own, rival)
-        row[own] = blend(chances[own], after, rival, own)
-      }
-    } else {
+  if turns[id].betting.seat != @learner {
+    for rival in @run.low..@run.high + 1 {
+      if reach[rival] == 0 { continue }
+      edit row = values[rival]
       for own in 0..lanes {
         invariant every done in 0..own { row[done] == deals.value(id, done, rival) }
 
         proof blends_to_value(chances[rival], after, deals, @run, id, own, rival)
         row[own] = blend(chances[rival], after, rival, own)
       }
+    }
+
+    return
+  }
+
+  for rival in @run.low..@run.high + 1 {
+    if reach[rival] == 0 { continue }
+    var row: ByCard<Value> = [0; lanes]
+    for own in 0..lanes {
+      invariant every done in 0..own { row[done] == deals.value(id, done, rival) }
+
+      proof blends_to_value(chances[own], after, deals, @run, id, own, rival)
+      row[own] = blend(chances[own], after, rival, own)
     }
 
     values[rival] = row
@@ -274,30 +286,24 @@ inline fn Walk.settle(self, ending: Ending, edit values: Grid) {
   spec deals = @deals()
   claim every rival in @run.low..=@run.high { are_payoffs(values[rival], deals, ending, rival) }
 
-  for rival in @run.low..@run.high + 1 { values[rival] = @payoffs(ending, rival) }
-}
+  for rival in @run.low..@run.high + 1 {
+    invariant every done in @run.low..rival { are_payoffs(values[done], deals, ending, done) }
 
-inline fn Walk.payoffs(self, ending: Ending, rival: Card) -> ByCard<Value> {
-  spec deals = @deals()
-  claim are_payoffs(result, deals, ending, rival)
+    prove every own in 0..lanes { has_right_sign(@run.tankard, rival, own) } by {
+      sign_is_right(@run.tankard, rival, own)
+    }
 
-  row = signs[@run.tankard][rival]
-  var payoffs: ByCard<Value> = [0; lanes]
-  for own in 0..lanes {
-    proof sign_is_right(@run.tankard, rival, own)
-    payoffs[own] = match ending {
+    row = signs[@run.tankard][rival]
+    match ending {
       :folded(quitter, stake) => {
-        if row[own] == 0 {
-          0
-        } else {
-          i32(if quitter == @learner { -stake } else { stake }) * coin
+        won = i32(if quitter == @learner { -stake } else { stake }) * coin
+        for own in 0..lanes {
+          values[rival][own] = if row[own] == 0 { 0 } else { won }
         }
       }
-      :showdown(stake) => row[own] * i32(stake) * coin
+      :showdown(stake) => for own in 0..lanes { values[rival][own] = row[own] * i32(stake) * coin }
     }
   }
-
-  payoffs
 }
 
 // Returns the chance that two things both happen. It rounds up, so that it's only 0 if one of them
