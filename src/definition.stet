@@ -103,26 +103,13 @@ pub spec fn Iteration.grown(
   slot: Slot,
   fade: Fade,
 ) -> ByCard<[Weight; 3]> {
-  by_card(card => [
-    grown_total(
-      totals[card][0],
-      fade,
-      gain_of_rows(@policy, @learner, Total { id, slot, m: 0, card }, row_count),
-    ),
-    grown_total(
-      totals[card][1],
-      fade,
-      gain_of_rows(@policy, @learner, Total { id, slot, m: 1, card }, row_count),
-    ),
-    grown_total(
-      totals[card][2],
-      fade,
-      gain_of_rows(@policy, @learner, Total { id, slot, m: 2, card }, row_count),
-    ),
-  ])
+  by_card(card => by_move(m => {
+    gain = gain_of_rows(@policy, @learner, Total { id, slot, m, card }, row_count)
+    grown_total(totals[card][m], fade, gain)
+  }))
 }
 
-// Training has no upper limit here, and is proved to give the same, so that one is never needed.
+// The upper limit only makes this a Weight. The code has none, and is proved to give the same.
 pub spec fn grown_total(total: Weight, fade: Fade, gain: Int) -> Weight {
   min(max(total - (total >> fade) + gain, 0), max_weight)
 }
@@ -224,6 +211,8 @@ pub spec fn Deals.gains(self, id: TurnId, m: MoveNumber, card: Lane, low: Card, 
   if end <= low { return 0 }
   @gains(id, m, card, low, end - 1) + @gain(id, m, card, end - 1)
 }
+
+spec fn by_move(item: fn(MoveNumber) -> Weight) -> [Weight; 3] { [item(0), item(1), item(2)] }
 
 spec fn by_card<T: Exact + Copy>(item: fn(Lane) -> T) -> ByCard<T> {
   opaque

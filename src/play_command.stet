@@ -69,7 +69,11 @@ fn play_hand(edit sharp: Sharp, deal: Deal, you: Seat, edit input: io.Reader) ->
 
   // All else that's printed is made from your own card, the betting and the round's clue.
   claim before announce_hand(pour) { pour == deal.card(you) }
-  claim before ask(_, pour, _) { pour == deal.card(you) }
+  claim before ask(betting, pour, _) {
+    pour == deal.card(you)
+      and any turn in 0..turns.size { is_at(:turn(turn)) and betting == turns[turn].betting }
+  }
+
   claim before announce(clue) {
     any turn in 0..turns.size {
       is_at(:turn(turn)) and clue == turns[turn].betting.round.clue(deal.tankard)

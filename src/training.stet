@@ -48,8 +48,8 @@ pub fn learner_in(iteration: Count) -> Seat {
   if iteration % 2 == 0 { :first } else { :second }
 }
 
-// This defines training. It's many times slower than the code in src/fast, so it only runs for
-// totals that are too large for that.
+// This is proved to follow the definition. It's many times slower than the code in src/fast, so it
+// only runs for totals that are too large for that.
 pub fn Player.plain_train_to(edit self, target: Count, threads: Int) {
   require target >= @iterations, threads >= 1
   claim @iterations == target
@@ -155,13 +155,8 @@ fn Player.learn(
   proved require policy == definition.policy_of(@lessons)
   proved require add_up_to_rows(tallies, policy, learner, 0, row_count)
   claim @iterations == old @iterations and policy == definition.policy_of(@lessons)
-  claim every id in 0..turn_count {
-    @lessons[id]
-      == Iteration { policy: old policy, learner, fade: play_fade(@iterations) }.turn_after(
-        (old @lessons)[id],
-        id,
-      )
-  }
+  spec iteration = Iteration { policy: old policy, learner, fade: play_fade(old @iterations) }
+  claim every id in 0..turn_count { @lessons[id] == iteration.turn_after((old @lessons)[id], id) }
 
   fade = play_fade(@iterations)
   now: ProofOnly<Iteration> = proof_only(Iteration { policy, learner, fade })

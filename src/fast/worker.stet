@@ -296,7 +296,7 @@ simd fn Worker.follow_rival(edit self, learner: Seat, fading: Fading?) {
   fetch(edit @blind, learner.other(), @common)
 }
 
-// Returns whether every float has been exact so far.
+// Returns whether the regrets have always been small enough for the floats to be exact.
 pub fn Worker.is_exact(self) -> Bool {
   spec limit = all(F64(learning.max_regrets))
   claim if result {
