@@ -37,39 +37,77 @@ iteration. Training uses only whole numbers, and rounds only within one deal or 
 so the division can't show in the result.
 
 There are two versions, which give the same player.
-- The plain one defines training (src/training.stet, src/shares.stet and src/tally.stet).
+- The plain one is in src/training.stet, src/shares.stet and src/tally.stet.
 - The fast one is in src/fast, and starts at crew.stet. It gives each thread some of the tankards,
   and plays eight subgames at once in vectors of floats, which hold those whole numbers exactly.
   If a save's totals are too large for that, or become so, its work is dropped and the plain one
   runs. Training from scratch didn't need that in 4,300,000 iterations.
 
 To change the game, start in src/brim.stet. The fast version is laid out for this deck and this
-betting, so it has to be changed too, or left out of `Player.train_to`. The table talk is in
-src/talk.stet.
+betting, so it has to be changed too, or left out of `Player.train_to`. A change to training
+starts in src/definition.stet. The table talk is in src/talk.stet.
 
 ## What's proved
-- No sum in the plain version overflows, however many iterations or threads there are, and whatever
-  save it resumes from. That the fast version's floats stay exact is only tested.
-- At the table and in the plain version, the chances of the legal moves add up to exactly one, and
-  each is within 1/65,536 of its share of the learned weights. The cardsharp never picks an illegal
-  move, or one whose chance is zero.
-- The choice of a move doesn't change with your card, or with anything about the tankard that hasn't
-  been announced. That the game at the terminal uses that choice is only tested.
-- For any number of threads, each deal belongs to exactly one thread's share, in both versions.
-  That the fast version plays all of a share's deals is only tested.
+**The plain version gives the same player for any number of threads, and after resuming.** From any
+player, it gives just what src/definition.stet does, which plays one deal at a time and has no
+threads. The two share the game's rules, the rate of fading and the turning of weights into chances.
+
+**An ordinary training runs the fast version, and that it gives the same player is only tested.**
+The prover doesn't know that a float rounds to the nearest, which is what that version is built on.
+These parts of it are proved:
+- It only starts from a save whose totals are all within its limits and are for moves, cards and
+  clues that can be. `fits` accepts every such save.
+- A thread's work is only kept if no turn's regrets, as floats, added up to more than the limit
+  after any step. If the work is dropped, the player is the plain version's. That an ordinary
+  training's work is kept is only tested.
+- Each tankard goes to exactly one thread, and is listed there once for each way to the second
+  round. A round plays each of its 90 deals exactly once. Carrying numbers between the lanes, the
+  rounds and the threads is only tested.
+- In exact fractions, its formulas for products, fading and chances round as whole numbers do, up to
+  its limits, given that a quotient is off by at most seven roundings. By the definition, plays
+  never outgrow their limit. That the floats follow those formulas is only tested.
+
+**No whole number overflows and no index is out of range,** anywhere in src/, however many
+iterations or threads there are, and whatever save it resumes from. The exceptions are under
+"Checked as it runs". `stet prove` refuses an edit that might break that, unless it only counts a
+64-bit number up or down by one.
+
+**At the table:**
+- The chances of the legal moves add up to exactly one, and each is within 1/65,536 of its share of
+  the weights. That holds in the plain version's training too.
+- The move that's made and announced for the cardsharp is the one that `choose` picked for that
+  turn. It's never illegal, or one whose chance is zero. Your own moves are legal too.
+- That choice doesn't change with your card, or with anything about the tankard that hasn't been
+  announced.
+- If it would make the same move with another card, it prints the same, and its dice and its talk
+  are left the same. The end of a folded hand prints the same whatever the three cards were.
+- The other functions that print during a hand are only given your card, the betting and the
+  round's clue. That a hidden card doesn't change when they're called is only tested.
 - A showdown has exactly one winner, and one player wins what the other loses.
 
+**Saves:**
+- A save reads back as the very player that was saved, and only saving changes a file.
+- The rule for what to save refuses a file that's damaged or isn't a save, keeps a save that's
+  further on, and replaces any other. It believes that a file with the checksum of this run's last
+  save is that save. Applying the rule to the disk is only tested.
+
 ## What's only tested
-- The player is the same for every number of threads, and after resuming. Short trainings try every
-  way of dividing the deals, and a script compares full-size saves from real threads. The expected
-  fingerprints are in the tests, but so far have only been compared on x86-64.
-- The fast version trains exactly the plain one's player, from new players and from random ones of
-  any age. Its rounding is compared with whole-number arithmetic up to the limits that it accepts,
-  and each round of both versions with playing one deal at a time.
+- The fast version trains exactly the plain one's player, and so the same one for every number of
+  threads and after resuming. The tests try every division of the tankards with each seat learning
+  first, random players of any age, totals near the limits, and a resume that changes version. A
+  script compares full-size saves from real threads. The expected fingerprints are in the tests, but
+  so far have only been compared on x86-64.
+- Its floats stay exact, and so its chances add up. slow/rounding.sh compares them with whole
+  numbers for every product of two chances, the fading of every regret, and the hardest quotients
+  and products for every chance. That takes seconds, so run it after a change to src/fast, and on a
+  new kind of processor. `stet test --thorough --scripts` runs a sample of it.
 - The perfect opponent's winnings match a plain search to the last bit, match two cases that are
   worked out another way, and fall with training.
-- The table talk gives away nothing about a hidden card.
+- A whole hand reads the same whatever the hidden cards are, except for the cardsharp's moves.
 - A kill, a power cut, a failing disk or a second run leaves a whole save, and never an earlier one.
 
-Each time that a save is read, its checksum is checked. So is the range of every number in it, unless
-the checksum shows that it's the file which this run's last save left.
+## Checked as it runs
+- Each time that a save is read, its checksum is checked. So is the range of every number in it,
+  unless the checksum shows that it's the file which this run's last save left.
+- Each of the fast version's floats is checked to be in range as it becomes a whole number again.
+- So are an evening's count of hands and coins, and the depth of each walk through the betting.
