@@ -252,6 +252,13 @@ inline fn add_up(tallies: Tallies, id: TurnId, slot: Slot) -> ByMove<ByCard<Gain
       every card in 0..lanes { gains[m][card].abs() <= done * max_entry }
     }
 
+    // The gains are the exact sum of the tallies so far.
+    invariant every m in 0..3 {
+      every card in 0..lanes {
+        gains[m][card] == sum_for(tallies[..done], Total { id, slot, m, card })
+      }
+    }
+
     prove every total: Total {
       sum_for(tallies[..done + 1], total) == sum_for(tallies[..done], total) + entry_for(one, total)
     }
