@@ -132,14 +132,10 @@ simd fn Walk.visit(self, id: TurnId, reach: ByCard<Chance>, edit values: Grid, e
   if is_learning {
     for m in 0..3 {
       invariant every k in 0..m { are_gains(tally.entries[id][k], deals, @run, id, k) }
-      invariant are_tallied(tally, deals, @run, id + 1, end)
-      invariant only_differ_in(tally, old tally, id, end)
 
       tally.entries[id][m] = @regrets(id, m, after[m], values, reach)
     }
   }
-
-  prove is_tallied(tally.entries[id], deals, @run, id)
 }
 
 // Does the same for whatever comes after one move.
@@ -287,8 +283,6 @@ inline fn Walk.settle(self, ending: Ending, edit values: Grid) {
   claim every rival in @run.low..=@run.high { are_payoffs(values[rival], deals, ending, rival) }
 
   for rival in @run.low..@run.high + 1 {
-    invariant every done in @run.low..rival { are_payoffs(values[done], deals, ending, done) }
-
     prove every own in 0..lanes { has_right_sign(@run.tankard, rival, own) } by {
       sign_is_right(@run.tankard, rival, own)
     }

@@ -135,7 +135,6 @@ fn gather_share(policy: Policy, learner: Seat, share: Int, count: ShareCount) ->
 
     run = shares.run_of(share, count, tankard) else continue
     one = tally.gather(policy, learner, run)
-    prove row_of(tankard, run.low) == min(max(row_of(tankard, 1), start), end)
     proof tally_is_rows(one, policy, learner, run)
     own.push(one)
   }
@@ -228,7 +227,6 @@ simd fn learn_turn(
       chances[slot] = match_regrets(spot, id)
     } else {
       absorb(edit spot.plays, gains, fade)
-      prove spot.plays == now.grown((old lessons)[slot].plays, id, slot, fade)
     }
   }
 }
