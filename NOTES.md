@@ -31,7 +31,7 @@
   there are cores.
 - A save whose totals are far larger than training makes, or are for moves, cards or clues that
   can't be, trains to the same player as ever, but about twelve times more slowly. It can use up to
-  121 shares.
+  121 shares. The same goes for every training on a processor without AVX2.
 - The perfect opponent's figure is the average over both seats.
 - At the table you speak first in the first hand, and then the seats alternate. Coins are only a
   score, so nobody runs out. A hand that you leave, by `q` or the end of input, doesn't count.

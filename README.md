@@ -27,8 +27,8 @@ give the fingerprint `58701d2717952abb` everywhere. That's the start of the save
 | With AVX-512 | 1.8 s, 5.3 MB | 0.8 s, 5.8 MB |
 | With AVX2 only | 3.6 s | 1.6 s |
 
-An x86-64 processor that's too old for AVX2 multiplies and adds in software. That hasn't been timed,
-but will be far slower.
+An x86-64 processor without AVX2 runs the plain version, which takes about a second for each thousand
+iterations on one thread.
 
 ## How it works
 In each iteration the strategy is frozen, and one seat learns against it. The deals are divided
@@ -41,7 +41,8 @@ There are two versions, which give the same player.
 - The fast one is in src/fast, and starts at crew.stet. It gives each thread some of the tankards,
   and plays eight subgames at once in vectors of floats, which hold those whole numbers exactly.
   If a save's totals are too large for that, or become so, its work is dropped and the plain one
-  runs. Training from scratch didn't need that in 4,300,000 iterations.
+  runs. Training from scratch didn't need that in 20,000,000 iterations. The plain one also runs if
+  the processor can't multiply and add in one instruction, which processor.stet finds by timing it.
 
 To change the game, start in src/brim.stet. The fast version is laid out for this deck and this
 betting, so it has to be changed too, or left out of `Player.train_to`. A change to training
@@ -95,8 +96,9 @@ iterations or threads there are, and whatever save it resumes from. The exceptio
 - The fast version trains exactly the plain one's player, and so the same one for every number of
   threads and after resuming. The tests try every division of the tankards with each seat learning
   first, random players of any age, totals near the limits, and a resume that changes version. A
-  script compares full-size saves from real threads. The expected fingerprints are in the tests, but
-  so far have only been compared on x86-64.
+  script compares full-size saves from real threads. Another imitates processors without AVX-512 and
+  without AVX2, and checks that each trains the same player in good time. The expected fingerprints
+  are in the tests, but so far have only been compared on x86-64.
 - Its floats stay exact, and so its chances add up. slow/rounding.sh compares them with whole
   numbers for every product of two chances, the fading of every regret, and the hardest quotients
   and products for every chance. That takes seconds, so run it after a change to src/fast, and on a

@@ -1,6 +1,7 @@
 // The train command: resumes or starts a player, and saves and reports on it as it goes.
 import io
 import ./exploit
+import ./fast/processor
 import ./save
 import ./training { Count, Player }
 
@@ -23,10 +24,12 @@ pub fn run(path: Path, target: Count, threads: Int) {
 
   Console.print("iterations  coins a hand that a perfect opponent wins")
   report(player)
+  suits_fast = processor.has_quick_mul_add()
   var last: save.Receipt? = none
   loop {
     before = player.iterations
-    player.train_to(next_stop(before, target), threads)
+    stop = next_stop(before, target)
+    if suits_fast { player.train_to(stop, threads) } else { player.plain_train_to(stop, threads) }
     saved = save.store(path, player, last)
     if saved.iterations > target {
       fail AlreadyPast { iterations: saved.iterations }  // Another run overtook this one.

@@ -49,7 +49,7 @@ pub fn learner_in(iteration: Count) -> Seat {
 }
 
 // This is proved to follow the definition. It's many times slower than the code in src/fast, so it
-// only runs for totals that are too large for that.
+// only runs for totals that are too large for that, and on processors that don't suit it.
 pub fn Player.plain_train_to(edit self, target: Count, threads: Int) {
   require target >= @iterations, threads >= 1
   claim @iterations == target
