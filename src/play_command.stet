@@ -81,6 +81,7 @@ fn play_hand(edit sharp: Sharp, deal: Deal, you: Seat, edit input: io.Reader) ->
   }
 
   claim never uses Stdout except [announce_hand, announce, ask, Sharp.act, settle]
+  claim never uses Log
 
   var turn = tree.opening, announced = Clue.hidden
   announce_hand(deal.card(you))
