@@ -3,6 +3,8 @@
 ## Open questions
 - The spec doesn't say whether both seats learn in one iteration. Here they take turns: the first
   seat learns in odd iterations and the second in even ones, each against the whole frozen strategy.
+- Should a reply be allowed to include the amount? The prompt offers "check, bet 1?", and takes `bet`
+  or `b`, but asks again after `bet 1` or `raise to 2`.
 
 ## Rules that must always hold
 1. I get the same player, byte for byte, on any machine and with any number of threads.

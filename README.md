@@ -71,20 +71,27 @@ These parts of it are proved:
 **No whole number overflows and no index is out of range,** anywhere in src/, however many
 iterations or threads there are, and whatever save it resumes from. The exceptions are under
 "Checked as it runs". `stet prove` refuses an edit that might break that, unless it only counts a
-64-bit number up or down by one.
+64-bit number up or down by one. But the fast version keeps its sums in floats, and packs some into
+36 bits to pass between threads. That those sums lose nothing is only tested.
 
 **At the table:**
 - The chances of the legal moves add up to exactly one, and each is within 1/65,536 of its share of
-  the weights. That holds in the plain version's training too.
+  the weights. That holds in the plain version's training too. That the weights are the saved
+  average strategy's, and that each move comes up as often as its chance, is only tested.
 - The move that's made and announced for the cardsharp is the one that `choose` picked for that
   turn. It's never illegal, or one whose chance is zero. Your own moves are legal too.
-- That choice doesn't change with your card, or with anything about the tankard that hasn't been
-  announced.
+- For the same roll of its dice, that choice doesn't change with your card, or with anything about
+  the tankard that hasn't been announced.
 - If it would make the same move with another card, it prints the same, and its dice and its talk
   are left the same. The end of a folded hand prints the same whatever the three cards were.
 - The other functions that print during a hand are only given your card, the betting and the
-  round's clue. That a hidden card doesn't change when they're called is only tested.
-- A showdown has exactly one winner, and one player wins what the other loses.
+  round's clue.
+- A showdown has exactly one winner, and one player wins what the other loses. Keeping the evening's
+  score is only tested.
+
+So each move and remark is proved not to peek, but a whole evening is only tested. The proofs would
+still pass if the code that runs a hand let a hidden card sway the dice, the talk or when something
+is printed, or if a card were printed between hands.
 
 **Saves:**
 - A save reads back as the very player that was saved, and only saving changes a file.
