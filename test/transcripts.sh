@@ -1,0 +1,21 @@
+#!/bin/sh
+# Plays the built program, $PROGRAM, after an ordinary training, and compares all that it prints.
+set -eu
+transcripts=$(dirname "$0")/transcripts
+
+# Takes a transcript's name, a seed and the replies.
+evening() {
+  name=$1 seed=$2
+  shift 2
+  printf '%b\n' "$@" | "$PROGRAM" play s --seed "$seed" > printed 2>&1
+  diff "$transcripts/$name.txt" printed
+}
+
+"$PROGRAM" train s > printed
+diff "$transcripts/training.txt" printed
+
+# A reply may be a whole offer, but may have no other amount.
+evening offer 1 'bet 1' q
+evening spacing 1 check '  BET   2 ' 'Raise\tto 2' 'call 2' 'call 4' q
+evening amounts 1 'bet 2' 'check 0' c c 'call 1' 'call 02' 'c 2' 'call 2 coins' 'check 2' 'bet 4' \
+  'raise 4' 'raise to' 'raise to 2' 'fold 0' 'raise to 4' q
