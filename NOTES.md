@@ -3,8 +3,6 @@
 ## Open questions
 - The spec doesn't say whether both seats learn in one iteration. Here they take turns: the first
   seat learns in odd iterations and the second in even ones, each against the whole frozen strategy.
-- Should a reply be allowed to include the amount? The prompt offers "check, bet 1?", and takes `bet`
-  or `b`, but asks again after `bet 1` or `raise to 2`.
 
 ## Rules that must always hold
 1. I get the same player, byte for byte, on any machine and with any number of threads.
@@ -16,6 +14,8 @@
 6. The figure for a perfect opponent's winnings is honest, and it trends down with training.
 7. Training never costs me a save: a crash, a second run or a wrong file name loses nothing that
    was saved.
+8. Whatever the prompt offers, I can type back, and no reply stakes an amount other than the one
+   that I typed.
 
 ## Other rules
 - `--iterations` is the total, and not how many more. Asking for fewer than a save has had is
@@ -37,5 +37,9 @@
 - The perfect opponent's figure is the average over both seats.
 - At the table you speak first in the first hand, and then the seats alternate. Coins are only a
   score, so nobody runs out. A hand that you leave, by `q` or the end of input, doesn't count.
+- A move is typed as its first letter, its word, or its whole offer as the present prompt prints it,
+  such as `raise to 4`. Capitals and blanks at either end are ignored, and a run of spaces or tabs
+  between words counts as one space. Any other reply with an amount, such as `raise 4` or `c 2`,
+  gets "Pick one of those moves" and the same prompt again, and changes nothing.
 - A hand that ends in a fold is never shown.
 - The exit code is 1 if a file can't be used, and 2 for a wrong command line.

@@ -161,7 +161,7 @@ type Reply = move(Move) | rules | quit | unclear
 fn ask(betting: Betting, pour: Card, edit input: io.Reader) -> Move? {
   claim if succeeds and result is some(move) { betting.allows(move) }
 
-  offers = legal_moves(betting).map(move => "{betting.word(move)}{amount(betting, move)}")
+  offers = legal_moves(betting).map(move => offer(betting, move))
   loop {
     io.write_stdout("[pour {pour}, pot {betting.pot()}] {offers.join(", ")}? ")
     match read_reply(try input.read_line(), betting) {
@@ -173,12 +173,14 @@ fn ask(betting: Betting, pour: Card, edit input: io.Reader) -> Move? {
   }
 }
 
-// Only the words on offer count, so "check" can never call a bet by mistake.
+// Only the words and amounts on offer count, so "check" can never call a bet by mistake.
 fn read_reply(line: [u8], betting: Betting) -> Reply {
-  typed = line.utf8_lossy().trim().lower_ascii()
+  typed = single_spaced(line.trim()).utf8_lossy().lower_ascii()
   for move in legal_moves(betting) {
     word = betting.word(move)
-    if typed == word or typed == word.first_bytes(1) { return :move(move) }
+    if typed == word or typed == word.first_bytes(1) or typed == offer(betting, move) {
+      return :move(move)
+    }
   }
 
   match typed {
@@ -188,7 +190,23 @@ fn read_reply(line: [u8], betting: Betting) -> Reply {
   }
 }
 
+// Makes each run of spaces and tabs one space. `words` would split at other blanks too.
+fn single_spaced(line: [u8]) -> List<u8> {
+  var spaced = List<u8>()
+  for byte in line {
+    if byte is not ' ' | '\t' {
+      spaced.push(byte)
+    } else if spaced.last() != ' ' {
+      spaced.push(' ')
+    }
+  }
+
+  spaced
+}
+
 fn legal_moves(betting: Betting) -> List<Move> { Move.all.filter(move => betting.allows(move)) }
+
+fn offer(betting: Betting, move: Move) -> Text { "{betting.word(move)}{amount(betting, move)}" }
 
 // Returns the coins that a move costs, as they are written after its word.
 fn amount(betting: Betting, move: Move) -> Text {
