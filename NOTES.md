@@ -1,8 +1,7 @@
 # Notes
 
 ## Open questions
-- The spec doesn't say whether both seats learn in one iteration. Here they take turns: the first
-  seat learns in odd iterations and the second in even ones, each against the whole frozen strategy.
+None.
 
 ## Rules that must always hold
 1. I get the same player, byte for byte, on any machine and with any number of threads.
@@ -16,6 +15,10 @@
    was saved.
 8. Whatever the prompt offers, I can type back, and no reply stakes an amount other than the one
    that I typed.
+9. Over a whole evening, a card that was never shown is never printed for someone who didn't hold
+   it, and changes nothing that the cardsharp does or says, except for its own card through its
+   moves.
+10. The seats alternate all evening.
 
 ## Other rules
 - `--iterations` is the total, and not how many more. Asking for fewer than a save has had is
@@ -27,6 +30,8 @@
   its own target stops with an error.
 - A change to the game or to training needs a new number in the header in src/save.stet, so that
   older saves are refused.
+- The seats take turns to learn: the first in odd iterations and the second in even ones, each
+  against the whole frozen strategy.
 - The average strategy favors recent iterations, and old totals fade a little as new ones are added.
 - `--threads` sets how many shares the deals are divided into, except that 5 to 10 give four shares
   and more than 11 give eleven, as the others would be no faster. No more of them run at once than
@@ -35,11 +40,13 @@
   can't be, trains to the same player as ever, but about twelve times more slowly. It can use up to
   121 shares. The same goes for every training on a processor without AVX2.
 - The perfect opponent's figure is the average over both seats.
-- At the table you speak first in the first hand, and then the seats alternate. Coins are only a
-  score, so nobody runs out. A hand that you leave, by `q` or the end of input, doesn't count.
+- At the table you speak first in the first hand. Coins are only a score, so nobody runs out. A hand
+  that you leave, by `q` or the end of input, doesn't count.
 - A move is typed as its first letter, its word, or its whole offer as the present prompt prints it,
   such as `raise to 4`. Capitals and blanks at either end are ignored, and a run of spaces or tabs
   between words counts as one space. Any other reply with an amount, such as `raise 4` or `c 2`,
   gets "Pick one of those moves" and the same prompt again, and changes nothing.
-- A hand that ends in a fold is never shown.
-- The exit code is 1 if a file can't be used, and 2 for a wrong command line.
+- A hand that ends in a fold is never shown, and nor is one that you leave. The card that a boast
+  names is made up from the clue, so it's only the cardsharp's own by accident.
+- The exit code is 1 if a file can't be used, and 2 for a wrong command line. A training that can't
+  write its report still saves, says so, and exits with 101.

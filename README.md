@@ -9,6 +9,8 @@ trains the identical player on any machine and any number of threads, and then d
     tmp/cardsharp train tmp/sharp.save -n 5000 --threads 3    # resumes, up to 5,000 in all
     tmp/cardsharp play tmp/sharp.save                         # --seed N repeats an evening
 
+Don't send the report into the save itself, as in `train s >> s` or `train s > s`: that ruins the save.
+
 In Brim, each player holds a *pour* from 1 to 11, and a third card, face down, is the *tankard*. The
 bigger pour wins unless it spills. There are 990 deals and three rounds of betting, and more is
 revealed about the tankard before each of the last two.
