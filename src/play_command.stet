@@ -21,12 +21,27 @@ fn Sharp.new(player: Player, seed: i128) -> Sharp {
 type Purse = Int where -(1 << 62) <= it <= 1 << 62
 
 pub fn run(player: Player, seed: i128) {
+  // You speak first in the first hand, and never have the same seat twice running.
+  claim before play_hand(_, _, seat, _) {
+    if play_hand called {
+      last play_hand(_, _, previous, _) returned _ and seat != previous
+    } else {
+      seat is :first
+    }
+  }
+
   // The deck has its own generator, so that a seed deals the same cards however they're played.
   var deck = random.stream(seed, 0), sharp = Sharp(player, seed)
   var input = io.stdin(), hands = 0, purse: Purse = 0
   Console.print("The cardsharp kicks out a stool for you. The game is Brim.")
   Console.print("Answer with a move or its first letter, ? for the rules, or q to leave.")
   loop {
+    invariant if hands == 0 {
+      play_hand never called
+    } else {
+      last play_hand(_, _, previous, _) returned _ and (previous is :first) == (hands % 2 == 1)
+    }
+
     you: Seat = if hands % 2 == 0 { :first } else { :second }
     number = hands.checked_add(1) else panic("nobody plays for that long")
     Console.print("\n--- Hand {number} ---")

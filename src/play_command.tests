@@ -67,6 +67,37 @@ test "only its moves can give its own card away" (deal: Deal, you: Seat, seed: u
   }
 }
 
+// Returns all that an evening prints.
+fn evening(player: Player, seed: Int, replies: Str) -> Text {
+  var screen = FakeStdout.new()
+  with Stdin = FakeStdin.new(replies), Console, Stdout = edit screen { run(player, seed) }
+  screen.out.utf8_lossy()
+}
+
+fn hands_in(printed: Str) -> List<Str> { copy printed.split_text("\n--- Hand ")[1..] }
+
+// A person who replies at random for some dozens of hands, and then leaves.
+data Guest { seed: Int, says_goodbye: Bool }
+
+fn Guest.replies(self) -> Text {
+  lines: List<Str> = ["c\n", "c\n", "b\n", "r\n", "f\n"]
+  var whim = random.new(@seed), replies = ""
+  for _ in 0..300 {
+    replies.add(if whim.chance(0.01) { "?\n" } else { lines[whim.below(5)] })
+  }
+
+  if @says_goodbye { replies.add("q\n") }
+  replies
+}
+
+test "you and the cardsharp take turns to speak first all evening" (seed: Int, guest: Guest) {
+  hands = hands_in(evening(veteran, seed, guest.replies()))
+  expect hands.size > 20
+  for played, hand in hands {
+    expect hand.lines()[2].starts_with(if played % 2 == 0 { "[pour" } else { "The cardsharp" })
+  }
+}
+
 test "only the moves on offer are understood" {
   opening = Betting.new()
   :goes_on(facing_bet) = opening.after(:raise) else panic("a bet doesn't end the hand")

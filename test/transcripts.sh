@@ -19,3 +19,6 @@ evening offer 1 'bet 1' q
 evening spacing 1 check '  BET   2 ' 'Raise\tto 2' 'call 2' 'call 4' q
 evening amounts 1 'bet 2' 'check 0' c c 'call 1' 'call 02' 'c 2' 'call 2 coins' 'check 2' 'bet 4' \
   'raise 4' 'raise to' 'raise to 2' 'fold 0' 'raise to 4' q
+
+# The seats alternate.
+evening seats 1 c c c c c c c c c c c c c c c c c c c c c c q
