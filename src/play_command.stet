@@ -30,12 +30,44 @@ pub fn run(player: Player, seed: i128) {
     }
   }
 
+  // Outside the hands, it only prints these lines, each in its turn, and they're made from the
+  // count of hands and what each one won.
+  claim never uses Stdout except [greet, announce_number, play_hand, announce_standing, see_off]
+  claim never uses Log
+  claim before greet() { greet never called }
+  claim before announce_number(number) {
+    greet called
+      and number == play_hand.calls.size + 1
+      and number == announce_number.calls.size + 1
+      and number == announce_standing.calls.size + 1
+  }
+
+  claim before play_hand(_, _, _, _) { announce_number.calls.size == play_hand.calls.size + 1 }
+  claim before announce_standing(purse) {
+    play_hand.calls.size == announce_standing.calls.size + 1
+      and last play_hand returned some(won)
+      and is_standing(purse - won)
+  }
+
+  claim before see_off(purse, hands) {
+    last play_hand returned none
+      and see_off never called
+      and is_standing(purse)
+      and hands == announce_standing.calls.size
+  }
+
+  claim if succeeds { see_off called }
+
   // The deck has its own generator, so that a seed deals the same cards however they're played.
   var deck = random.stream(seed, 0), sharp = Sharp(player, seed)
   var input = io.stdin(), hands = 0, purse: Purse = 0
-  Console.print("The cardsharp kicks out a stool for you. The game is Brim.")
-  Console.print("Answer with a move or its first letter, ? for the rules, or q to leave.")
+  greet()
   loop {
+    invariant greet called and see_off never called and is_standing(purse)
+    invariant hands
+      == play_hand.calls.size
+      == announce_number.calls.size
+      == announce_standing.calls.size
     invariant if hands == 0 {
       play_hand never called
     } else {
@@ -44,13 +76,35 @@ pub fn run(player: Player, seed: i128) {
 
     you: Seat = if hands % 2 == 0 { :first } else { :second }
     number = hands.checked_add(1) else panic("nobody plays for that long")
-    Console.print("\n--- Hand {number} ---")
+    announce_number(number)
     won = play_hand(edit sharp, shuffle(edit deck), you, edit input) else break
     purse = Purse.of(purse + won) else panic("nobody plays for that long")
     hands = number
-    Console.print("You're {standing(purse)}.")
+    announce_standing(purse)
   }
 
+  see_off(purse, hands)
+}
+
+// Whether this is what you were last told that you've won in all.
+spec fn is_standing(purse: Int) -> Bool {
+  if announce_standing called {
+    last announce_standing(told) returned _ and told == purse
+  } else {
+    purse == 0
+  }
+}
+
+fn greet() {
+  Console.print("The cardsharp kicks out a stool for you. The game is Brim.")
+  Console.print("Answer with a move or its first letter, ? for the rules, or q to leave.")
+}
+
+fn announce_number(number: Int) { Console.print("\n--- Hand {number} ---") }
+
+fn announce_standing(purse: Purse) { Console.print("You're {standing(purse)}.") }
+
+fn see_off(purse: Purse, hands: Int) {
   Console.print(
     "\nYou leave the table {standing(purse)}, after {hands.with_noun("hand", "hands")}."
   )

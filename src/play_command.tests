@@ -42,13 +42,14 @@ test "the cardsharp acts and talks the same whatever you hold" (deal: Deal, you:
   }
 }
 
+fn sound_alike(a: Card, b: Card) -> Bool { (a <= 4) == (b <= 4) and (a >= 8) == (b >= 8) }
+
 test "and whatever the tankard is, until that's announced" (deal: Deal, you: Seat, seed: u8) {
   replies = each("b\nc\n", "c\nc\nf\n").repeat(9)
   expected = conduct(veteran, deal, you, seed, replies)
   for tankard in 1..=top_card {
     if tankard == deal.first or tankard == deal.second { continue }
-    sounds_alike = (tankard <= 4) == (deal.tankard <= 4) and (tankard >= 8) == (deal.tankard >= 8)
-    until = if sounds_alike { "It holds" } else { "knocks on the tankard" }
+    until = if sound_alike(tankard, deal.tankard) { "It holds" } else { "knocks on the tankard" }
     printed = conduct(veteran, Deal { ..deal, tankard }, you, seed, replies)
     expect printed.cut_text(until).0 == expected.cut_text(until).0
   }
@@ -96,6 +97,89 @@ test "you and the cardsharp take turns to speak first all evening" (seed: Int, g
   for played, hand in hands {
     expect hand.lines()[2].starts_with(if played % 2 == 0 { "[pour" } else { "The cardsharp" })
   }
+}
+
+// Deals afresh each card that this hand's transcript doesn't show to the whole table.
+fn redeal(deal: Deal, hand: Str, kept: Seat?, edit dice: Rng) -> Deal {
+  if hand.contains("Showdown!") { return deal }
+  loop {
+    first = if kept == :first { deal.first } else { dice.between(1, top_card) }
+    second = if kept == :second { deal.second } else { dice.between(1, top_card) }
+    tankard = if hand.contains("It holds") { deal.tankard } else { dice.between(1, top_card) }
+    if first == second or first == tankard or second == tankard { continue }
+    if sound_alike(tankard, deal.tankard) or not hand.contains("knocks on the tankard. ") {
+      return Deal { first, second, tankard }
+    }
+  }
+}
+
+// A model of an evening, which plays its hands again with other cards in place of those that were
+// never shown. Only the reminders of your own card are put back.
+fn replay(player: Player, seed: Int, replies: Str, printed: Str, keeps_its_card: Bool) -> Text {
+  var deck = random.stream(seed, 0), dice = random.stream(seed, 3), sharp = Sharp(player, seed)
+  var purse: Purse = 0, told = """
+    The cardsharp kicks out a stool for you. The game is Brim.
+    Answer with a move or its first letter, ? for the rules, or q to leave.
+
+    """
+  with Stdin = FakeStdin.new(replies) {
+    var input = io.stdin(), you = Seat.first
+    for played, hand in hands_in(printed) {
+      real = shuffle(edit deck)
+      deal = redeal(real, hand, if keeps_its_card { you.other() } else { none }, edit dice)
+      var screen = FakeStdout.new()
+      won = with Console, Stdout = edit screen { play_hand(edit sharp, deal, you, edit input) }
+      told.add("\n--- Hand {played + 1} ---\n")
+      told.add(
+        screen.out.utf8_lossy()
+          .replace("pour is {deal.card(you)}.", "pour is {real.card(you)}.")
+          .replace("[pour {deal.card(you)},", "[pour {real.card(you)},")
+      )
+      if won is some(count) {
+        purse += count
+        told.add("You're {standing(purse)}.\n")
+      } else {
+        told.add("\nYou leave the table {standing(purse)}, after {played} hands.\n")
+      }
+
+      you = you.other()
+    }
+  }
+
+  told
+}
+
+test "an evening reads the same whatever you held unseen, and whatever stayed in the tankard" (
+  seed: Int,
+  guest: Guest,
+) {
+  printed = evening(veteran, seed, guest.replies())
+  expect printed == replay(veteran, seed, guest.replies(), printed, keeps_its_card: true)
+}
+
+test "and whatever the cardsharp held unseen, if its moves don't depend on that" (
+  seed: Int,
+  guest: Guest,
+) {
+  printed = evening(novice, seed, guest.replies())
+  expect printed == replay(novice, seed, guest.replies(), printed, keeps_its_card: false)
+}
+
+test "the guests' hands end in every way, in each round and from both seats" {
+  player = if each(true, false) { veteran } else { novice }
+  var seen = Set<(Int, Int, Int)>()
+  for seed in 0..60 {
+    guest = Guest { seed, says_goodbye: true }
+    for played, hand in hands_in(evening(player, seed, guest.replies())) {
+      endings: List<Str> = ["You leave", "Showdown!", "You win", "You lose"]
+      ending = endings.find_where(words => hand.contains(words)) else panic("every hand ends")
+      round = hand.count("knocks on the tankard. ") + hand.count("It holds")
+      seen.add((played % 2, round, ending))
+    }
+  }
+
+  // Either player can fold in any round, or you can leave. The last can also end in a showdown.
+  expect seen.size == 2 * (3 * 3 + 1)
 }
 
 test "only the moves on offer are understood" {

@@ -22,3 +22,6 @@ evening amounts 1 'bet 2' 'check 0' c c 'call 1' 'call 02' 'c 2' 'call 2 coins' 
 
 # The seats alternate.
 evening seats 1 c c c c c c c c c c c c c c c c c c c c c c q
+
+# A hand that ends in a fold isn't shown.
+evening fold 3 c f q
