@@ -30,6 +30,17 @@ pub fn run(player: Player, seed: i128) {
     }
   }
 
+  // Each hand finds the cardsharp and the deck as the last one left them, so no card can sway
+  // either in between.
+  claim before play_hand(sharp, deal, _, _) {
+    identical(sharp, left_by_hands(Sharp(player, seed)))
+      and shuffle.calls.size == play_hand.calls.size + 1
+      and last shuffle returned dealt
+      and dealt == deal
+  }
+
+  claim before shuffle(deck) { identical(deck, left_by_shuffles(random.stream(seed, 0))) }
+
   // Outside the hands, it only prints these lines, each in its turn, and they're made from the
   // count of hands and what each one won.
   claim never uses Stdout except [greet, announce_number, play_hand, announce_standing, see_off]
@@ -46,13 +57,13 @@ pub fn run(player: Player, seed: i128) {
   claim before announce_standing(purse) {
     play_hand.calls.size == announce_standing.calls.size + 1
       and last play_hand returned some(won)
-      and is_standing(purse - won)
+      and purse == last_standing() + won
   }
 
   claim before see_off(purse, hands) {
     last play_hand returned none
       and see_off never called
-      and is_standing(purse)
+      and purse == last_standing()
       and hands == announce_standing.calls.size
   }
 
@@ -63,11 +74,11 @@ pub fn run(player: Player, seed: i128) {
   var input = io.stdin(), hands = 0, purse: Purse = 0
   greet()
   loop {
-    invariant greet called and see_off never called and is_standing(purse)
-    invariant hands
-      == play_hand.calls.size
-      == announce_number.calls.size
-      == announce_standing.calls.size
+    invariant identical(sharp, left_by_hands(Sharp(player, seed)))
+    invariant identical(deck, left_by_shuffles(random.stream(seed, 0)))
+    invariant greet called and see_off never called and purse == last_standing()
+    invariant hands == shuffle.calls.size == play_hand.calls.size
+    invariant hands == announce_number.calls.size == announce_standing.calls.size
     invariant if hands == 0 {
       play_hand never called
     } else {
@@ -86,13 +97,17 @@ pub fn run(player: Player, seed: i128) {
   see_off(purse, hands)
 }
 
-// Whether this is what you were last told that you've won in all.
-spec fn is_standing(purse: Int) -> Bool {
-  if announce_standing called {
-    last announce_standing(told) returned _ and told == purse
-  } else {
-    purse == 0
-  }
+// In these questions, an edited argument has the value that the call left in it.
+spec fn left_by_hands(at_first: Sharp) -> Sharp {
+  if last play_hand(left, _, _, _) returned _ { left } else { at_first }
+}
+
+spec fn left_by_shuffles(at_first: Rng) -> Rng {
+  if last shuffle(left) returned _ { left } else { at_first }
+}
+
+spec fn last_standing() -> Int {
+  if last announce_standing(purse) returned _ { purse } else { 0 }
 }
 
 fn greet() {
@@ -125,16 +140,36 @@ fn play_hand(edit sharp: Sharp, deal: Deal, you: Seat, edit input: io.Reader) ->
       and sight == Sight.of(deal, sight.turn)
   }
 
-  // The move that's made for it is the one that it chose at that turn.
+  // The move that's made is the one that you typed, or that it chose at that turn.
   claim before make_move(turn, move) {
     is_at(:turn(turn))
-      and (turns[turn].betting.seat == you
-        or last Sharp.act(_, sight) returned chosen and sight.turn == turn and chosen == move)
+      and if turns[turn].betting.seat == you {
+        last ask(betting, _, _) returned some(typed)
+          and betting == turns[turn].betting
+          and typed == move
+      } else {
+        last Sharp.act(_, sight) returned chosen and sight.turn == turn and chosen == move
+      }
   }
 
   claim before settle(ending, dealt, seat, _) {
     is_at(:ends(ending)) and dealt == deal and seat == you
   }
+
+  // Only its own turns, once each, and the settling change the cardsharp.
+  claim before Sharp.act(actor, _) { identical(actor, left_by_turns(old sharp)) and is_move_due() }
+  claim before settle(_, _, _, voice) {
+    identical(voice, left_by_turns(old sharp).voice) and settle never called
+  }
+
+  claim if succeeds and result is some(won) {
+    last settle(_, _, _, voice) returned settled
+      and settled == won
+      and identical(sharp, Sharp { ..left_by_turns(old sharp), voice })
+  }
+
+  // Only you can cut a hand short.
+  claim if succeeds and result is none { last ask returned none }
 
   // All else that's printed is made from your own card, the betting and the round's clue.
   claim before announce_hand(pour) { pour == deal.card(you) }
@@ -156,6 +191,7 @@ fn play_hand(edit sharp: Sharp, deal: Deal, you: Seat, edit input: io.Reader) ->
   announce_hand(deal.card(you))
   loop {
     invariant is_at(:turn(turn))
+    invariant identical(sharp, left_by_turns(old sharp)) and is_move_due() and settle never called
 
     betting = turns[turn].betting
     clue = betting.round.clue(deal.tankard)
@@ -193,6 +229,15 @@ spec fn is_at(place: Next) -> Bool {
   }
 }
 
+spec fn left_by_turns(at_first: Sharp) -> Sharp {
+  if last Sharp.act(left, _) returned _ { left } else { at_first }
+}
+
+// Whether each move that's been asked for has been made.
+spec fn is_move_due() -> Bool {
+  Sharp.act.calls.size + ask.calls.size == make_move.calls.size
+}
+
 fn announce_hand(pour: Card) {
   Console.print("You each ante {coins(brim.ante)}. Your pour is {pour}.")
 }
@@ -207,7 +252,7 @@ table announcement(clue: Clue) -> Text {
   :shown(tankard)   => "The tankard is turned over. It holds {tankard}."
 }
 
-fn Sharp.act(edit self, sight: Sight) -> Move {
+fn Sharp.act(edit self, sight: Sight) -> Move uses Console {
   claim result == strategy.choose(@player, sight, next_roll(old @dice))
   claim announce_move(move: result) called and announce_move.calls.size == 1
 
@@ -285,7 +330,7 @@ fn amount(betting: Betting, move: Move) -> Text {
 }
 
 // Announces the result, and returns what you win. A folded hand is never shown.
-fn settle(ending: Ending, deal: Deal, you: Seat, edit voice: Voice) -> Int {
+fn settle(ending: Ending, deal: Deal, you: Seat, edit voice: Voice) -> Int uses Console {
   if ending is :showdown(_) {
     yours = pour_text(deal.card(you), deal.tankard)
     theirs = pour_text(deal.card(you.other()), deal.tankard)

@@ -25,3 +25,6 @@ evening seats 1 c c c c c c c c c c c c c c c c c c c c c c q
 
 # A hand that ends in a fold isn't shown.
 evening fold 3 c f q
+
+# A card that's folded unseen doesn't sway the later hands.
+evening unseen 2 c f c c c c f q

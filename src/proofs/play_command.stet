@@ -1,5 +1,5 @@
 // Plays a part of a hand twice, with different hidden cards, to prove that nobody could tell.
-// Nothing calls these.
+// Nothing calls these. A Screen only sees Console, so `act` and `settle` may use no other port.
 part of play_command
 
 fn next_roll(dice: Rng) -> Roll {
