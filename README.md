@@ -9,7 +9,9 @@ trains the identical player on any machine and any number of threads, and then d
     tmp/cardsharp train tmp/sharp.save -n 5000 --threads 3    # resumes, up to 5,000 in all
     tmp/cardsharp play tmp/sharp.save                         # --seed N repeats an evening
 
-Don't send the report into the save itself, as in `train s >> s` or `train s > s`: that ruins the save.
+Sending the report into the save itself, as in `train s >> s` or `train s > s`, ruins the save.
+
+At a prompt such as `fold, call 1, raise to 2?`, you can type `r`, `raise` or `raise to 2`.
 
 In Brim, each player holds a *pour* from 1 to 11, and a third card, face down, is the *tankard*. The
 bigger pour wins unless it spills. There are 990 deals and three rounds of betting, and more is
@@ -81,19 +83,28 @@ iterations or threads there are, and whatever save it resumes from. The exceptio
   the weights. That holds in the plain version's training too. That the weights are the saved
   average strategy's, and that each move comes up as often as its chance, is only tested.
 - The move that's made and announced for the cardsharp is the one that `choose` picked for that
-  turn. It's never illegal, or one whose chance is zero. Your own moves are legal too.
+  turn. It's never illegal, or one whose chance is zero. The move that's made for you is the one
+  that the prompt took, and it's legal too. Reading your reply is only tested.
 - For the same roll of its dice, that choice doesn't change with your card, or with anything about
   the tankard that hasn't been announced.
 - If it would make the same move with another card, it prints the same, and its dice and its talk
   are left the same. The end of a folded hand prints the same whatever the three cards were.
 - The other functions that print during a hand are only given your card, the betting and the
   round's clue.
-- A showdown has exactly one winner, and one player wins what the other loses. Keeping the evening's
-  score is only tested.
+- A showdown has exactly one winner, and one player wins what the other loses. The evening's score
+  is the sum of what its hands were settled for. Working out each of those is only tested.
 
-So each move and remark is proved not to peek, but a whole evening is only tested. The proofs would
-still pass if the code that runs a hand let a hidden card sway the dice, the talk or when something
-is printed, or if a card were printed between hands.
+**Over a whole evening, however long:**
+- You have the first seat in the first hand, and then the seats alternate.
+- The cardsharp's dice, talk and strategy are only changed by its own turns and by the settling of a
+  hand, and the deck only by dealing each hand once. So no code around those can let a card sway it.
+- Outside the hands, it prints just the greeting, each hand's number, the score and the farewell,
+  each once and in its turn. What prints those is only given the count of hands and the score.
+- Only you can cut a hand or the evening short, unless reading or printing fails, or it panics.
+
+Those claims and the ones above cover each step of an evening. That two whole evenings read the same
+when only their unshown cards differ is tested. So is when, within a hand, it prints your pour, the
+landlord's clue and your prompts, and that it skips none of your replies.
 
 **Saves:**
 - A save reads back as the very player that was saved, and only saving changes a file.
@@ -114,8 +125,15 @@ is printed, or if a card were printed between hands.
   new kind of processor. `stet test --thorough --scripts` runs a sample of it.
 - The perfect opponent's winnings match a plain search to the last bit, match two cases that are
   worked out another way, and fall with training.
-- A whole hand reads the same whatever the hidden cards are, except for the cardsharp's moves.
+- A whole evening reads the same whatever the unshown cards are, except for the reminders of your
+  own card, and the moves that the cardsharp's leads it to. Random evenings are played again with
+  other cards, and their hands end in every way, in each round and from both seats.
+- Every offer of every prompt can be typed back, and stakes the amount that it names. A reply that's
+  a word away from an offer is refused, unless it's a move's word or letter or another offer.
 - A kill, a power cut, a failing disk or a second run leaves a whole save, and never an earlier one.
+
+Run the scripts with `stet test --thorough --scripts`. Without `--thorough` they get a far slower
+build, on which they take minutes and test/processors.py fails its check of speed.
 
 ## Checked as it runs
 - Each time that a save is read, its checksum is checked. So is the range of every number in it,
