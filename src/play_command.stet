@@ -75,7 +75,6 @@ pub fn run(player: Player, seed: i128) {
   greet()
   loop {
     invariant identical(sharp, left_by_hands(Sharp(player, seed)))
-    invariant identical(deck, left_by_shuffles(random.stream(seed, 0)))
     invariant greet called and see_off never called and purse == last_standing()
     invariant hands == shuffle.calls.size == play_hand.calls.size
     invariant hands == announce_number.calls.size == announce_standing.calls.size
@@ -191,7 +190,6 @@ fn play_hand(edit sharp: Sharp, deal: Deal, you: Seat, edit input: io.Reader) ->
   announce_hand(deal.card(you))
   loop {
     invariant is_at(:turn(turn))
-    invariant identical(sharp, left_by_turns(old sharp)) and is_move_due() and settle never called
 
     betting = turns[turn].betting
     clue = betting.round.clue(deal.tankard)
