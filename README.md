@@ -100,7 +100,7 @@ iterations or threads there are, and whatever save it resumes from. The exceptio
   hand, and the deck only by dealing each hand once. So no code around those can let a card sway it.
 - Outside the hands, it prints just the greeting, each hand's number, the score and the farewell,
   each once and in its turn. What prints those is only given the count of hands and the score.
-- Only you can cut a hand or the evening short, unless reading or printing fails, or it panics.
+- Short of a failure or a panic, a hand or the evening can only be cut short at your prompt.
 
 Those claims and the ones above cover each step of an evening. That two whole evenings read the same
 when only their unshown cards differ is tested. So is when, within a hand, it prints your pour, the
