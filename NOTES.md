@@ -4,6 +4,8 @@
 None.
 
 ## Rules that must always hold
+Each of these holds under all house rules, up to the highest stakes.
+
 1. I get the same player, byte for byte, on any machine and with any number of threads.
 2. Stopping and resuming gives me the same player as training straight through.
 3. No sum overflows, however long I train.
@@ -19,17 +21,36 @@ None.
    it, and changes nothing that the cardsharp does or says, except for its own card through its
    moves.
 10. The seats alternate all evening.
+11. A save is only ever trained, measured and played by the rules that it was started with.
 
 ## Other rules
+- House rules are 6 to 11 cards, an ante of 1 to 10, three bets of 1 to 20, and a knock that leaves
+  each size at least two cards. By default, small and large each get a third of the deck, rounded to
+  the nearest.
+- A command line is judged by itself before the save is read, and exits with 2 if it couldn't start
+  a new save. So `--cards 8 --knock 4,7` always exits with 2, while `--knock 4,7` alone on an
+  eight-card save differs from the save, and exits with 1.
+- On resuming, an option that's left out takes the save's value. One that differs, even a default,
+  is refused before any report, with the save's rules. That comes before the check of `--iterations`.
+- Saves from before house rules have the default rules. Those rules, spelled out or not, give the
+  same files as they did then.
+- `balance` counts every deal and every way to play it, and samples nothing. A bet and a raise in the
+  same last round count as two, and a pour that beats exactly half of the other cards isn't a bluff.
+  Figures are rounded to the nearest, and a zero has no minus sign, in training's report too.
+- A boast names a card of the house's deck that wins more than half of the showdowns that the clue
+  allows.
 - `--iterations` is the total, and not how many more. Asking for fewer than a save has had is
   refused, and asking for as many just reports on it.
 - Training saves at each line of its report: after 10, 20, 50 and so on up to 10,000 iterations, at
   every 20,000, and at the end. An interrupted run loses only what came after its last save.
 - Training never replaces a file that's damaged or isn't a save. To start again, remove the file.
-- Of two runs on one save, the one that's further on is kept. A run that finds the save already past
-  its own target stops with an error.
-- A change to the game or to training needs a new number in the header in src/save.stet, so that
-  older saves are refused.
+- Of two runs on one save under the same rules, the one that's further on is kept. A run that finds
+  the save already past its own target stops with an error.
+- Of two runs that start one save under different rules, the first to save keeps it. The other stops
+  when it comes to save, with the save's rules in its error, and may have begun its report by then.
+  A run with no options that finds no save has started under the default rules.
+- A change to the game, other than by house rules, or to training needs a new number in the header
+  in src/save.stet, so that older saves are refused.
 - The seats take turns to learn: the first in odd iterations and the second in even ones, each
   against the whole frozen strategy.
 - The average strategy favors recent iterations, and old totals fade a little as new ones are added.
@@ -38,7 +59,8 @@ None.
   there are cores.
 - A save whose totals are far larger than training makes, or are for moves, cards or clues that
   can't be, trains to the same player as ever, but about twelve times more slowly. It can use up to
-  121 shares. The same goes for every training on a processor without AVX2.
+  121 shares. The same goes for every training on a processor without AVX2, or under rules other
+  than the default ones.
 - The perfect opponent's figure is the average over both seats.
 - At the table you speak first in the first hand. Coins are only a score, so nobody runs out. A hand
   that you leave, by `q` or the end of input, doesn't count.
