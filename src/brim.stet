@@ -27,8 +27,13 @@ const max_bets = 2  // A round allows a bet and a raise.
 
 pub type Card = Int where 1 <= it <= top_card
 
+// The most that a house may ask.
+const max_ante = 10
+const max_bet = 20
+
 // What one player has put in the pot.
-pub const max_stake = 15
+pub const max_stake = max_ante + 3 * max_bets * max_bet
+pub const max_standard_stake = 15
 pub type Stake = Int where ante <= it <= max_stake
 
 pub type Seat = first | second

@@ -47,7 +47,7 @@ test "a player who folds loses only what they have put in" {
 test "showdowns range from the antes to the largest stake" {
   expect after_moves([Move.call; 6]) == :ends(:showdown(1))
   expect after_moves([:raise, :raise, :call, :raise, :raise, :call, :raise, :raise, :call])
-    == :ends(:showdown(max_stake))
+    == :ends(:showdown(max_standard_stake))
 }
 
 test "the winner takes the loser's stake" {

@@ -21,7 +21,7 @@ pub type Policy = ByTurn<ByClue<ByCard<Chances>>>
 // Calling is legal at every turn, so this fills the parts of a policy that nobody can be at.
 pub const only_call = Chances { fold: 0, call: certain, raise: 0 }
 
-// One coin in fixed point. It's as large as it can be while an Entry fits in 32 bits.
+// One coin in fixed point, whatever the stakes. A Regret has to fit in 32 bits.
 pub const coin = 1 << 22
 
 // What the learner expects to win from a deal.
@@ -33,11 +33,11 @@ type Grid = ByCard<ByCard<Value>>
 pub data Run { tankard: Card, low: Card, high: Card }
 
 // One deal's regret is at most the gap between the best value and the worst.
-pub const max_regret = 2 * max_value
+const max_regret = 2 * max_value
 type Regret = i32 where -max_regret <= it <= max_regret
 
 pub const max_entry = top_card * max_regret
-pub type Entry = i32 where -max_entry <= it <= max_entry
+pub type Entry = Int where -max_entry <= it <= max_entry
 
 // At the learner's turns, an entry is the regret for not having made that move with that card. At
 // the rival's, it's the chance that the rival, holding that card, plays to there and makes the
@@ -265,7 +265,7 @@ inline fn Walk.regrets(
   var sums: ByCard<Entry> = [0; lanes]
   is_illegal = turns[id].next[m] is :illegal
   for rival in @run.low..@run.high + 1 {
-    // Each row adds at most one deal's regret, which is why the sums fit in 32 bits.
+    // Each row adds at most one deal's regret, which is why the sums stay in range.
     invariant every own in 0..lanes { sums[own].abs() <= (rival - 1) * max_regret }
 
     if reach[rival] == 0 or is_illegal { continue }

@@ -72,9 +72,7 @@ fn expect_plain_tally(policy: Policy, learner: Seat, run: Run) {
   tally = gather(policy, learner, run)
   for id, turn in turns {
     expected = if turn.betting.seat == learner { regrets[id] } else { plays[id] }
-    for m in 0..3 {
-      expect tally.entries[id][m].map(entry => Int(entry)) == expected[m][..]
-    }
+    for m in 0..3 { expect tally.entries[id][m][..] == expected[m][..] }
   }
 }
 

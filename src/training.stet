@@ -104,7 +104,7 @@ fn policy_at(lessons: ByClue<Lessons>, id: TurnId) -> ByClue<ByCard<Chances>> {
   policy
 }
 
-const max_tallies = row_count * top_card
+const max_tallies = row_count  // Each tally is of at least one row.
 type OwnTallies = List<Tally> where it.size <= top_card
 type Tallies = List<Tally> where it.size <= max_tallies
 
@@ -116,6 +116,7 @@ fn gather_all(policy: Policy, learner: Seat, count: ShareCount) -> Tallies {
   var all = List<Tally>()
   for share, own in take gathered {
     invariant add_up_to_rows(all, policy, learner, 0, shares.first_row(share, count))
+    invariant all.size <= shares.first_row(share, count)
 
     all.append(own)
   }
@@ -127,11 +128,12 @@ fn gather_share(policy: Policy, learner: Seat, share: Int, count: ShareCount) ->
   require 0 <= share < count
   spec start = shares.first_row(share, count)
   spec end = shares.first_row(share + 1, count)
-  claim add_up_to_rows(result, policy, learner, start, end)
+  claim add_up_to_rows(result, policy, learner, start, end) and result.size <= end - start
 
   var own: OwnTallies = []
   for tankard in 1..top_card + 1 {
     invariant add_up_to_rows(own, policy, learner, start, min(max(row_of(tankard, 1), start), end))
+    invariant own.size <= min(max(row_of(tankard, 1), start), end) - start
 
     run = shares.run_of(share, count, tankard) else continue
     one = tally.gather(policy, learner, run)

@@ -4,9 +4,8 @@ import error
 import parallel
 import /src/chances { certain, chance_bits }
 import /src/fast/learning { choice_count, max_regrets, rounder, step }
-import /src/fast/lifts { Lift, double, high, low, triple }
+import /src/fast/lifts { Lift, double, high, low, max_regret, triple }
 import /src/fast/vec { Vec, all, by_lane, width }
-import /src/tally { max_regret }
 import /src/training { slowest_fade }
 
 fn main() {

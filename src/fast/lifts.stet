@@ -12,8 +12,9 @@
 // whole number that doesn't depend on `number`, so it's taken off outside the hot loop.
 must only panic explicitly
 
+import ../brim
 import ../chances { certain }
-import ../tally { max_regret }
+import ../tally { coin }
 import ./grid { rank_count }
 import ./learning { exact_limit }
 import ./vec { Vec, all }
@@ -25,6 +26,9 @@ part proofs/lifts
 pub data Lift { bias: F64, nudge: F64, excess: F64 }
 
 const unit = F64(1 << 46)
+
+// The largest gap between two values. The fast version only plays for the standard stakes.
+pub const max_regret = 2 * brim.max_standard_stake * coin
 
 // This is more than any value, or any gap between two.
 const margin = F64(1 << 28)

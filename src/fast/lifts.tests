@@ -1,5 +1,4 @@
 import ../chances { Chance, certain }
-import ../tally { max_regret }
 import ./learning { step }
 
 type Gap = Int where -max_regret <= it <= max_regret

@@ -39,7 +39,7 @@ pub fn Subgame.wild(edit rng: Rng, root: TurnId) -> Subgame {
     }
   }
 
-  limit = brim.max_stake * coin
+  limit = brim.max_standard_stake * coin
   for edit by_own in game.values {
     for edit by_rival in by_own {
       sign = 2 * rng.below(2) - 1

@@ -3,8 +3,8 @@
 must only panic explicitly
 
 import ../brim { top_card }
-import ../tally { max_regret }
 import ./learning { ByChoice, choice_count, rounder }
+import ./lifts { max_regret }
 import ./vec { Vec, all, by_lane, width }
 
 // A gain is a sum over the deals that give the learner one card. Plus `offset`, it fits in 36 bits.
