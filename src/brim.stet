@@ -21,9 +21,8 @@ pub const rules_text = """
   raise. Check or bet, and when you face a bet, fold, call or raise.
   """
 
-pub const top_card = 11
-pub const ante = 1
-const max_bets = 2  // A round allows a bet and a raise.
+pub const top_card = 11  // This is in the largest deck.
+const max_bets = 2       // A round allows a bet and a raise.
 
 pub type Card = Int where 1 <= it <= top_card
 
@@ -33,8 +32,27 @@ const max_bet = 20
 
 // What one player has put in the pot.
 pub const max_stake = max_ante + 3 * max_bets * max_bet
-pub const max_standard_stake = 15
-pub type Stake = Int where ante <= it <= max_stake
+pub type Stake = Int where 1 <= it <= max_stake
+
+pub type DeckSize = Int where 6 <= it <= top_card
+pub type Ante = Int where 1 <= it <= max_ante
+pub type Bet = Int where 1 <= it <= max_bet
+
+// The largest tankard of each of these sizes. Every size has at least two cards.
+pub data Sizes { small: Card, middling: Card } where 2 <= small, small + 2 <= middling
+
+// What a house may choose. The deck is 1 to `cards`, and `bets` has each round's bet.
+pub data Rules { cards: DeckSize, ante: Ante, bets: [Bet; 3], knock: Sizes }
+  where knock.middling + 2 <= cards
+
+pub const standard = Rules {
+  cards: 11,
+  ante: 1,
+  bets: [1, 2, 4],
+  knock: Sizes { small: 4, middling: 7 },
+}
+
+pub const max_standard_stake: Int = standard.stake([max_bets; 3])
 
 pub type Seat = first | second
 
@@ -59,27 +77,23 @@ pub proof fn showdowns_are_fair(deal: Deal) {
   claim if deal.first < deal.tankard < deal.second { beats(deal.first, deal.second, deal.tankard) }
 }
 
-pub table Round | bet: Int {
-  blind         | 1
-  knocked       | 2
-  turned        | 4
-}
+pub type Round = blind | knocked | turned
+
+pub fn Rules.bet(self, round: Round) -> Bet { @bets[Int(round)] }
 
 pub type Knock = small | middling | large
 
-table knock(tankard: Card) -> Knock {
-  1..=4 => :small
-  5..=7 => :middling
-  else  => :large
+fn Sizes.of(self, tankard: Card) -> Knock {
+  if tankard <= @small { :small } else if tankard <= @middling { :middling } else { :large }
 }
 
 // What the whole table knows about the tankard.
 pub type Clue = hidden | knock(Knock) | shown(Card)
 
-pub fn Round.clue(self, tankard: Card) -> Clue {
-  match self {
+pub fn Rules.clue(self, round: Round, tankard: Card) -> Clue {
+  match round {
     :blind => :hidden
-    :knocked => :knock(knock(tankard))
+    :knocked => :knock(@knock.of(tankard))
     :turned => :shown(tankard)
   }
 }
@@ -89,31 +103,36 @@ pub type Move = fold | call | raise
 
 type BetCount = Int where 0 <= it <= max_bets
 
-// A hand in which `seat` is to move. `bets` counts each round's bets and raises.
-pub type Betting { pub readonly round: Round, pub readonly seat: Seat, bets: [BetCount; 3] }
+// Counts each round's bets and raises.
+type BetCounts = [BetCount; 3]
 
-// The loser of a hand pays the winner `Stake` coins.
-pub type Ending = folded(Seat, Stake) | showdown(Stake)
+// Returns what a player has put in the pot, once they've paid for these bets.
+pub fn Rules.stake(self, paid: BetCounts) -> Stake {
+  @ante + paid[0] * @bets[0] + paid[1] * @bets[1] + paid[2] * @bets[2]
+}
+
+// A hand in which `seat` is to move. It counts no coins, so it's the same under all house rules.
+pub type Betting { pub readonly round: Round, pub readonly seat: Seat, bets: BetCounts }
+
+// The winner of a hand takes the loser's ante, and the bets that the loser has paid for.
+pub type Ending = folded(Seat, BetCounts) | showdown(BetCounts)
 
 pub type Outcome = goes_on(Betting) | ends(Ending)
 
 pub fn Betting.new() -> Betting { Betting { round: :blind, seat: :first, bets: [0, 0, 0] } }
 
+pub fn Betting.faces_bet(self) -> Bool { @bets[Int(@round)] > 0 }
+
 // Returns what it costs to call.
-pub fn Betting.owed(self) -> Int {
-  if @bets[Int(@round)] > 0 { @round.bet } else { 0 }
+fn Betting.owed(self, rules: Rules) -> Int {
+  if @faces_bet() { rules.bet(@round) } else { 0 }
 }
 
-// Returns the larger of the two players' stakes.
-fn Betting.stake(self) -> Stake {
-  ante + @bets[0] * Round.blind.bet + @bets[1] * Round.knocked.bet + @bets[2] * Round.turned.bet
-}
-
-pub fn Betting.pot(self) -> Int { 2 * @stake() - @owed() }
+pub fn Betting.pot(self, rules: Rules) -> Int { 2 * rules.stake(@bets) - @owed(rules) }
 
 pub fn Betting.allows(self, move: Move) -> Bool {
   match move {
-    :fold => @owed() > 0
+    :fold => @faces_bet()
     :call => true
     :raise => @bets[Int(@round)] < max_bets
   }
@@ -123,17 +142,17 @@ pub fn Betting.allows(self, move: Move) -> Bool {
 pub fn Betting.word(self, move: Move) -> Str {
   match move {
     :fold => "fold"
-    :call => if @owed() > 0 { "call" } else { "check" }
-    :raise => if @owed() > 0 { "raise" } else { "bet" }
+    :call => if @faces_bet() { "call" } else { "check" }
+    :raise => if @faces_bet() { "raise" } else { "bet" }
   }
 }
 
 // Returns the coins that this move puts in the pot.
-pub fn Betting.cost(self, move: Move) -> Int {
+pub fn Betting.cost(self, rules: Rules, move: Move) -> Int {
   match move {
     :fold => 0
-    :call => @owed()
-    :raise => @owed() + @round.bet
+    :call => @owed(rules)
+    :raise => @owed(rules) + rules.bet(@round)
   }
 }
 
@@ -141,12 +160,16 @@ pub fn Betting.after(self, move: Move) -> Outcome {
   require @allows(move)
 
   match move {
-    :fold => :ends(:folded(@seat, @stake() - @owed()))
-    :call if @owed() == 0 and @seat is :first => :goes_on(Betting { ..self, seat: :second })
+    :fold => {
+      var paid = @bets
+      paid[Int(@round)] -= 1
+      :ends(:folded(@seat, paid))
+    }
+    :call if not @faces_bet() and @seat is :first => :goes_on(Betting { ..self, seat: :second })
     :call => match @round {
       :blind => :goes_on(Betting { ..self, round: :knocked, seat: :first })
       :knocked => :goes_on(Betting { ..self, round: :turned, seat: :first })
-      :turned => :ends(:showdown(@stake()))
+      :turned => :ends(:showdown(@bets))
     }
     :raise => {
       var bets = @bets
@@ -156,17 +179,25 @@ pub fn Betting.after(self, move: Move) -> Outcome {
   }
 }
 
-// Returns the coins that this seat wins, which are negative for a loss.
-pub fn Ending.winnings(self, deal: Deal, seat: Seat) -> Int {
+// Returns the coins that change hands.
+pub fn Ending.stake(self, rules: Rules) -> Stake {
   match self {
-    :folded(quitter, stake) => if quitter == seat { -stake } else { stake }
-    :showdown(stake) => {
+    :folded(_, paid) | :showdown(paid) => rules.stake(paid)
+  }
+}
+
+// Returns the coins that this seat wins, which are negative for a loss.
+pub fn Ending.winnings(self, rules: Rules, deal: Deal, seat: Seat) -> Int {
+  stake = @stake(rules)
+  match self {
+    :folded(quitter, _) => if quitter == seat { -stake } else { stake }
+    :showdown(_) => {
       if beats(deal.card(seat), deal.card(seat.other()), deal.tankard) { stake } else { -stake }
     }
   }
 }
 
 // What one player wins, the other loses.
-pub proof fn no_coin_goes_missing(ending: Ending, deal: Deal) {
-  claim ending.winnings(deal, :first) + ending.winnings(deal, :second) == 0
+pub proof fn no_coin_goes_missing(rules: Rules, ending: Ending, deal: Deal) {
+  claim ending.winnings(rules, deal, :first) + ending.winnings(rules, deal, :second) == 0
 }

@@ -20,11 +20,11 @@ test "the bigger pour wins unless it spills, and the smaller spill wins" {
 }
 
 test "the clues are those in the rules" {
-  expect Round.blind.clue(each(1..=11)) == :hidden
-  expect Round.knocked.clue(each(1..=4)) == :knock(:small)
-  expect Round.knocked.clue(each(5..=7)) == :knock(:middling)
-  expect Round.knocked.clue(each(8..=11)) == :knock(:large)
-  expect Round.turned.clue(9) == :shown(9)
+  expect standard.clue(:blind, each(1..=11)) == :hidden
+  expect standard.clue(:knocked, each(1..=4)) == :knock(:small)
+  expect standard.clue(:knocked, each(5..=7)) == :knock(:middling)
+  expect standard.clue(:knocked, each(8..=11)) == :knock(:large)
+  expect standard.clue(:turned, 9) == :shown(9)
 }
 
 test "a round allows one bet and one raise, and only a bet can be folded to" {
@@ -36,22 +36,40 @@ test "a round allows one bet and one raise, and only a bet can be folded to" {
 test "the first seat opens every round" {
   betting = betting_after([:call, :raise, :call])
   expect betting.round == :knocked and betting.seat == :first
-  expect betting.pot() == 4 and betting.owed() == 0
+  expect betting.pot(standard) == 4 and betting.owed(standard) == 0
+}
+
+fn ending_after(moves: [Move]) -> Ending {
+  :ends(ending) = after_moves(moves) else panic("the hand goes on")
+  ending
+}
+
+const house = Rules { cards: 8, ante: 3, bets: [5, 1, 20], knock: Sizes { small: 2, middling: 6 } }
+
+test "a house has its own knock" {
+  expect house.clue(:knocked, each(1..=2)) == :knock(:small)
+  expect house.clue(:knocked, each(3..=6)) == :knock(:middling)
+  expect house.clue(:knocked, each(7..=8)) == :knock(:large)
 }
 
 test "a player who folds loses only what they have put in" {
-  expect after_moves([:raise, :fold]) == :ends(:folded(:second, 1))
-  expect after_moves([:raise, :call, :raise, :raise, :fold]) == :ends(:folded(:first, 4))
+  early = ending_after([:raise, :fold])
+  expect early is :folded(:second, _) and early.stake(standard) == 1 and early.stake(house) == 3
+  late = ending_after([:raise, :call, :raise, :raise, :fold])
+  expect late is :folded(:first, _) and late.stake(standard) == 4 and late.stake(house) == 9
 }
 
 test "showdowns range from the antes to the largest stake" {
-  expect after_moves([Move.call; 6]) == :ends(:showdown(1))
-  expect after_moves([:raise, :raise, :call, :raise, :raise, :call, :raise, :raise, :call])
-    == :ends(:showdown(max_standard_stake))
+  least = ending_after([Move.call; 6])
+  expect least is :showdown(_) and least.stake(standard) == 1 and least.stake(house) == 3
+  most = ending_after([:raise, :raise, :call, :raise, :raise, :call, :raise, :raise, :call])
+  expect most is :showdown(_) and most.stake(standard) == 15 and most.stake(house) == 55
+  expect max_standard_stake == 15
+  expect most.stake(Rules { ..house, ante: 10, bets: [20, 20, 20] }) == max_stake
 }
 
 test "the winner takes the loser's stake" {
   deal = Deal { first: 5, second: 9, tankard: 6 }
-  expect Ending.showdown(7).winnings(deal, :first) == 7
-  expect Ending.folded(:first, 3).winnings(deal, :first) == -3
+  expect Ending.showdown([0, 1, 1]).winnings(standard, deal, :first) == 7
+  expect Ending.folded(:first, [2, 0, 0]).winnings(standard, deal, :first) == -3
 }

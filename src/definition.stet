@@ -144,7 +144,7 @@ pub spec fn Deals.chance(self, id: TurnId, m: MoveNumber, card: Lane) -> Int {
 pub spec fn Deals.payoff(self, ending: Ending, own: Lane, rival: Card) -> Int {
   if own == 0 or own == rival or own == @tankard or rival == @tankard { return 0 }
   (first, second) = if @learner is :first { (own, rival) } else { (rival, own) }
-  ending.winnings(Deal { first, second, tankard: @tankard }, @learner) * coin
+  ending.winnings(brim.standard, Deal { first, second, tankard: @tankard }, @learner) * coin
 }
 
 // What the learner expects to win from this turn on, rounded down.

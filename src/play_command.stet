@@ -179,7 +179,7 @@ fn play_hand(edit sharp: Sharp, deal: Deal, you: Seat, edit input: io.Reader) ->
 
   claim before announce(clue) {
     any turn in 0..turns.size {
-      is_at(:turn(turn)) and clue == turns[turn].betting.round.clue(deal.tankard)
+      is_at(:turn(turn)) and clue == brim.standard.clue(turns[turn].betting.round, deal.tankard)
     }
   }
 
@@ -192,7 +192,7 @@ fn play_hand(edit sharp: Sharp, deal: Deal, you: Seat, edit input: io.Reader) ->
     invariant is_at(:turn(turn))
 
     betting = turns[turn].betting
-    clue = betting.round.clue(deal.tankard)
+    clue = brim.standard.clue(betting.round, deal.tankard)
     if clue != announced { announce(clue) }
     announced = clue
 
@@ -237,7 +237,7 @@ spec fn is_move_due() -> Bool {
 }
 
 fn announce_hand(pour: Card) {
-  Console.print("You each ante {coins(brim.ante)}. Your pour is {pour}.")
+  Console.print("You each ante {coins(brim.standard.ante)}. Your pour is {pour}.")
 }
 
 fn announce(clue: Clue) { Console.print(announcement(clue)) }
@@ -275,7 +275,7 @@ fn ask(betting: Betting, pour: Card, edit input: io.Reader) -> Move? {
 
   offers = legal_moves(betting).map(move => offer(betting, move))
   loop {
-    io.write_stdout("[pour {pour}, pot {betting.pot()}] {offers.join(", ")}? ")
+    io.write_stdout("[pour {pour}, pot {betting.pot(brim.standard)}] {offers.join(", ")}? ")
     match read_reply(try input.read_line(), betting) {
       :move(move) => return move
       :rules => Console.print("\n{brim.rules_text}\n")
@@ -322,9 +322,9 @@ fn offer(betting: Betting, move: Move) -> Text { "{betting.word(move)}{amount(be
 
 // Returns the coins that a move costs, as they are written after its word.
 fn amount(betting: Betting, move: Move) -> Text {
-  cost = betting.cost(move)
+  cost = betting.cost(brim.standard, move)
   if cost == 0 { return "" }
-  if move is :raise and betting.owed() > 0 { " to {cost}" } else { " {cost}" }
+  if move is :raise and betting.faces_bet() { " to {cost}" } else { " {cost}" }
 }
 
 // Announces the result, and returns what you win. A folded hand is never shown.
@@ -335,7 +335,7 @@ fn settle(ending: Ending, deal: Deal, you: Seat, edit voice: Voice) -> Int uses 
     Console.print("Showdown! Your {yours}. The cardsharp's {theirs}.")
   }
 
-  won = ending.winnings(deal, you)
+  won = ending.winnings(brim.standard, deal, you)
   Console.print(if won > 0 { "You win {coins(won)}." } else { "You lose {coins(-won)}." })
   match ending {
     :showdown(_) => say(voice.on_showdown(won < 0, deal.card(you.other()) > deal.tankard))

@@ -225,7 +225,7 @@ test "whatever a prompt offers can be typed back, and stakes the amount that it 
 
       move = taken else panic("an offer's letter is a move")
       named = offered.words().filter_map(word => word.to_int())
-      expect betting.cost(move) == named.sum()
+      expect betting.cost(brim.standard, move) == named.sum()
       moves.push(move)
     }
 

@@ -30,12 +30,13 @@ pub fn slot(clue: Clue) -> Slot {
   }
 }
 
-pub fn slot_of(round: Round, tankard: Card) -> Slot { slot(round.clue(tankard)) }
+pub fn slot_of(round: Round, tankard: Card) -> Slot { slot(brim.standard.clue(round, tankard)) }
 
 pub fn slot_count(round: Round) -> Int { slot_of(round, top_card) + 1 }
 
 // Two tankards share a slot exactly when the players can't tell them apart.
 pub proof fn slots_match_clues(round: Round, a: Card, b: Card) {
-  claim (slot_of(round, a) == slot_of(round, b)) == (round.clue(a) == round.clue(b))
+  claim (slot_of(round, a) == slot_of(round, b))
+    == (brim.standard.clue(round, a) == brim.standard.clue(round, b))
   claim slot_of(round, a) < slot_count(round)
 }

@@ -12,7 +12,11 @@ pub data Sight { turn: TurnId, clue: Clue, card: Card }
 
 pub fn Sight.of(deal: Deal, turn: TurnId) -> Sight {
   betting = turns[turn].betting
-  Sight { turn, clue: betting.round.clue(deal.tankard), card: deal.card(betting.seat) }
+  Sight {
+    turn,
+    clue: brim.standard.clue(betting.round, deal.tankard),
+    card: deal.card(betting.seat),
+  }
 }
 
 pub fn chances_at(player: Player, sight: Sight) -> Chances {

@@ -15,7 +15,7 @@ pub fn Voice.on_move(edit self, betting: Betting, clue: Clue, move: Move) -> Tex
     return @pick(boasts).replace("#", "{pour}")
   }
 
-  is_facing_bet = betting.owed() > 0
+  is_facing_bet = betting.faces_bet()
   match move {
     :fold => @pick(folds)
     :call => @pick(if is_facing_bet { calls } else { checks })

@@ -282,6 +282,7 @@ inline fn Walk.settle(self, ending: Ending, edit values: Grid) {
   spec deals = @deals()
   claim every rival in @run.low..=@run.high { are_payoffs(values[rival], deals, ending, rival) }
 
+  stake = ending.stake(brim.standard)
   for rival in @run.low..@run.high + 1 {
     prove every own in 0..lanes { has_right_sign(@run.tankard, rival, own) } by {
       sign_is_right(@run.tankard, rival, own)
@@ -289,13 +290,13 @@ inline fn Walk.settle(self, ending: Ending, edit values: Grid) {
 
     row = signs[@run.tankard][rival]
     match ending {
-      :folded(quitter, stake) => {
+      :folded(quitter, _) => {
         won = i32(if quitter == @learner { -stake } else { stake }) * coin
         for own in 0..lanes {
           values[rival][own] = if row[own] == 0 { 0 } else { won }
         }
       }
-      :showdown(stake) => for own in 0..lanes { values[rival][own] = row[own] * i32(stake) * coin }
+      :showdown(_) => for own in 0..lanes { values[rival][own] = row[own] * i32(stake) * coin }
     }
   }
 }

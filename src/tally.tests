@@ -30,11 +30,11 @@ fn plain_walk(
   edit regrets: List<ByMove<ByCard<Int>>>,
   edit plays: List<ByMove<ByCard<Int>>>,
 ) -> Int {
-  if next is :ends(ending) { return ending.winnings(deal, learner) * coin }
+  if next is :ends(ending) { return ending.winnings(brim.standard, deal, learner) * coin }
   :turn(id) = next else return 0
   betting = turns[id].betting
   card = deal.card(betting.seat)
-  odds = policy[id][spots.slot(betting.round.clue(deal.tankard))][card]
+  odds = policy[id][spots.slot(brim.standard.clue(betting.round, deal.tankard))][card]
 
   var after = [0; 3]
   for m, move in Move.all {

@@ -19,12 +19,12 @@ test "no two histories share a turn" {
   }
 }
 
-test "each move adds its cost to the pot" {
+test "each move adds its cost to the pot" (rules: brim.Rules) {
   for turn in turns {
     for m, move in Move.all {
-      pot = turn.betting.pot() + turn.betting.cost(move)
-      if turn.next[m] is :turn(later) { expect turns[later].betting.pot() == pot }
-      if turn.next[m] is :ends(:showdown(stake)) { expect 2 * stake == pot }
+      pot = turn.betting.pot(rules) + turn.betting.cost(rules, move)
+      if turn.next[m] is :turn(later) { expect turns[later].betting.pot(rules) == pot }
+      if turn.next[m] is :ends(:showdown(paid)) { expect 2 * rules.stake(paid) == pot }
     }
   }
 }

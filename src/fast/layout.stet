@@ -64,7 +64,9 @@ fn follow(from: TurnId, path: [Move]) -> TurnId {
 }
 
 // Returns what each player has staked as the round begins, in fixed point.
-pub fn stake(root: TurnId) -> F64 { F64(turns[root].betting.pot()) / 2.0 * F64(coin) }
+pub fn stake(root: TurnId) -> F64 {
+  F64(turns[root].betting.pot(brim.standard)) / 2.0 * F64(coin)
+}
 
 // Where one lane's totals are in a Player.
 pub data Spot { root: TurnId, slot: Slot, card: Card }
@@ -77,7 +79,7 @@ const places: ByTurn<[ByChoice<Place>; 2]> = all_places()
 fn all_places() -> List<[ByChoice<Place>; 2]> {
   var found = List.filled(turns.size, [[Place { turn: 0, move: :call }; choice_count]; 2])
   for root, turn in turns {
-    if turn.betting.seat is :second or turn.betting.owed() > 0 { continue }
+    if turn.betting.seat is :second or turn.betting.faces_bet() { continue }
     for seat in Seat.all {
       for choice in 0..choice_count { found[root][Int(seat)][choice] = place(root, seat, choice) }
     }

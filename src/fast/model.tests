@@ -100,7 +100,7 @@ fn Subgame.walk(
   (mine, theirs) = (card_of(own, @tankard), card_of(rival, @tankard))
   (first, second) = if learner is :first { (mine, theirs) } else { (theirs, mine) }
   if next is :ends(ending) {
-    return ending.winnings(Deal { first, second, tankard: @tankard }, learner) * coin
+    return ending.winnings(brim.standard, Deal { first, second, tankard: @tankard }, learner) * coin
   }
 
   :turn(id) = next else return 0
