@@ -1,6 +1,6 @@
 // What training should give, one deal at a time. It has no threads and skips nothing. Only proofs
 // use it.
-import ./brim { Card, Deal, Ending, Move, Seat, top_card }
+import ./brim { Card, Deal, Ending, Move, Rules, Seat, top_card }
 import ./chances { Chances, Weight, certain, max_weight }
 import ./shares { row_count }
 import ./spots { ByCard, ByClue, Lane, MoveNumber, Slot, lanes, max_slots }
@@ -11,10 +11,11 @@ import ./tree { TurnId, turn_count, turns }
 // The player once it has had `target` iterations in all.
 pub spec fn trained(player: Player, target: Count) -> Player {
   decreases target
-  claim result.iterations == max(target, player.iterations)
+  claim result.iterations == max(target, player.iterations) and result.rules == player.rules
 
   if target <= player.iterations { return player }
-  Player { iterations: target, lessons: iterated(trained(player, target - 1).lessons, target - 1) }
+  lessons = iterated(player.rules, trained(player, target - 1).lessons, target - 1)
+  Player { ..player, iterations: target, lessons }
 }
 
 // Stopping on the way changes nothing.
@@ -27,15 +28,16 @@ pub proof fn can_resume(player: Player, stop: Count, target: Count) {
 }
 
 // One more iteration, for a player that has had `done`.
-pub spec fn iterated(lessons: AllLessons, done: Count) -> AllLessons {
+pub spec fn iterated(rules: Rules, lessons: AllLessons, done: Count) -> AllLessons {
   opaque
 
   require done < Int.max_value()
   claim every id in 0..turn_count {
-    result[id] == Iteration.of(lessons, done).turn_after(lessons[id], id)
+    result[id] == Iteration.of(rules, lessons, done).turn_after(lessons[id], id)
   }
 
-  range_list(0, turn_count).map(id => Iteration.of(lessons, done).turn_after(lessons[id], id))
+  range_list(0, turn_count)
+    .map(id => Iteration.of(rules, lessons, done).turn_after(lessons[id], id))
 }
 
 pub spec fn policy_of(lessons: AllLessons) -> Policy {
@@ -70,12 +72,13 @@ pub spec fn is_spot(id: TurnId, slot: Slot) -> Bool {
 }
 
 // `policy` is frozen for the whole iteration, and `fade` is how fast the plays fade.
-pub spec data Iteration { policy: Policy, learner: Seat, fade: Fade }
+pub spec data Iteration { rules: Rules, policy: Policy, learner: Seat, fade: Fade }
 
-pub spec fn Iteration.of(lessons: AllLessons, done: Count) -> Iteration {
+pub spec fn Iteration.of(rules: Rules, lessons: AllLessons, done: Count) -> Iteration {
   require done < Int.max_value()
 
   Iteration {
+    rules,
     policy: policy_of(lessons),
     learner: training.learner_in(done),
     fade: training.play_fade(done + 1),
@@ -104,7 +107,8 @@ pub spec fn Iteration.grown(
   fade: Fade,
 ) -> ByCard<[Weight; 3]> {
   by_card(card => by_move(m => {
-    gain = gain_of_rows(@policy, @learner, Total { id, slot, m, card }, row_count)
+    gain =
+      gain_of_rows(@rules, @policy, @learner, Total { id, slot, m, card }, row_count(@rules.cards))
     grown_total(totals[card][m], fade, gain)
   }))
 }
@@ -119,32 +123,39 @@ pub data Total { id: TurnId, slot: Slot, m: MoveNumber, card: Lane }
 
 // What the first `count` rows of deals add to a total. Rows go by tankard and then the rival's
 // card.
-pub spec fn gain_of_rows(policy: Policy, learner: Seat, total: Total, count: Int) -> Int {
-  require 0 <= count <= row_count
+pub spec fn gain_of_rows(
+  rules: Rules,
+  policy: Policy,
+  learner: Seat,
+  total: Total,
+  count: Int,
+) -> Int {
+  require 0 <= count <= row_count(rules.cards)
   decreases count
 
   if count == 0 { return 0 }
-  (tankard, rival) = ((count - 1) / top_card + 1, (count - 1) % top_card + 1)
-  before = gain_of_rows(policy, learner, total, count - 1)
-  if spots.slot_of(turns[total.id].betting.round, tankard) != total.slot { return before }
-  before + Deals { policy, learner, tankard }.gain(total.id, total.m, total.card, rival)
+  (tankard, rival) = ((count - 1) / rules.cards + 1, (count - 1) % rules.cards + 1)
+  before = gain_of_rows(rules, policy, learner, total, count - 1)
+  if spots.slot_of(rules, turns[total.id].betting.round, tankard) != total.slot { return before }
+  before + Deals { rules, policy, learner, tankard }.gain(total.id, total.m, total.card, rival)
 }
 
 // The deals that have one tankard, in one iteration.
-pub spec data Deals { policy: Policy, learner: Seat, tankard: Card }
+pub spec data Deals { rules: Rules, policy: Policy, learner: Seat, tankard: Card }
 
 // The chance that whoever is to move makes this move with this card.
 pub spec fn Deals.chance(self, id: TurnId, m: MoveNumber, card: Lane) -> Int {
   claim 0 <= result <= certain
 
-  @policy[id][spots.slot_of(turns[id].betting.round, @tankard)][card].of(Move.all[m])
+  @policy[id][spots.slot_of(@rules, turns[id].betting.round, @tankard)][card].of(Move.all[m])
 }
 
 // What the learner wins in fixed point, or 0 if there's no such deal.
 pub spec fn Deals.payoff(self, ending: Ending, own: Lane, rival: Card) -> Int {
-  if own == 0 or own == rival or own == @tankard or rival == @tankard { return 0 }
+  if own == 0 or own > @rules.cards { return 0 }
+  if own == rival or own == @tankard or rival == @tankard { return 0 }
   (first, second) = if @learner is :first { (own, rival) } else { (rival, own) }
-  ending.winnings(brim.standard, Deal { first, second, tankard: @tankard }, @learner) * coin
+  ending.winnings(@rules, Deal { first, second, tankard: @tankard }, @learner) * coin
 }
 
 // What the learner expects to win from this turn on, rounded down.

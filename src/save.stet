@@ -1,13 +1,27 @@
-// The save file: a header, the SHA-256 of the rest, and then the whole Player. It holds nothing
-// about the machine, the time or the threads.
+// The save file: a header, the SHA-256 of the rest, and then the Player. It holds nothing about the
+// machine, the time or the threads.
 import bytes
 import codec
 import io
 import sha256
-import ./training { Count, Player }
+import ./brim
+import ./training { AllLessons, Count, Player }
 
-// Raise this number when the rules or the training change, so that older saves are refused.
-const header = "cardsharp 1\n"
+// Raise these numbers when the game or the training change, so that older saves are refused.
+const header = "cardsharp 1\n"        // The file holds a StandardPlayer.
+const house_header = "housebrim 1\n"  // The file holds a whole Player, with its rules.
+
+expect house_header.size == header.size
+
+// The standard rules aren't written, so that their saves keep the fingerprints they've always had.
+data StandardPlayer { iterations: Count, lessons: AllLessons }
+
+StandardPlayer is bytes.Bytes { is_saved = true }
+
+fn StandardPlayer.of(player: Player) -> StandardPlayer {
+  StandardPlayer { iterations: player.iterations, lessons: player.lessons }
+}
+
 const digest_size = 32
 
 // A Player's numbers come to less than half of this, however large they are.
@@ -21,23 +35,37 @@ pub table Unusable | message: LogLine {
 const body_start = header.size + digest_size
 
 spec fn is_whole(file: [u8]) -> Bool {
-  file.starts_with(header)
+  (file.starts_with(header) or file.starts_with(house_header))
     and file.size >= body_start
     and file[header.size..body_start] == sha256.sha256_of(file[body_start..])[..]
 }
 
 spec fn is_save_of(file: [u8], player: Player) -> Bool {
-  is_whole(file) and bytes.spells(file[body_start..], player)
+  is_whole(file)
+    and if player.rules == brim.standard {
+      file.starts_with(header) and bytes.spells(file[body_start..], StandardPlayer {
+        iterations: player.iterations,
+        lessons: player.lessons,
+      })
+    } else {
+      file.starts_with(house_header) and bytes.spells(file[body_start..], player)
+    }
 }
 
 pub fn encode(player: Player) -> List<u8> {
   claim is_save_of(result, player)
 
+  is_standard = player.rules == brim.standard
   var file = List<u8>()
   file.reserve(max_bytes / 2)  // Unused room costs no memory, but growing would leave copies.
-  file.extend(header)
+  file.extend(if is_standard { header } else { house_header })
   file.grow_to(body_start, 0)
-  bytes.encode_to(player, edit file)
+  if is_standard {
+    bytes.encode_to(StandardPlayer.of(player), edit file)
+  } else {
+    bytes.encode_to(player, edit file)
+  }
+
   digest = sha256.sha256(file[body_start..])
   file[header.size..body_start].copy_from(digest)
   file
@@ -51,7 +79,13 @@ pub fn decode(file: [u8]) -> Player {
   claim if succeeds { is_whole(file) }
 
   _ = checked_digest(file)
-  bytes.try_decode<Player>(file[body_start..]) else fail Unusable.damaged
+  body = file[body_start..]
+  if file.starts_with(house_header) {
+    return bytes.try_decode<Player>(body) else fail Unusable.damaged
+  }
+
+  saved = bytes.try_decode<StandardPlayer>(body) else fail Unusable.damaged
+  Player { rules: brim.standard, iterations: saved.iterations, lessons: saved.lessons }
 }
 
 // Training resumes from the very player that was saved.
@@ -62,7 +96,7 @@ fn checked_digest(file: [u8]) -> List<u8> {
   claim succeeds == is_whole(file)
   claim if succeeds { result == file[header.size..body_start] }
 
-  if not file.starts_with(header) { fail Unusable.foreign }
+  if not file.starts_with(header) and not file.starts_with(house_header) { fail Unusable.foreign }
   if file.size < body_start { fail Unusable.damaged }
   if digest_in(file) != sha256.sha256(file[body_start..])[..] { fail Unusable.damaged }
   digest_in(file)

@@ -1,12 +1,13 @@
 import cli
 import server/scenarios { check_all_or_nothing, check_concurrent, run_command }
 import ./chances { max_weight }
+import ./houses
 import ./spots { lanes, max_slots }
 import ./training { Lessons }
 import ./tree { turn_count }
 
-fn trained(iterations: Int) -> Player {
-  var player = Player.new()
+fn trained(iterations: Int, rules: brim.Rules = brim.standard) -> Player {
+  var player = Player.new(rules)
   player.train_to(iterations, 2)
   player
 }
@@ -14,6 +15,15 @@ fn trained(iterations: Int) -> Player {
 const sample = encode(trained(2))
 
 test "a player reads back as it was saved" { expect decode(sample) == trained(2) }
+
+test "and so do its rules" (rules: brim.Rules) {
+  expect decode(encode(Player.new(rules))) == Player.new(rules)
+}
+
+test "a save with the wrong header is never read under the wrong rules" {
+  expect decode(concat([house_header, sample[header.size..]])) == trained(2)
+  expect decode(concat([header, encode(trained(2, houses.snug))[header.size..]])) fails :damaged
+}
 
 // If this changes, then older saves no longer resume as they should, so raise the header's number.
 test "every machine trains this very player" {
@@ -23,6 +33,7 @@ test "every machine trains this very player" {
 test "the largest player fits in a save" {
   full = Lessons { regrets: [[max_weight; 3]; lanes], plays: [[max_weight; 3]; lanes] }
   player = Player {
+    rules: each(brim.standard, houses.dearest),
     iterations: Int.max_value(),
     lessons: List.filled(turn_count, [full; max_slots]),
   }

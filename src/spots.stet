@@ -3,10 +3,11 @@
 // and a clue together are a *spot*.
 must only panic explicitly
 
-import ./brim { Card, Clue, Round, top_card }
+import ./brim { Card, Clue, Round, Rules, top_card }
 import ./tree { turn_count }
 
-// An array with a lane for each card, which the card's number indexes. Lane 0 stays empty.
+// An array with a lane for each card, which the card's number indexes. Lane 0 stays empty, as do
+// those past the end of a smaller deck.
 pub const lanes = top_card + 1
 pub type Lane = Int where 0 <= it < lanes
 pub type ByCard<T> = [T; lanes]
@@ -30,13 +31,19 @@ pub fn slot(clue: Clue) -> Slot {
   }
 }
 
-pub fn slot_of(round: Round, tankard: Card) -> Slot { slot(brim.standard.clue(round, tankard)) }
+pub fn slot_of(rules: Rules, round: Round, tankard: Card) -> Slot {
+  slot(rules.clue(round, tankard))
+}
 
-pub fn slot_count(round: Round) -> Int { slot_of(round, top_card) + 1 }
+pub table slot_count(round: Round) -> Int {
+  :blind   => 1
+  :knocked => 3
+  :turned  => max_slots
+}
 
 // Two tankards share a slot exactly when the players can't tell them apart.
-pub proof fn slots_match_clues(round: Round, a: Card, b: Card) {
-  claim (slot_of(round, a) == slot_of(round, b))
-    == (brim.standard.clue(round, a) == brim.standard.clue(round, b))
-  claim slot_of(round, a) < slot_count(round)
+pub proof fn slots_match_clues(rules: Rules, round: Round, a: Card, b: Card) {
+  claim (slot_of(rules, round, a) == slot_of(rules, round, b))
+    == (rules.clue(round, a) == rules.clue(round, b))
+  claim slot_of(rules, round, a) < slot_count(round)
 }

@@ -7,7 +7,7 @@
 // That's why the totals can't depend on how the deals were divided.
 must only panic explicitly
 
-import ./brim { Card, Ending, Move, Seat, max_stake, top_card }
+import ./brim { Card, Ending, Move, Rules, Seat, max_stake, top_card }
 import ./chances { Chance, Chances, certain, chance_bits }
 import ./definition { Deals }
 import ./spots { ByCard, ByClue, ByMove, ByTurn, Lane, MoveNumber, lanes }
@@ -45,7 +45,7 @@ pub type Entry = Int where -max_entry <= it <= max_entry
 pub data Tally { tankard: Card, entries: ByTurn<ByMove<ByCard<Entry>>> }
 
 // By tankard, rival's card and learner's card: 1 if the learner wins a showdown, -1 if it loses,
-// and 0 if there's no such deal. That 0 makes all of an empty cell's values and regrets 0 too.
+// and 0 if two of those are the same. That 0 makes all of an empty cell's values and regrets 0 too.
 pub type Sign = i32 where -1 <= it <= 1
 
 pub const signs: ByCard<ByCard<ByCard<Sign>>> = all_signs()
@@ -83,10 +83,10 @@ pub spec fn are_gains(
   }
 }
 
-type Walk { policy: read Policy, learner: Seat, run: Run }
+type Walk { rules: Rules, policy: read Policy, learner: Seat, run: Run }
 
-pub fn gather(policy: Policy, learner: Seat, run: Run) -> Tally {
-  spec deals = Deals { policy, learner, tankard: run.tankard }
+pub fn gather(rules: Rules, policy: Policy, learner: Seat, run: Run) -> Tally {
+  spec deals = Deals { rules, policy, learner, tankard: run.tankard }
   claim result.tankard == run.tankard
   claim every id in 0..turn_count { is_tallied(result.entries[id], deals, run, id) }
 
@@ -96,7 +96,7 @@ pub fn gather(policy: Policy, learner: Seat, run: Run) -> Tally {
     if rival != run.tankard { reach[rival] = certain }
   }
 
-  Walk { policy, learner, run }.visit(tree.opening, reach, edit values, edit tally)
+  Walk { rules, policy, learner, run }.visit(tree.opening, reach, edit values, edit tally)
   tally
 }
 
@@ -172,7 +172,7 @@ simd fn Walk.visit_move(
 }
 
 inline fn Walk.chances(self, id: TurnId) -> read ByCard<Chances> {
-  @policy[id][spots.slot_of(turns[id].betting.round, @run.tankard)]
+  @policy[id][spots.slot_of(@rules, turns[id].betting.round, @run.tankard)]
 }
 
 // Returns the chance that the rival plays to its turn and makes this move, and sets `plays` to it.
@@ -282,7 +282,13 @@ inline fn Walk.settle(self, ending: Ending, edit values: Grid) {
   spec deals = @deals()
   claim every rival in @run.low..=@run.high { are_payoffs(values[rival], deals, ending, rival) }
 
-  stake = ending.stake(brim.standard)
+  // A card that isn't in this deck has nothing at stake.
+  stake = i32(ending.stake(@rules)) * coin
+  var stakes: ByCard<Value> = [0; lanes]
+  for own in 0..lanes {
+    stakes[own] = if own <= @rules.cards { stake } else { 0 }
+  }
+
   for rival in @run.low..@run.high + 1 {
     prove every own in 0..lanes { has_right_sign(@run.tankard, rival, own) } by {
       sign_is_right(@run.tankard, rival, own)
@@ -290,13 +296,11 @@ inline fn Walk.settle(self, ending: Ending, edit values: Grid) {
 
     row = signs[@run.tankard][rival]
     match ending {
-      :folded(quitter, _) => {
-        won = i32(if quitter == @learner { -stake } else { stake }) * coin
-        for own in 0..lanes {
-          values[rival][own] = if row[own] == 0 { 0 } else { won }
-        }
+      :folded(quitter, _) => for own in 0..lanes {
+        won = if quitter == @learner { -stakes[own] } else { stakes[own] }
+        values[rival][own] = if row[own] == 0 { 0 } else { won }
       }
-      :showdown(_) => for own in 0..lanes { values[rival][own] = row[own] * i32(stake) * coin }
+      :showdown(_) => for own in 0..lanes { values[rival][own] = row[own] * stakes[own] }
     }
   }
 }

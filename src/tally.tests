@@ -1,6 +1,7 @@
 import random
 import ./brim { Deal }
 import ./chances
+import ./houses
 
 // A policy with lopsided chances, among which are zeros and ones too small to survive rounding.
 fn wild_policy(seed: u16) -> Policy {
@@ -22,6 +23,7 @@ fn wild_policy(seed: u16) -> Policy {
 
 // The plain version: one deal at a time, and nothing skipped. It returns the learner's value.
 fn plain_walk(
+  rules: Rules,
   policy: Policy,
   learner: Seat,
   deal: Deal,
@@ -30,11 +32,11 @@ fn plain_walk(
   edit regrets: List<ByMove<ByCard<Int>>>,
   edit plays: List<ByMove<ByCard<Int>>>,
 ) -> Int {
-  if next is :ends(ending) { return ending.winnings(brim.standard, deal, learner) * coin }
+  if next is :ends(ending) { return ending.winnings(rules, deal, learner) * coin }
   :turn(id) = next else return 0
   betting = turns[id].betting
   card = deal.card(betting.seat)
-  odds = policy[id][spots.slot(brim.standard.clue(betting.round, deal.tankard))][card]
+  odds = policy[id][spots.slot(rules.clue(betting.round, deal.tankard))][card]
 
   var after = [0; 3]
   for m, move in Move.all {
@@ -45,7 +47,7 @@ fn plain_walk(
     }
 
     after[m] =
-      plain_walk(policy, learner, deal, turns[id].next[m], onward, edit regrets, edit plays)
+      plain_walk(rules, policy, learner, deal, turns[id].next[m], onward, edit regrets, edit plays)
   }
 
   value = Move.all.sum(move => after[Int(move)] * odds.of(move)).floor_div(certain)
@@ -58,18 +60,27 @@ fn plain_walk(
   value
 }
 
-fn expect_plain_tally(policy: Policy, learner: Seat, run: Run) {
+fn expect_plain_tally(rules: Rules, policy: Policy, learner: Seat, run: Run) {
   var regrets = List.filled(turn_count, [[0; lanes]; 3]), plays = copy regrets
   for rival in run.low..=run.high {
-    for own in 1..=top_card {
+    for own in 1..=rules.cards {
       if own == rival or own == run.tankard or rival == run.tankard { continue }
       (first, second) = if learner is :first { (own, rival) } else { (rival, own) }
       deal = Deal { first, second, tankard: run.tankard }
-      _ = plain_walk(policy, learner, deal, :turn(tree.opening), certain, edit regrets, edit plays)
+      _ = plain_walk(
+        rules,
+        policy,
+        learner,
+        deal,
+        :turn(tree.opening),
+        certain,
+        edit regrets,
+        edit plays,
+      )
     }
   }
 
-  tally = gather(policy, learner, run)
+  tally = gather(rules, policy, learner, run)
   for id, turn in turns {
     expected = if turn.betting.seat == learner { regrets[id] } else { plays[id] }
     for m in 0..3 { expect tally.entries[id][m][..] == expected[m][..] }
@@ -80,7 +91,7 @@ test "all 990 deals tally as they do when played one at a time" {
   policy = wild_policy(1)
   for learner in Seat.all {
     for tankard in 1..=top_card {
-      expect_plain_tally(policy, learner, Run { tankard, low: 1, high: top_card })
+      expect_plain_tally(brim.standard, policy, learner, Run { tankard, low: 1, high: top_card })
     }
   }
 }
@@ -88,5 +99,19 @@ test "all 990 deals tally as they do when played one at a time" {
 const some_policy: Policy = wild_policy(2)
 
 test "so does any run of them" (learner: Seat, run: Run) {
-  expect_plain_tally(some_policy, learner, run)
+  expect_plain_tally(brim.standard, some_policy, learner, run)
+}
+
+test "and so do any house's deals" (rules: Rules, learner: Seat, card: Card) {
+  run = Run { tankard: card % rules.cards + 1, low: 1, high: rules.cards }
+  expect_plain_tally(rules, some_policy, learner, run)
+}
+
+test "even if everyone always raises, at the highest stakes" {
+  policy: Policy = turns.map(turn => {
+    [[chances.in_proportion([0, 1, 1 << 20], turn.betting); lanes]; spots.max_slots]
+  })
+
+  run = Run { tankard: top_card, low: 1, high: top_card }
+  expect_plain_tally(houses.dearest, policy, each(Seat.all), run)
 }

@@ -3,11 +3,11 @@ must only panic explicitly
 
 import bytes { Bytes }
 import parallel
-import ./brim { Card, Seat, top_card }
+import ./brim { Card, Rules, Seat, top_card }
 import ./chances { Chances, Weight, max_weight }
 import ./definition { Deals, Iteration, Total, gain_of_rows }
 import ./fast/crew
-import ./shares { ShareCount, row_count }
+import ./shares { ShareCount, max_rows, row_count }
 import ./spots { ByCard, ByClue, ByMove, ByTurn, Slot, lanes, max_slots }
 import ./tally { Policy, Run, Tally, max_entry }
 import ./tree { TurnId, turn_count, turns }
@@ -22,22 +22,30 @@ pub data Lessons { regrets: ByCard<ByMove<Weight>>, plays: ByCard<ByMove<Weight>
 pub type AllLessons = ByTurn<ByClue<Lessons>>
 
 // All that training carries from one iteration to the next.
-pub data Player { iterations: Count, lessons: ByTurn<ByClue<Lessons>> }
+pub data Player {
+  rules: Rules = brim.standard,
+  iterations: Count,
+  lessons: ByTurn<ByClue<Lessons>>,
+}
 
 pub Player is Bytes { is_saved = true }
 
-pub fn Player.new() -> Player {
+pub fn Player.new(rules: Rules = brim.standard) -> Player {
   blank = Lessons { regrets: [[0; 3]; lanes], plays: [[0; 3]; lanes] }
-  Player { iterations: 0, lessons: List.filled(turn_count, [blank; max_slots]) }
+  Player { rules, iterations: 0, lessons: List.filled(turn_count, [blank; max_slots]) }
 }
 
 // Trains until the player has had `target` iterations in all.
 pub fn Player.train_to(edit self, target: Count, threads: Int) {
   require target >= @iterations, threads >= 1
-  claim @iterations == target
+  claim @iterations == target and @rules == old @rules
   claim crew.train returned true or self == definition.trained(old self, target)
+  claim if old @rules != brim.standard { crew.train never called }
 
-  if target > @iterations and crew.train(edit @lessons, @iterations, target, threads) {
+  is_standard = @rules == brim.standard  // The fast version is laid out for these rules.
+  if is_standard
+      and target > @iterations
+      and crew.train(edit @lessons, @iterations, target, threads) {
     @iterations = target
   }
 
@@ -49,20 +57,20 @@ pub fn learner_in(iteration: Count) -> Seat {
 }
 
 // This is proved to follow the definition. It's many times slower than the code in src/fast, so it
-// only runs for totals that are too large for that, and on processors that don't suit it.
+// only runs for rules, totals and processors that don't suit that.
 pub fn Player.plain_train_to(edit self, target: Count, threads: Int) {
   require target >= @iterations, threads >= 1
-  claim @iterations == target
+  claim @iterations == target and @rules == old @rules
   claim self == definition.trained(old self, target)
 
-  share_count = shares.share_count(threads)
+  share_count = shares.share_count(@rules.cards, threads)
   var policy: Policy = policy_from(@lessons)
   while @iterations < target {
     // The policy that's kept up to date is the one that a resumed run would work out afresh.
     invariant policy == definition.policy_of(@lessons)
 
     learner = learner_in(@iterations)
-    tallies = gather_all(policy, learner, share_count)
+    tallies = gather_all(@rules, policy, learner, share_count)
     @iterations += 1
     @learn(tallies, learner, share_count, edit policy)
   }
@@ -104,19 +112,26 @@ fn policy_at(lessons: ByClue<Lessons>, id: TurnId) -> ByClue<ByCard<Chances>> {
   policy
 }
 
-const max_tallies = row_count  // Each tally is of at least one row.
+const max_tallies = max_rows  // Each tally is of at least one row.
 type OwnTallies = List<Tally> where it.size <= top_card
 type Tallies = List<Tally> where it.size <= max_tallies
 
 // Each thread plays its share of the deals, and keeps tallies of its own.
-fn gather_all(policy: Policy, learner: Seat, count: ShareCount) -> Tallies {
-  claim add_up_to_rows(result, policy, learner, 0, row_count)
+fn gather_all(rules: Rules, policy: Policy, learner: Seat, count: ShareCount) -> Tallies {
+  claim add_up_to_rows(result, rules, policy, learner, 0, row_count(rules.cards))
 
-  gathered = parallel.filled_by(count, share => gather_share(policy, learner, share, count))
+  gathered = parallel.filled_by(count, share => gather_share(rules, policy, learner, share, count))
   var all = List<Tally>()
   for share, own in take gathered {
-    invariant add_up_to_rows(all, policy, learner, 0, shares.first_row(share, count))
-    invariant all.size <= shares.first_row(share, count)
+    invariant add_up_to_rows(
+      all,
+      rules,
+      policy,
+      learner,
+      0,
+      shares.first_row(rules.cards, share, count),
+    )
+    invariant all.size <= shares.first_row(rules.cards, share, count)
 
     all.append(own)
   }
@@ -124,20 +139,33 @@ fn gather_all(policy: Policy, learner: Seat, count: ShareCount) -> Tallies {
   all
 }
 
-fn gather_share(policy: Policy, learner: Seat, share: Int, count: ShareCount) -> OwnTallies {
+fn gather_share(
+  rules: Rules,
+  policy: Policy,
+  learner: Seat,
+  share: Int,
+  count: ShareCount,
+) -> OwnTallies {
   require 0 <= share < count
-  spec start = shares.first_row(share, count)
-  spec end = shares.first_row(share + 1, count)
-  claim add_up_to_rows(result, policy, learner, start, end) and result.size <= end - start
+  spec start = shares.first_row(rules.cards, share, count)
+  spec end = shares.first_row(rules.cards, share + 1, count)
+  claim add_up_to_rows(result, rules, policy, learner, start, end) and result.size <= end - start
 
   var own: OwnTallies = []
-  for tankard in 1..top_card + 1 {
-    invariant add_up_to_rows(own, policy, learner, start, min(max(row_of(tankard, 1), start), end))
-    invariant own.size <= min(max(row_of(tankard, 1), start), end) - start
+  for tankard in 1..rules.cards + 1 {
+    invariant add_up_to_rows(
+      own,
+      rules,
+      policy,
+      learner,
+      start,
+      min(max(row_of(rules, tankard, 1), start), end),
+    )
+    invariant own.size <= min(max(row_of(rules, tankard, 1), start), end) - start
 
-    run = shares.run_of(share, count, tankard) else continue
-    one = tally.gather(policy, learner, run)
-    proof tally_is_rows(one, policy, learner, run)
+    run = shares.run_of(rules.cards, share, count, tankard) else continue
+    one = tally.gather(rules, policy, learner, run)
+    proof tally_is_rows(one, rules, policy, learner, run)
     own.push(one)
   }
 
@@ -154,13 +182,21 @@ fn Player.learn(
   edit policy: Policy,
 ) {
   proved require policy == definition.policy_of(@lessons)
-  proved require add_up_to_rows(tallies, policy, learner, 0, row_count)
-  claim @iterations == old @iterations and policy == definition.policy_of(@lessons)
-  spec iteration = Iteration { policy: old policy, learner, fade: play_fade(old @iterations) }
+  proved require add_up_to_rows(tallies, @rules, policy, learner, 0, row_count(@rules.cards))
+  claim @rules == old @rules and @iterations == old @iterations
+  claim policy == definition.policy_of(@lessons)
+  spec iteration = Iteration {
+    rules: old @rules,
+    policy: old policy,
+    learner,
+    fade: play_fade(old @iterations),
+  }
+
   claim every id in 0..turn_count { @lessons[id] == iteration.turn_after((old @lessons)[id], id) }
 
+  rules = @rules
   fade = play_fade(@iterations)
-  now: ProofOnly<Iteration> = proof_only(Iteration { policy, learner, fade })
+  now: ProofOnly<Iteration> = proof_only(Iteration { rules, policy, learner, fade })
   spec before = @lessons
   size = turn_count.ceil_div(count)
   edit lessons = @lessons[..]
@@ -185,6 +221,7 @@ fn Player.learn(
       }
 
       learn_turn(
+        rules,
         part * size + i,
         tallies,
         learner,
@@ -198,6 +235,7 @@ fn Player.learn(
 }
 
 simd fn learn_turn(
+  rules: Rules,
   id: TurnId,
   tallies: Tallies,
   learner: Seat,
@@ -206,8 +244,8 @@ simd fn learn_turn(
   edit chances: ByClue<ByCard<Chances>>,
   now: ProofOnly<Iteration>,
 ) {
-  proved require now.learner == learner, now.fade == fade
-  proved require add_up_to_rows(tallies, now.policy, learner, 0, row_count)
+  proved require now.rules == rules, now.learner == learner, now.fade == fade
+  proved require add_up_to_rows(tallies, rules, now.policy, learner, 0, row_count(rules.cards))
   proved require chances == definition.turn_policy(lessons, id)
   claim lessons == now.turn_after(old lessons, id)
   claim chances == definition.turn_policy(lessons, id)
@@ -216,10 +254,16 @@ simd fn learn_turn(
   for slot in 0..spots.slot_count(turn.betting.round) {
     invariant every left in slot..max_slots { lessons[left] == (old lessons)[left] }
 
-    gains = add_up(tallies, id, slot)
+    gains = add_up(rules, tallies, id, slot)
     prove every m in 0..3 {
       every card in 0..lanes {
-        gains[m][card] == gain_of_rows(now.policy, learner, Total { id, slot, m, card }, row_count)
+        gains[m][card] == gain_of_rows(
+          rules,
+          now.policy,
+          learner,
+          Total { id, slot, m, card },
+          row_count(rules.cards),
+        )
       }
     }
 
@@ -237,10 +281,10 @@ const max_gain = max_tallies * max_entry
 type Gain = Int where -max_gain <= it <= max_gain
 
 // Adds up all the threads' entries for one spot. Nothing is rounded or cut off until that's done.
-inline fn add_up(tallies: Tallies, id: TurnId, slot: Slot) -> ByMove<ByCard<Gain>> {
+inline fn add_up(rules: Rules, tallies: Tallies, id: TurnId, slot: Slot) -> ByMove<ByCard<Gain>> {
   claim every m in 0..3 {
     every card in 0..lanes {
-      result[m][card] == sum_for(tallies, Total { id, slot, m, card })
+      result[m][card] == sum_for(rules, tallies, Total { id, slot, m, card })
     }
   }
 
@@ -255,15 +299,16 @@ inline fn add_up(tallies: Tallies, id: TurnId, slot: Slot) -> ByMove<ByCard<Gain
     // The gains are the exact sum of the tallies so far.
     invariant every m in 0..3 {
       every card in 0..lanes {
-        gains[m][card] == sum_for(tallies[..done], Total { id, slot, m, card })
+        gains[m][card] == sum_for(rules, tallies[..done], Total { id, slot, m, card })
       }
     }
 
     prove every total: Total {
-      sum_for(tallies[..done + 1], total) == sum_for(tallies[..done], total) + entry_for(one, total)
+      sum_for(rules, tallies[..done + 1], total)
+        == sum_for(rules, tallies[..done], total) + entry_for(rules, one, total)
     }
 
-    if spots.slot_of(round, one.tankard) != slot { continue }
+    if spots.slot_of(rules, round, one.tankard) != slot { continue }
     for m in 0..3 {
       for card in 0..lanes { gains[m][card] += one.entries[id][m][card] }
     }

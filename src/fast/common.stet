@@ -31,7 +31,9 @@ pub fn knocked_cell(tankard: Card, route: Route, card: Card) -> Cell {
   u8(first_row(tankard) * width + route * top_card + card - 1)
 }
 
-fn first_row(tankard: Card) -> Row { blind_rows + spots.slot_of(:knocked, tankard) * knock_rows }
+fn first_row(tankard: Card) -> Row {
+  blind_rows + spots.slot_of(brim.standard, :knocked, tankard) * knock_rows
+}
 
 // Returns whether deals with this tankard play to the spots in this row.
 pub fn is_reached(row: Row, tankard: Card) -> Bool {

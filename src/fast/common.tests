@@ -18,7 +18,8 @@ test "each cell is the spot that it's named for" {
       for route in 0..route_count {
         cell = knocked_cell(tankard, route, card)
         root = layout.after(tree.opening, route)
-        expect spot_of(cell) == Spot { root, slot: spots.slot_of(:knocked, tankard), card }
+        expect spot_of(cell)
+          == Spot { root, slot: spots.slot_of(brim.standard, :knocked, tankard), card }
         expect is_reached(Int(cell) / width, tankard)
       }
     }

@@ -118,7 +118,11 @@ fn Subgame.cell(self, rank: Rank) -> Cell {
 }
 
 fn Subgame.last_spot(self, root: TurnId, rank: Rank) -> Spot {
-  Spot { root, slot: spots.slot_of(:turned, @tankard), card: card_of(rank, @tankard) }
+  Spot {
+    root,
+    slot: spots.slot_of(brim.standard, :turned, @tankard),
+    card: card_of(rank, @tankard),
+  }
 }
 
 // `shares` has each thread's tankards, and this is the thread whose number is `own`.

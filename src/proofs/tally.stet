@@ -2,7 +2,7 @@
 part of tally
 
 spec fn Walk.deals(self) -> Deals {
-  Deals { policy: @policy, learner: @learner, tankard: @run.tankard }
+  Deals { rules: @rules, policy: @policy, learner: @learner, tankard: @run.tankard }
 }
 
 spec fn is_blank(entries: ByMove<ByCard<Entry>>) -> Bool {
@@ -136,7 +136,8 @@ proof fn blends_to_value(
 ) {
   spec card = if turns[id].betting.seat == deals.learner { own } else { rival }
 
-  require chances == deals.policy[id][spots.slot_of(turns[id].betting.round, deals.tankard)][card]
+  require chances
+    == deals.policy[id][spots.slot_of(deals.rules, turns[id].betting.round, deals.tankard)][card]
   require run.low <= rival <= run.high, deals.reach(id, rival) > 0
   require every m in 0..3 { are_values_after(after[m], deals, run, id, m) }
 
