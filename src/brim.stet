@@ -63,6 +63,8 @@ pub fn Seat.other(self) -> Seat {
 pub data Deal { first: Card, second: Card, tankard: Card }
   where first != second, first != tankard, second != tankard
 
+pub fn Rules.deal_count(self) -> Int { @cards * (@cards - 1) * (@cards - 2) }
+
 pub fn Deal.card(self, seat: Seat) -> Card {
   if seat is :first { @first } else { @second }
 }

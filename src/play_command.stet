@@ -136,7 +136,7 @@ fn play_hand(edit sharp: Sharp, deal: Deal, you: Seat, edit input: io.Reader) ->
   claim before Sharp.act(_, sight) {
     is_at(:turn(sight.turn))
       and turns[sight.turn].betting.seat != you
-      and sight == Sight.of(deal, sight.turn)
+      and sight == Sight.of(brim.standard, deal, sight.turn)
   }
 
   // The move that's made is the one that you typed, or that it chose at that turn.
@@ -199,7 +199,7 @@ fn play_hand(edit sharp: Sharp, deal: Deal, you: Seat, edit input: io.Reader) ->
     move = if betting.seat == you {
       try ask(betting, deal.card(you), edit input)
     } else {
-      sharp.act(Sight.of(deal, turn))
+      sharp.act(Sight.of(brim.standard, deal, turn))
     }
 
     match make_move(turn, move) {

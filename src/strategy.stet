@@ -1,7 +1,7 @@
 // The average strategy, which is what the cardsharp plays by.
 must only panic explicitly
 
-import ./brim { Card, Clue, Deal, Move }
+import ./brim { Card, Clue, Deal, Move, Rules }
 import ./chances { Chances, Roll }
 import ./spots
 import ./training { Player }
@@ -10,13 +10,9 @@ import ./tree { TurnId, turns }
 // All that the player who is to move knows: the moves so far, the clue and their own card.
 pub data Sight { turn: TurnId, clue: Clue, card: Card }
 
-pub fn Sight.of(deal: Deal, turn: TurnId) -> Sight {
+pub fn Sight.of(rules: Rules, deal: Deal, turn: TurnId) -> Sight {
   betting = turns[turn].betting
-  Sight {
-    turn,
-    clue: brim.standard.clue(betting.round, deal.tankard),
-    card: deal.card(betting.seat),
-  }
+  Sight { turn, clue: rules.clue(betting.round, deal.tankard), card: deal.card(betting.seat) }
 }
 
 pub fn chances_at(player: Player, sight: Sight) -> Chances {
@@ -39,14 +35,17 @@ pub fn choose(player: Player, sight: Sight, roll: Roll) -> Move {
 // allows, and it sees the same and makes the same move.
 pub proof fn never_peeks(player: Player, a: Deal, b: Deal, turn: TurnId, roll: Roll) {
   spec betting = turns[turn].betting
+  spec rules = player.rules
 
   require if betting.seat is :first { a.first == b.first } else { a.second == b.second }
   require match betting.round {
     :blind => true
-    :knocked => (a.tankard <= 4) == (b.tankard <= 4) and (a.tankard >= 8) == (b.tankard >= 8)
+    :knocked => (a.tankard <= rules.knock.small) == (b.tankard <= rules.knock.small)
+      and (a.tankard > rules.knock.middling) == (b.tankard > rules.knock.middling)
     :turned => a.tankard == b.tankard
   }
 
-  claim Sight.of(a, turn) == Sight.of(b, turn)
-  claim choose(player, Sight.of(a, turn), roll) == choose(player, Sight.of(b, turn), roll)
+  claim Sight.of(rules, a, turn) == Sight.of(rules, b, turn)
+  claim choose(player, Sight.of(rules, a, turn), roll)
+    == choose(player, Sight.of(rules, b, turn), roll)
 }
