@@ -1,25 +1,44 @@
-// The rules of Brim, a bluffing game for two. `rules_text` has them in a player's words.
+// The rules of Brim, a bluffing game for two. `Rules.explained` has them in a player's words.
 must only panic explicitly
 
-pub const rules_text = """
-  BRIM, a game for two liars
-
-  There are eleven cards, numbered 1 to 11. Each player is dealt one: that is
-  their pour. A third lies face down: that is the tankard.
-
-  The bigger pour wins, unless it is bigger than the tankard and spills. If
-  both spill, the smaller one wins. So the best pour is just under the brim.
-
-  Each player antes 1 coin, and there are three rounds of betting:
-
-    1. Blind. Bets are 1 coin.
-    2. The landlord knocks on the tankard, and says whether it is
-       small (1-4), middling (5-7) or large (8-11). Bets are 2 coins.
-    3. The tankard is turned over. Bets are 4 coins.
-
-  The same player speaks first in all three, and a round allows one bet and one
-  raise. Check or bet, and when you face a bet, fold, call or raise.
+pub fn Rules.explained(self) -> Text {
+  (small, middling, large) = (@span_text(:small), @span_text(:middling), @span_text(:large))
   """
+    BRIM, a game for two liars
+
+    There are {in_words(@cards)} cards, numbered 1 to {@cards}. Each player is dealt one: that is
+    their pour. A third lies face down: that is the tankard.
+
+    The bigger pour wins, unless it is bigger than the tankard and spills. If
+    both spill, the smaller one wins. So the best pour is just under the brim.
+
+    Each player antes {coins(@ante)}, and there are three rounds of betting:
+
+      1. Blind. Bets are {coins(@bet(:blind))}.
+      2. The landlord knocks on the tankard, and says whether it is
+         small ({small}), middling ({middling}) or large ({large}). Bets are {coins(@bet(:knocked))}.
+      3. The tankard is turned over. Bets are {coins(@bet(:turned))}.
+
+    The same player speaks first in all three, and a round allows one bet and one
+    raise. Check or bet, and when you face a bet, fold, call or raise.
+    """
+}
+
+fn Rules.span_text(self, knock: Knock) -> Text {
+  (low, high) = @span(knock)
+  "{low}-{high}"
+}
+
+table in_words(cards: DeckSize) -> Str {
+  6  => "six"
+  7  => "seven"
+  8  => "eight"
+  9  => "nine"
+  10 => "ten"
+  11 => "eleven"
+}
+
+pub fn coins(count: Int) -> Text { count.with_noun("coin", "coins") }
 
 pub const top_card = 11  // This is in the largest deck.
 const max_bets = 2       // A round allows a bet and a raise.
@@ -87,6 +106,20 @@ pub type Knock = small | middling | large
 
 fn Sizes.of(self, tankard: Card) -> Knock {
   if tankard <= @small { :small } else if tankard <= @middling { :middling } else { :large }
+}
+
+// Returns the smallest and the largest tankard that give this knock.
+pub fn Rules.span(self, knock: Knock) -> (Card, Card) {
+  claim result.0 < result.1 <= @cards
+  claim every tankard in 1..=@cards {
+    (@knock.of(tankard) == knock) == (result.0 <= tankard <= result.1)
+  }
+
+  match knock {
+    :small => (1, @knock.small)
+    :middling => (@knock.small + 1, @knock.middling)
+    :large => (@knock.middling + 1, @cards)
+  }
 }
 
 // What the whole table knows about the tankard.

@@ -17,7 +17,7 @@ claim never uses files except [files.read, save.store]
 data Options { command: Command }
 
 type Command =
-  | rules                         // explain the game
+  | rules(save: cli.File?)        // explain the game, by SAVE's rules if it's given
   | train(save: cli.File, Train)  // train a player, going on from SAVE if it exists
   | play(save: cli.File, Play)    // play against the player in SAVE
 
@@ -40,7 +40,8 @@ Train is cli.Cli {
 
 fn run(command: Command) {
   match command {
-    :rules => Console.print(brim.rules_text)
+    :rules(none) => Console.print(brim.standard.explained())
+    :rules(some(file)) => Console.print(save.load(file.path()).rules.explained())
     :train(file, train) => {
       train_command.run(file.path(), train.iterations, train.threads else cores.count())
     }

@@ -3,6 +3,7 @@ import tasks
 import server/scenarios {
   CommandResult, check_all_or_nothing, read_file, read_file_bytes, run_command, write_file,
 }
+import ./houses
 
 fn with_tool(scene: fn()) { scenarios.run(main, autostart: false, scene) }
 
@@ -16,11 +17,27 @@ fn refusal(message: Str) -> CommandResult {
   CommandResult { exit_code: 1, stderr: "cardsharp: {message}\n" }
 }
 
+const standard_text: [u8] = embed "../test/rules.txt"
+
 test "it explains the game" with scenarios {
   with_tool(() => {
-    expect run_command("rules") == CommandResult { stdout: "{brim.rules_text}\n" }
+    expect run_command("rules") == CommandResult { stdout: standard_text.utf8_lossy() }
     expect run_command("--help").stdout.contains("usage")
     expect run_command("cheat").exit_code == 2
+  })
+}
+
+test "and with a save's own numbers" with scenarios {
+  expected = standard_text.utf8_lossy()
+    .replace("eleven cards, numbered 1 to 11", "eight cards, numbered 1 to 8")
+    .replace("antes 1 coin", "antes 3 coins")
+    .replace("Bets are 1 coin", "Bets are 5 coins")
+    .replace("Bets are 2 coins", "Bets are 1 coin")
+    .replace("Bets are 4 coins", "Bets are 20 coins")
+    .replace("(1-4), middling (5-7) or large (8-11)", "(1-2), middling (3-6) or large (7-8)")
+  with_tool(() => {
+    write_file("s", save.encode(training.Player.new(houses.snug)))
+    expect succeed("rules s") == expected
   })
 }
 

@@ -1,7 +1,7 @@
 // The play command: deals hands between a person and the cardsharp until the person leaves.
 import io
 import random { Rng }
-import ./brim { Betting, Card, Clue, Deal, Ending, Move, Seat, top_card }
+import ./brim { Betting, Card, Clue, Deal, Ending, Move, Seat, coins, top_card }
 import ./chances { Roll, certain }
 import ./strategy { Sight }
 import ./talk { Voice }
@@ -278,7 +278,7 @@ fn ask(betting: Betting, pour: Card, edit input: io.Reader) -> Move? {
     io.write_stdout("[pour {pour}, pot {betting.pot(brim.standard)}] {offers.join(", ")}? ")
     match read_reply(try input.read_line(), betting) {
       :move(move) => return move
-      :rules => Console.print("\n{brim.rules_text}\n")
+      :rules => Console.print("\n{brim.standard.explained()}\n")
       :quit => return none
       :unclear => Console.print("Pick one of those moves, or ? for the rules, or q to leave.")
     }
@@ -353,5 +353,3 @@ fn standing(purse: Purse) -> Text {
   if purse == 0 { return "even" }
   "{coins(purse.abs())} {if purse > 0 { "up" } else { "down" }}"
 }
-
-fn coins(count: Int) -> Text { count.with_noun("coin", "coins") }
