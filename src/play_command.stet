@@ -1,7 +1,7 @@
 // The play command: deals hands between a person and the cardsharp until the person leaves.
 import io
 import random { Rng }
-import ./brim { Betting, Card, Clue, Deal, Ending, Move, Seat, coins, top_card }
+import ./brim { Betting, Card, Clue, Deal, DeckSize, Ending, Knock, Move, Rules, Seat, coins }
 import ./chances { Roll, certain }
 import ./strategy { Sight }
 import ./talk { Voice }
@@ -39,7 +39,9 @@ pub fn run(player: Player, seed: i128) {
       and dealt == deal
   }
 
-  claim before shuffle(deck) { identical(deck, left_by_shuffles(random.stream(seed, 0))) }
+  claim before shuffle(deck, size) {
+    identical(deck, left_by_shuffles(random.stream(seed, 0))) and size == player.rules.cards
+  }
 
   // Outside the hands, it only prints these lines, each in its turn, and they're made from the
   // count of hands and what each one won.
@@ -87,7 +89,7 @@ pub fn run(player: Player, seed: i128) {
     you: Seat = if hands % 2 == 0 { :first } else { :second }
     number = hands.checked_add(1) else panic("nobody plays for that long")
     announce_number(number)
-    won = play_hand(edit sharp, shuffle(edit deck), you, edit input) else break
+    won = play_hand(edit sharp, shuffle(edit deck, player.rules.cards), you, edit input) else break
     purse = Purse.of(purse + won) else panic("nobody plays for that long")
     hands = number
     announce_standing(purse)
@@ -102,7 +104,7 @@ spec fn left_by_hands(at_first: Sharp) -> Sharp {
 }
 
 spec fn left_by_shuffles(at_first: Rng) -> Rng {
-  if last shuffle(left) returned _ { left } else { at_first }
+  if last shuffle(left, _) returned _ { left } else { at_first }
 }
 
 spec fn last_standing() -> Int {
@@ -124,26 +126,35 @@ fn see_off(purse: Purse, hands: Int) {
   )
 }
 
-fn shuffle(edit deck: Rng) -> Deal {
-  var cards: List<Card> = List.filled_by(top_card, i => i + 1)
+fn shuffle(edit deck: Rng, size: DeckSize) -> Deal {
+  claim result.first <= size and result.second <= size and result.tankard <= size
+
+  var cards: List<Card> = List.filled_by(size, i => i + 1)
   deck.shuffle(edit cards)
   Deal { first: cards[0], second: cards[1], tankard: cards[2] }
 }
 
 // Returns the coins that you win, or none if you leave before the hand is over.
 fn play_hand(edit sharp: Sharp, deal: Deal, you: Seat, edit input: io.Reader) -> Int? {
+  // Everything that names or counts coins or cards is given the player's own rules.
+  spec house = (old sharp).player.rules
+  claim before announce_hand(given, _) { given == house }
+  claim before announce(given, _) { given == house }
+  claim before ask(given, _, _, _) { given == house }
+  claim before settle(given, _, _, _, _) { given == house }
+
   // The cardsharp is only asked at its own turn, and is only shown what it may see there.
   claim before Sharp.act(_, sight) {
     is_at(:turn(sight.turn))
       and turns[sight.turn].betting.seat != you
-      and sight == Sight.of(brim.standard, deal, sight.turn)
+      and sight == Sight.of(house, deal, sight.turn)
   }
 
   // The move that's made is the one that you typed, or that it chose at that turn.
   claim before make_move(turn, move) {
     is_at(:turn(turn))
       and if turns[turn].betting.seat == you {
-        last ask(betting, _, _) returned some(typed)
+        last ask(_, betting, _, _) returned some(typed)
           and betting == turns[turn].betting
           and typed == move
       } else {
@@ -151,18 +162,18 @@ fn play_hand(edit sharp: Sharp, deal: Deal, you: Seat, edit input: io.Reader) ->
       }
   }
 
-  claim before settle(ending, dealt, seat, _) {
+  claim before settle(_, ending, dealt, seat, _) {
     is_at(:ends(ending)) and dealt == deal and seat == you
   }
 
   // Only its own turns, once each, and the settling change the cardsharp.
   claim before Sharp.act(actor, _) { identical(actor, left_by_turns(old sharp)) and is_move_due() }
-  claim before settle(_, _, _, voice) {
+  claim before settle(_, _, _, _, voice) {
     identical(voice, left_by_turns(old sharp).voice) and settle never called
   }
 
   claim if succeeds and result is some(won) {
-    last settle(_, _, _, voice) returned settled
+    last settle(_, _, _, _, voice) returned settled
       and settled == won
       and identical(sharp, Sharp { ..left_by_turns(old sharp), voice })
   }
@@ -171,40 +182,41 @@ fn play_hand(edit sharp: Sharp, deal: Deal, you: Seat, edit input: io.Reader) ->
   claim if succeeds and result is none { last ask returned none }
 
   // All else that's printed is made from your own card, the betting and the round's clue.
-  claim before announce_hand(pour) { pour == deal.card(you) }
-  claim before ask(betting, pour, _) {
+  claim before announce_hand(_, pour) { pour == deal.card(you) }
+  claim before ask(_, betting, pour, _) {
     pour == deal.card(you)
       and any turn in 0..turns.size { is_at(:turn(turn)) and betting == turns[turn].betting }
   }
 
-  claim before announce(clue) {
+  claim before announce(_, clue) {
     any turn in 0..turns.size {
-      is_at(:turn(turn)) and clue == brim.standard.clue(turns[turn].betting.round, deal.tankard)
+      is_at(:turn(turn)) and clue == house.clue(turns[turn].betting.round, deal.tankard)
     }
   }
 
   claim never uses Stdout except [announce_hand, announce, ask, Sharp.act, settle]
   claim never uses Log
 
+  rules = sharp.player.rules
   var turn = tree.opening, announced = Clue.hidden
-  announce_hand(deal.card(you))
+  announce_hand(rules, deal.card(you))
   loop {
     invariant is_at(:turn(turn))
 
     betting = turns[turn].betting
-    clue = brim.standard.clue(betting.round, deal.tankard)
-    if clue != announced { announce(clue) }
+    clue = rules.clue(betting.round, deal.tankard)
+    if clue != announced { announce(rules, clue) }
     announced = clue
 
     move = if betting.seat == you {
-      try ask(betting, deal.card(you), edit input)
+      try ask(rules, betting, deal.card(you), edit input)
     } else {
-      sharp.act(Sight.of(brim.standard, deal, turn))
+      sharp.act(Sight.of(rules, deal, turn))
     }
 
     match make_move(turn, move) {
       :turn(later) => turn = later
-      :ends(ending) => return settle(ending, deal, you, edit sharp.voice)
+      :ends(ending) => return settle(rules, ending, deal, you, edit sharp.voice)
       :illegal => never
     }
   }
@@ -236,33 +248,44 @@ spec fn is_move_due() -> Bool {
   Sharp.act.calls.size + ask.calls.size == make_move.calls.size
 }
 
-fn announce_hand(pour: Card) {
-  Console.print("You each ante {coins(brim.standard.ante)}. Your pour is {pour}.")
+fn announce_hand(rules: Rules, pour: Card) {
+  Console.print("You each ante {coins(rules.ante)}. Your pour is {pour}.")
 }
 
-fn announce(clue: Clue) { Console.print(announcement(clue)) }
+fn announce(rules: Rules, clue: Clue) { Console.print(announcement(rules, clue)) }
 
-table announcement(clue: Clue) -> Text {
-  :hidden           => "The tankard lies face down."
-  :knock(:small)    => "The landlord knocks on the tankard. Tink! It's small, 1 to 4."
-  :knock(:middling) => "The landlord knocks on the tankard. Clonk! It's middling, 5 to 7."
-  :knock(:large)    => "The landlord knocks on the tankard. Boom! It's large, 8 to 11."
-  :shown(tankard)   => "The tankard is turned over. It holds {tankard}."
+fn announcement(rules: Rules, clue: Clue) -> Text {
+  match clue {
+    :hidden => "The tankard lies face down."
+    :knock(knock) => {
+      (low, high) = rules.span(knock)
+      "The landlord knocks on the tankard. {sound(knock)}! It's {knock.name}, {low} to {high}."
+    }
+    :shown(tankard) => "The tankard is turned over. It holds {tankard}."
+  }
+}
+
+table sound(knock: Knock) -> Str {
+  :small    => "Tink"
+  :middling => "Clonk"
+  :large    => "Boom"
 }
 
 fn Sharp.act(edit self, sight: Sight) -> Move uses Console {
   claim result == strategy.choose(@player, sight, next_roll(old @dice))
   claim announce_move(move: result) called and announce_move.calls.size == 1
+  claim before announce_move(given, _, _) { given == (old self).player.rules }
+  claim before Voice.on_move(_, given, _, _, _) { given == (old self).player.rules }
 
   betting = turns[sight.turn].betting
   move = strategy.choose(@player, sight, @dice.below(certain))
-  announce_move(betting, move)
-  if @voice.on_move(betting, sight.clue, move) is some(line) { say(line) }
+  announce_move(@player.rules, betting, move)
+  if @voice.on_move(@player.rules, betting, sight.clue, move) is some(line) { say(line) }
   move
 }
 
-fn announce_move(betting: Betting, move: Move) {
-  Console.print("The cardsharp {betting.word(move)}s{amount(betting, move)}.")
+fn announce_move(rules: Rules, betting: Betting, move: Move) {
+  Console.print("The cardsharp {betting.word(move)}s{amount(rules, betting, move)}.")
 }
 
 fn say(line: Str) { Console.print("    \"{line}\"") }
@@ -270,15 +293,15 @@ fn say(line: Str) { Console.print("    \"{line}\"") }
 type Reply = move(Move) | rules | quit | unclear
 
 // Returns none if the person leaves, or the input ends.
-fn ask(betting: Betting, pour: Card, edit input: io.Reader) -> Move? {
+fn ask(rules: Rules, betting: Betting, pour: Card, edit input: io.Reader) -> Move? {
   claim if succeeds and result is some(move) { betting.allows(move) }
 
-  offers = legal_moves(betting).map(move => offer(betting, move))
+  offers = legal_moves(betting).map(move => offer(rules, betting, move))
   loop {
-    io.write_stdout("[pour {pour}, pot {betting.pot(brim.standard)}] {offers.join(", ")}? ")
-    match read_reply(try input.read_line(), betting) {
+    io.write_stdout("[pour {pour}, pot {betting.pot(rules)}] {offers.join(", ")}? ")
+    match read_reply(rules, try input.read_line(), betting) {
       :move(move) => return move
-      :rules => Console.print("\n{brim.standard.explained()}\n")
+      :rules => Console.print("\n{rules.explained()}\n")
       :quit => return none
       :unclear => Console.print("Pick one of those moves, or ? for the rules, or q to leave.")
     }
@@ -286,11 +309,11 @@ fn ask(betting: Betting, pour: Card, edit input: io.Reader) -> Move? {
 }
 
 // Only the words and amounts on offer count, so "check" can never call a bet by mistake.
-fn read_reply(line: [u8], betting: Betting) -> Reply {
+fn read_reply(rules: Rules, line: [u8], betting: Betting) -> Reply {
   typed = single_spaced(line.trim()).utf8_lossy().lower_ascii()
   for move in legal_moves(betting) {
     word = betting.word(move)
-    if typed == word or typed == word.first_bytes(1) or typed == offer(betting, move) {
+    if typed == word or typed == word.first_bytes(1) or typed == offer(rules, betting, move) {
       return :move(move)
     }
   }
@@ -318,24 +341,27 @@ fn single_spaced(line: [u8]) -> List<u8> {
 
 fn legal_moves(betting: Betting) -> List<Move> { Move.all.filter(move => betting.allows(move)) }
 
-fn offer(betting: Betting, move: Move) -> Text { "{betting.word(move)}{amount(betting, move)}" }
+fn offer(rules: Rules, betting: Betting, move: Move) -> Text {
+  "{betting.word(move)}{amount(rules, betting, move)}"
+}
 
 // Returns the coins that a move costs, as they are written after its word.
-fn amount(betting: Betting, move: Move) -> Text {
-  cost = betting.cost(brim.standard, move)
+fn amount(rules: Rules, betting: Betting, move: Move) -> Text {
+  cost = betting.cost(rules, move)
   if cost == 0 { return "" }
   if move is :raise and betting.faces_bet() { " to {cost}" } else { " {cost}" }
 }
 
 // Announces the result, and returns what you win. A folded hand is never shown.
-fn settle(ending: Ending, deal: Deal, you: Seat, edit voice: Voice) -> Int uses Console {
+fn settle(rules: Rules, ending: Ending, deal: Deal, you: Seat, edit voice: Voice) -> Int
+    uses Console {
   if ending is :showdown(_) {
     yours = pour_text(deal.card(you), deal.tankard)
     theirs = pour_text(deal.card(you.other()), deal.tankard)
     Console.print("Showdown! Your {yours}. The cardsharp's {theirs}.")
   }
 
-  won = ending.winnings(brim.standard, deal, you)
+  won = ending.winnings(rules, deal, you)
   Console.print(if won > 0 { "You win {coins(won)}." } else { "You lose {coins(-won)}." })
   match ending {
     :showdown(_) => say(voice.on_showdown(won < 0, deal.card(you.other()) > deal.tankard))

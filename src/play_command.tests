@@ -1,12 +1,15 @@
 import system { FakeStdin, FakeStdout }
+import ./brim { standard, top_card }
+import ./houses
 
-fn trained() -> Player {
-  var player = Player.new()
+fn trained(rules: Rules) -> Player {
+  var player = Player.new(rules)
   player.train_to(30, 1)
   player
 }
 
-const veteran = trained()
+const veteran = trained(standard)
+const snug_veteran = trained(houses.snug)
 
 // Plays one hand with these replies, and returns what was won and printed.
 fn transcript(player: Player, deal: Deal, you: Seat, seed: Int, replies: Str) -> (Int?, Text) {
@@ -42,14 +45,21 @@ test "the cardsharp acts and talks the same whatever you hold" (deal: Deal, you:
   }
 }
 
-fn sound_alike(a: Card, b: Card) -> Bool { (a <= 4) == (b <= 4) and (a >= 8) == (b >= 8) }
+fn sound_alike(rules: Rules, a: Card, b: Card) -> Bool {
+  [rules.knock.small, rules.knock.middling].all(limit => (a <= limit) == (b <= limit))
+}
 
 test "and whatever the tankard is, until that's announced" (deal: Deal, you: Seat, seed: u8) {
   replies = each("b\nc\n", "c\nc\nf\n").repeat(9)
   expected = conduct(veteran, deal, you, seed, replies)
   for tankard in 1..=top_card {
     if tankard == deal.first or tankard == deal.second { continue }
-    until = if sound_alike(tankard, deal.tankard) { "It holds" } else { "knocks on the tankard" }
+    until = if sound_alike(standard, tankard, deal.tankard) {
+      "It holds"
+    } else {
+      "knocks on the tankard"
+    }
+
     printed = conduct(veteran, Deal { ..deal, tankard }, you, seed, replies)
     expect printed.cut_text(until).0 == expected.cut_text(until).0
   }
@@ -100,14 +110,14 @@ test "you and the cardsharp take turns to speak first all evening" (seed: Int, g
 }
 
 // Deals afresh each card that this hand's transcript doesn't show to the whole table.
-fn redeal(deal: Deal, hand: Str, kept: Seat?, edit dice: Rng) -> Deal {
+fn redeal(rules: Rules, deal: Deal, hand: Str, kept: Seat?, edit dice: Rng) -> Deal {
   if hand.contains("Showdown!") { return deal }
   loop {
-    first = if kept == :first { deal.first } else { dice.between(1, top_card) }
-    second = if kept == :second { deal.second } else { dice.between(1, top_card) }
-    tankard = if hand.contains("It holds") { deal.tankard } else { dice.between(1, top_card) }
+    first = if kept == :first { deal.first } else { dice.between(1, rules.cards) }
+    second = if kept == :second { deal.second } else { dice.between(1, rules.cards) }
+    tankard = if hand.contains("It holds") { deal.tankard } else { dice.between(1, rules.cards) }
     if first == second or first == tankard or second == tankard { continue }
-    if sound_alike(tankard, deal.tankard) or not hand.contains("knocks on the tankard. ") {
+    if sound_alike(rules, tankard, deal.tankard) or not hand.contains("knocks on the tankard. ") {
       return Deal { first, second, tankard }
     }
   }
@@ -125,8 +135,9 @@ fn replay(player: Player, seed: Int, replies: Str, printed: Str, keeps_its_card:
   with Stdin = FakeStdin.new(replies) {
     var input = io.stdin(), you = Seat.first
     for played, hand in hands_in(printed) {
-      real = shuffle(edit deck)
-      deal = redeal(real, hand, if keeps_its_card { you.other() } else { none }, edit dice)
+      real = shuffle(edit deck, player.rules.cards)
+      deal =
+        redeal(player.rules, real, hand, if keeps_its_card { you.other() } else { none }, edit dice)
       var screen = FakeStdout.new()
       won = with Console, Stdout = edit screen { play_hand(edit sharp, deal, you, edit input) }
       told.add("\n--- Hand {played + 1} ---\n")
@@ -165,6 +176,35 @@ test "and whatever the cardsharp held unseen, if its moves don't depend on that"
   expect printed == replay(novice, seed, guest.replies(), printed, keeps_its_card: false)
 }
 
+test "those hold under house rules too, where the seats still alternate" (
+  rules: Rules,
+  seed: Int,
+  guest: Guest,
+) {
+  is_trained = each(true, false)
+  player = if is_trained { snug_veteran } else { Player.new(rules) }
+  printed = evening(player, seed, guest.replies())
+  expect printed == replay(player, seed, guest.replies(), printed, keeps_its_card: is_trained)
+}
+
+test "with eleven cards, a seed deals the same under any rules" (rules: Rules, seed: Int) {
+  pours = [standard, Rules { ..rules, cards: 11 }].map(house => {
+    printed = evening(Player.new(house), seed, "c\n".repeat(60))
+    hands_in(printed)[..10].map(hand => hand.lines()[1].cut_last(' ').1 else "").join(" ")
+  })
+
+  expect pours[0] == pours[1]
+}
+
+test "the landlord names the house's sizes" {
+  said = Knock.all.map(knock => announcement(houses.snug, :knock(knock)))
+  expect said == [
+    "The landlord knocks on the tankard. Tink! It's small, 1 to 2.",
+    "The landlord knocks on the tankard. Clonk! It's middling, 3 to 6.",
+    "The landlord knocks on the tankard. Boom! It's large, 7 to 8.",
+  ]
+}
+
 test "the guests' hands end in every way, in each round and from both seats" {
   player = if each(true, false) { veteran } else { novice }
   var seen = Set<(Int, Int, Int)>()
@@ -185,27 +225,28 @@ test "the guests' hands end in every way, in each round and from both seats" {
 test "only the moves on offer are understood" {
   opening = Betting.new()
   :goes_on(facing_bet) = opening.after(:raise) else panic("a bet doesn't end the hand")
-  expect read_reply(each("c", "check", " CHECK "), opening) == :move(:call)
-  expect read_reply(each("b", "bet"), opening) == :move(:raise)
-  expect read_reply(each("f", "call", "raise", ""), opening) == :unclear
-  expect read_reply("f", facing_bet) == :move(:fold)
-  expect read_reply(each("check", "b"), facing_bet) == :unclear
-  expect read_reply([0xff], opening) == :unclear
-  expect read_reply("?", opening) == :rules and read_reply("q", opening) == :quit
+  expect read_reply(standard, each("c", "check", " CHECK "), opening) == :move(:call)
+  expect read_reply(standard, each("b", "bet"), opening) == :move(:raise)
+  expect read_reply(standard, each("f", "call", "raise", ""), opening) == :unclear
+  expect read_reply(standard, "f", facing_bet) == :move(:fold)
+  expect read_reply(standard, each("check", "b"), facing_bet) == :unclear
+  expect read_reply(standard, [0xff], opening) == :unclear
+  expect read_reply(standard, "?", opening) == :rules
+    and read_reply(standard, "q", opening) == :quit
 }
 
 // Gives one prompt this input, and returns the move that's taken and what was printed.
-fn answer(betting: Betting, typed: Str) -> (Move?, Text) {
+fn answer(rules: Rules, betting: Betting, typed: Str) -> (Move?, Text) {
   var screen = FakeStdout.new()
   move = with Stdin = FakeStdin.new(typed), Console, Stdout = edit screen {
     var input = io.stdin()
-    ask(betting, 7, edit input)
+    ask(rules, betting, 7, edit input)
   }
 
   (move, screen.out.utf8_lossy())
 }
 
-fn prompt_at(betting: Betting) -> Text { answer(betting, "").1 }
+fn prompt_at(rules: Rules, betting: Betting) -> Text { answer(rules, betting, "").1 }
 
 // Reads the offers off a prompt, as a person would.
 fn offers_in(prompt: Str) -> List<Str> {
@@ -214,18 +255,19 @@ fn offers_in(prompt: Str) -> List<Str> {
 }
 
 test "whatever a prompt offers can be typed back, and stakes the amount that it names" {
+  rules = each(standard, houses.snug, houses.dearest)
   for turn in turns {
     betting = turn.betting
-    prompt = prompt_at(betting)
+    prompt = prompt_at(rules, betting)
     var moves = List<Move>()
     for offered in offers_in(prompt) {
-      (taken, printed) = answer(betting, offered)
+      (taken, printed) = answer(rules, betting, offered)
       expect printed == prompt
-      expect taken == answer(betting, offered.first_bytes(1)).0
+      expect taken == answer(rules, betting, offered.first_bytes(1)).0
 
       move = taken else panic("an offer's letter is a move")
       named = offered.words().filter_map(word => word.to_int())
-      expect betting.cost(brim.standard, move) == named.sum()
+      expect betting.cost(rules, move) == named.sum()
       moves.push(move)
     }
 
@@ -262,20 +304,22 @@ test "a reply is a move only if it's an offer, its word or its letter, however i
   gap: Gap,
   margin: Gap?,
   is_upper: Bool,
+  house: Rules,
 ) {
+  rules = if each(true, false) { standard } else { house }
   betting = turns[turn].betting
-  prompt = prompt_at(betting)
+  prompt = prompt_at(rules, betting)
   offers = offers_in(prompt)
   refusal = "{prompt}Pick one of those moves, or ? for the rules, or q to leave.\n{prompt}"
   edge = margin?.text else ""
   for words in offers.flat_map(offered => near_misses(offered)) {
     plain = words.join(" ")
     spaced = "{edge}{words.join(gap.text)}{edge}\n"
-    answered = answer(betting, if is_upper { spaced.upper_ascii() } else { spaced })
+    answered = answer(rules, betting, if is_upper { spaced.upper_ascii() } else { spaced })
     if plain == "q" {
       expect answered == (none, prompt)
     } else if offers.any(whole => [whole, whole.cut(' ').0, whole.first_bytes(1)].has(plain)) {
-      expect answered == answer(betting, plain.first_bytes(1))
+      expect answered == answer(rules, betting, plain.first_bytes(1))
     } else {
       expect answered == (none, refusal)
     }
@@ -283,9 +327,9 @@ test "a reply is a move only if it's an offer, its word or its letter, however i
 }
 
 test "any blank may be at a reply's ends, but only spaces and tabs part its words" {
-  expect read_reply("\r\u{c} bet 1\u{c}\r", Betting.new()) == :move(:raise)
+  expect read_reply(standard, "\r\u{c} bet 1\u{c}\r", Betting.new()) == :move(:raise)
   gap = each("", "\r", "\u{b}", "\u{c}", "\u{a0}")
-  expect read_reply("bet{gap}1", Betting.new()) == :unclear
+  expect read_reply(standard, "bet{gap}1", Betting.new()) == :unclear
 }
 
 test "a hand that's left unfinished counts for nothing" {
@@ -294,11 +338,12 @@ test "a hand that's left unfinished counts for nothing" {
 }
 
 test "every deal comes up" {
+  (cards, count) = each((11, 990), (8, 336), (6, 120))
   var deck = random.new(1), seen = Set<(Int, Int, Int)>()
   for _ in 0..20_000 {
-    deal = shuffle(edit deck)
+    deal = shuffle(edit deck, cards)
     seen.add((deal.first, deal.second, deal.tankard))
   }
 
-  expect seen.size == 990
+  expect seen.size == count
 }

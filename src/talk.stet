@@ -1,17 +1,17 @@
 // Table talk. While a hand is live, nothing here is told the cardsharp's card, so its boasts are
 // true only by accident and can't give it away.
 import random { Rng }
-import ./brim { Betting, Card, Clue, Move }
+import ./brim { Betting, Card, Clue, Move, Rules }
 
 pub type Voice { dice: Rng, said: Set<Text> }
 
 pub fn Voice.new(take dice: Rng) -> Voice { Voice { dice, said: Set() } }
 
 // Returns what the cardsharp says as it makes this move, unless it keeps quiet.
-pub fn Voice.on_move(edit self, betting: Betting, clue: Clue, move: Move) -> Text? {
+pub fn Voice.on_move(edit self, rules: Rules, betting: Betting, clue: Clue, move: Move) -> Text? {
   if @dice.below(5) < 2 { return none }
   if move is :raise and @dice.below(2) == 0 {
-    pour = fine_pour(clue, edit @dice)
+    pour = fine_pour(rules, clue, edit @dice)
     return @pick(boasts).replace("#", "{pour}")
   }
 
@@ -39,12 +39,17 @@ pub fn Voice.on_showdown(edit self, has_won: Bool, has_spilled: Bool) -> Text {
 }
 
 // Returns a pour that would be worth boasting of, going by the clue alone.
-fn fine_pour(clue: Clue, edit dice: Rng) -> Card {
+fn fine_pour(rules: Rules, clue: Clue, edit dice: Rng) -> Card {
+  claim result <= rules.cards or (clue is :shown(tankard) and tankard > rules.cards)
+
   match clue {
-    :hidden => dice.between(3, 6)
-    :knock(:small) => dice.between(1, 2)
-    :knock(:middling) => dice.between(4, 5)
-    :knock(:large) => dice.between(7, 8)
+    // With no clue, the best pours are about a third of the way up the deck.
+    :hidden => dice.between(rules.cards.ceil_div(4), rules.cards.ceil_div(2))
+    :knock(knock) => {
+      // These two are at the brim of the smallest tankard that it could be.
+      low = max(rules.span(knock).0 - 1, 1)
+      dice.between(low, low + 1)
+    }
     :shown(1) => 2  // Everything spills, so the smallest spill is best.
     :shown(tankard) => tankard - 1
   }

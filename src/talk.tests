@@ -1,7 +1,7 @@
 test "once the tankard is shown, it boasts of the pour that beats all others" {
   var dice = random.new(0)
   for tankard in 1..=brim.top_card {
-    pour = fine_pour(:shown(tankard), edit dice)
+    pour = fine_pour(brim.standard, :shown(tankard), edit dice)
     expect pour != tankard
     for rival in 1..=brim.top_card {
       expect rival == pour or rival == tankard or brim.beats(pour, rival, tankard)
@@ -9,9 +9,54 @@ test "once the tankard is shown, it boasts of the pour that beats all others" {
   }
 }
 
+fn boasted(rules: Rules, clue: Clue) -> List<Card> {
+  var dice = random.new(0), pours = List<Card>()
+  for _ in 0..50 { pours.push_unique(fine_pour(rules, clue, edit dice)) }
+  pours.sorted()
+}
+
+test "under the standard rules, it boasts of these pours" {
+  expect boasted(brim.standard, :hidden) == [3, 4, 5, 6]
+  expect boasted(brim.standard, :knock(:small)) == [1, 2]
+  expect boasted(brim.standard, :knock(:middling)) == [4, 5]
+  expect boasted(brim.standard, :knock(:large)) == [7, 8]
+}
+
+fn wins_less_losses(rules: Rules, round: brim.Round, clue: Clue, pour: Card) -> Int {
+  var lead = 0
+  for tankard in 1..=rules.cards {
+    if tankard == pour or rules.clue(round, tankard) != clue { continue }
+    for rival in 1..=rules.cards {
+      if rival == pour or rival == tankard { continue }
+      lead += if brim.beats(pour, rival, tankard) { 1 } else { -1 }
+    }
+  }
+
+  lead
+}
+
+test "with every deck, knock and clue, it boasts of a card in the deck that usually wins" {
+  cards = each(6..=11)
+  for small in 2..=cards - 4 {
+    for middling in small + 2..=cards - 2 {
+      rules = Rules { ..brim.standard, cards, knock: brim.Sizes { small, middling } }
+      for round in brim.Round.all {
+        for tankard in 1..=cards {
+          clue = rules.clue(round, tankard)
+          for pour in boasted(rules, clue) {
+            expect pour <= cards and wins_less_losses(rules, round, clue, pour) > 0
+          }
+        }
+      }
+    }
+  }
+}
+
 test "it sometimes boasts and sometimes keeps quiet, and a boast names its card" {
   var voice = Voice(random.new(0)), said = List<Text?>()
-  for _ in 0..200 { said.push(voice.on_move(Betting.new(), :shown(8), :raise)) }
+  for _ in 0..200 {
+    said.push(voice.on_move(brim.standard, Betting.new(), :shown(8), :raise))
+  }
 
   expect said.has(none) and said.has("I'll save you the coin, friend. It's the 7.")
   expect said.all(line => not (line else "").contains("#"))

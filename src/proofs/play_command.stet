@@ -35,6 +35,7 @@ pub fn only_moves_tell(
 
 // After a fold, all that's printed and won is the same whatever the three cards were.
 pub fn folds_tell_nothing(
+  rules: Rules,
   voice: Voice,
   ending: Ending,
   you: Seat,
@@ -46,7 +47,7 @@ pub fn folds_tell_nothing(
   if ending is :showdown(_) { return proof_only(true) }
   var voice_a = copy voice, voice_b = copy voice
   var screen_a = Screen {}, screen_b = Screen {}
-  won_a = with Console = edit screen_a { settle(ending, a, you, edit voice_a) }
-  won_b = with Console = edit screen_b { settle(ending, b, you, edit voice_b) }
+  won_a = with Console = edit screen_a { settle(rules, ending, a, you, edit voice_a) }
+  won_b = with Console = edit screen_b { settle(rules, ending, b, you, edit voice_b) }
   proof_only(won_a == won_b and screen_a == screen_b and identical(voice_a, voice_b))
 }
