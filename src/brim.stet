@@ -64,6 +64,12 @@ pub data Sizes { small: Card, middling: Card } where 2 <= small, small + 2 <= mi
 pub data Rules { cards: DeckSize, ante: Ante, bets: [Bet; 3], knock: Sizes }
   where knock.middling + 2 <= cards
 
+// Returns the options of `train` that would choose these rules.
+pub fn Rules.as_options(self) -> LogLine {
+  bets: LogLine = "{@bets[0]},{@bets[1]},{@bets[2]}"
+  "--cards {@cards} --ante {@ante} --bets {bets} --knock {@knock.small},{@knock.middling}"
+}
+
 pub const standard = Rules {
   cards: 11,
   ante: 1,

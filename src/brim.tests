@@ -46,6 +46,8 @@ fn ending_after(moves: [Move]) -> Ending {
 
 const house = Rules { cards: 8, ante: 3, bets: [5, 1, 20], knock: Sizes { small: 2, middling: 6 } }
 
+expect "{house.as_options()}" == "--cards 8 --ante 3 --bets 5,1,20 --knock 2,6"
+
 test "a house has its own knock" {
   expect house.clue(:knocked, each(1..=2)) == :knock(:small)
   expect house.clue(:knocked, each(3..=6)) == :knock(:middling)

@@ -57,6 +57,8 @@ fn main() -> u8 {
     return match e {
       io.Error(error) => io.report(1, "cardsharp: {error}")
       save.Unusable(problem) => io.report(1, "cardsharp: can't use that file: {problem.message}")
+      save.OtherRules(other) =>
+        io.report(1, "cardsharp: that save has other rules: {other.rules.as_options()}")
       train_command.AlreadyPast(past) => {
         io.report(1, "cardsharp: that save has already had {past.iterations} iterations")
       }

@@ -4,7 +4,7 @@ import bytes
 import codec
 import io
 import sha256
-import ./brim
+import ./brim { Rules }
 import ./training { AllLessons, Count, Player }
 
 // Raise these numbers when the game or the training change, so that older saves are refused.
@@ -31,6 +31,9 @@ pub table Unusable | message: LogLine {
   foreign          | "it isn't a save from this version of cardsharp"
   damaged          | "the save is damaged"
 }
+
+// The save was started under these rules, and they aren't the ones that were asked for.
+pub data OtherRules { rules: Rules }
 
 const body_start = header.size + digest_size
 
@@ -121,16 +124,17 @@ pub fn load(path: Path) -> Player {
 
 // What a file holds after a store. If the next store finds a whole file with this digest, it knows
 // what's in it without decoding it.
-pub type Receipt { pub readonly iterations: Count, digest: List<u8> }
+pub type Receipt { pub readonly iterations: Count, rules: Rules, digest: List<u8> }
 
-// Saves the player, unless another run has already saved one that's further on.
+// Saves the player, unless another run has already saved one that's further on. Fails if the save
+// has other rules.
 pub fn store(path: Path, player: Player, last: Receipt? = none) -> Receipt {
   claim never uses files except [io.update]
 
-  var receipt = Receipt { iterations: player.iterations, digest: [] }
+  var receipt = Receipt { iterations: player.iterations, rules: player.rules, digest: [] }
   io.update(path, max_bytes: max_bytes, had => {
     (file, iterations) = replacement(had, player, last)
-    receipt = Receipt { iterations, digest: digest_in(file) }
+    receipt = Receipt { iterations, rules: player.rules, digest: digest_in(file) }
     file
   })
 
@@ -141,19 +145,28 @@ fn replacement(had: [u8]?, player: Player, last: Receipt? = none) -> (List<u8>, 
   // A file that's damaged or isn't a save is never replaced.
   claim if had is some(file) and not is_whole(file) { fails }
 
-  // Nor is a save that's further on, and any other is. A receipt is believed if its digest matches.
+  // Nor is a save that has other rules or is further on, and any other is. A receipt is believed if
+  // its digest matches.
   claim every saved: Player {
     if had is some(file) and is_save_of(file, saved) and not is_misled(last, file, saved) {
-      succeeds
-        and result.1 == max(saved.iterations, player.iterations)
-        and is_save_of(result.0, if saved.iterations > player.iterations { saved } else { player })
+      if saved.rules != player.rules {
+        fails OtherRules
+      } else {
+        succeeds
+          and result.1 == max(saved.iterations, player.iterations)
+          and is_save_of(
+            result.0,
+            if saved.iterations > player.iterations { saved } else { player },
+          )
+      }
     }
   }
 
   claim if had is none { succeeds and is_save_of(result.0, player) }
 
   if had is some(file) {
-    iterations = iterations_in(file, last)
+    (rules, iterations) = summary_of(file, last)
+    if rules != player.rules { fail OtherRules { rules } }
     if iterations > player.iterations { return (copy file, iterations) }
   }
 
@@ -165,10 +178,14 @@ spec fn is_misled(last: Receipt?, file: [u8], saved: Player) -> Bool {
 
   last is some(known)
     and known.digest == file[header.size..body_start]
-    and known.iterations != saved.iterations
+    and (known.iterations != saved.iterations or known.rules != saved.rules)
 }
 
-fn iterations_in(file: [u8], last: Receipt?) -> Count {
-  if last is some(known) and checked_digest(file) == known.digest { return known.iterations }
-  decode(file).iterations
+fn summary_of(file: [u8], last: Receipt?) -> (Rules, Count) {
+  if last is some(known) and checked_digest(file) == known.digest {
+    return (known.rules, known.iterations)
+  }
+
+  saved = decode(file)
+  (saved.rules, saved.iterations)
 }

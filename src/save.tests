@@ -6,7 +6,7 @@ import ./spots { lanes, max_slots }
 import ./training { Lessons }
 import ./tree { turn_count }
 
-fn trained(iterations: Int, rules: brim.Rules = brim.standard) -> Player {
+fn trained(iterations: Int, rules: Rules = brim.standard) -> Player {
   var player = Player.new(rules)
   player.train_to(iterations, 2)
   player
@@ -16,7 +16,7 @@ const sample = encode(trained(2))
 
 test "a player reads back as it was saved" { expect decode(sample) == trained(2) }
 
-test "and so do its rules" (rules: brim.Rules) {
+test "and so do its rules" (rules: Rules) {
   expect decode(encode(Player.new(rules))) == Player.new(rules)
 }
 
@@ -76,8 +76,22 @@ test "a save is only ever replaced by one that's at least as far on" {
   expect replacement("my diary".bytes, trained(1)) fails :foreign
 }
 
+test "and never by one with other rules, however far on either is" {
+  iterations = each(1, 2, 3)
+  expect replacement(sample, trained(iterations, houses.snug)) fails OtherRules {
+    rules: brim.standard,
+  }
+
+  receipt = Receipt { iterations: 2, rules: brim.standard, digest: digest_in(sample) }
+  expect replacement(
+    encode(trained(2, houses.snug)),
+    trained(iterations),
+    receipt,
+  ) fails OtherRules { rules: houses.snug }
+}
+
 test "a receipt only vouches for the very file that it came with" {
-  receipt = Receipt { iterations: 2, digest: digest_in(sample) }
+  receipt = Receipt { iterations: 2, rules: brim.standard, digest: digest_in(sample) }
   expect replacement(sample, trained(1), receipt) == (sample, 2)
   expect replacement(sample, trained(3), receipt) == (encode(trained(3)), 3)
   expect replacement(encode(trained(4)), trained(3), receipt) == (encode(trained(4)), 4)
@@ -90,19 +104,20 @@ test "a receipt only vouches for the very file that it came with" {
 }
 
 // A program that only stores, so that a simulation has time for every fault and every order.
-data Storing { file: cli.File, iterations: Count }
+data Storing { file: cli.File, iterations: Count, is_snug: Bool }
 
 Storing is cli.Cli { file as "FILE", iterations as "N" }
 
 fn store_only() -> u8 {
   storing = cli.read<Storing>("store") catch e { return cli.report(e) }
-  player = Player { ..Player.new(), iterations: storing.iterations }
+  rules = if storing.is_snug { houses.snug } else { brim.standard }
+  player = Player { ..Player.new(rules), iterations: storing.iterations }
   _ = store(storing.file.path(), player) catch _ { return 1 }
   0
 }
 
 test "two stores at once act as if one came after the other" with scenarios {
-  (first, second) = each(("s 1", "s 2"), ("s 2", "s 1"))
+  (first, second) = each(("s 1", "s 2"), ("s 2", "s 1"), ("s 1 --is-snug", "s 2"))
   scenarios.run(store_only, autostart: false, () => check_concurrent(first, second))
 }
 
