@@ -53,8 +53,8 @@ const max_bet = 20
 pub const max_stake = max_ante + 3 * max_bets * max_bet
 pub type Stake = Int where 1 <= it <= max_stake
 
-pub type DeckSize = Int where 6 <= it <= top_card
-pub type Ante = Int where 1 <= it <= max_ante
+pub type DeckSize = Int where 6 <= it <= top_card, "has to be from 6 to 11"
+pub type Ante = Int where 1 <= it <= max_ante, "has to be from 1 to 10"
 pub type Bet = Int where 1 <= it <= max_bet
 
 // The largest tankard of each of these sizes. Every size has at least two cards.

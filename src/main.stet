@@ -5,6 +5,7 @@ import cli
 import cores
 import io
 import ./brim
+import ./house
 import ./play_command
 import ./save
 import ./train_command
@@ -25,7 +26,11 @@ type Threads = Int where it >= 1, "has to be at least 1"
 
 data Train {
   iterations: Count = 1000,  // train until the player has had N iterations in all
-  threads: Threads?,         // divide the deals among N threads (default: one for each core)
+  threads: Threads?,  // divide the deals among N threads (default: one for each core)
+  cards: brim.DeckSize?,  // deal from 1 to N, for N from 6 to 11 (default: the save's, or 11)
+  ante: brim.Ante?,  // ante N coins, from 1 to 10 (default: the save's, or 1)
+  bets: Text?,  // each round's bet, from 1 to 20 (default: the save's, or 1,2,4)
+  knock: Text?,  // small is up to X, and middling up to Y (default: the save's, or thirds)
 }
 
 data Play {
@@ -35,7 +40,10 @@ data Play {
 Options is cli.Cli { command as "COMMAND" }
 
 Train is cli.Cli {
-  iterations as "-n --iterations N", threads as "-t --threads N"
+  iterations as "-n --iterations N",
+  threads as "-t --threads N",
+  bets as "--bets A,B,C",
+  knock as "--knock X,Y"
 }
 
 fn run(command: Command) {
@@ -43,7 +51,8 @@ fn run(command: Command) {
     :rules(none) => Console.print(brim.standard.explained())
     :rules(some(file)) => Console.print(save.load(file.path()).rules.explained())
     :train(file, train) => {
-      train_command.run(file.path(), train.iterations, train.threads else cores.count())
+      request = house.Request.read(train.cards, train.ante, train.bets, train.knock)
+      train_command.run(file.path(), request, train.iterations, train.threads else cores.count())
     }
     :play(file, play) => play_command.run(save.load(file.path()), play.seed else fresh_seed())
   }
@@ -55,6 +64,7 @@ fn main() -> u8 {
   options = cli.read<Options>("cardsharp") catch e { return cli.report(e) }
   run(options.command) catch e {
     return match e {
+      house.BadOption(bad) => cli.report(cli.invalid("cardsharp", bad.message))
       io.Error(error) => io.report(1, "cardsharp: {error}")
       save.Unusable(problem) => io.report(1, "cardsharp: can't use that file: {problem.message}")
       save.OtherRules(other) =>

@@ -126,6 +126,71 @@ test "a short training that overlaps a longer one doesn't undo it" with scenario
   })
 }
 
+test "a house rule that can't be is refused by name, and writes nothing" with scenarios {
+  bad: List<(Str, Str)> = [
+    ("--cards", "5 12 -8 8.0 eight"),
+    ("--ante", "0 11 -1 1.5"),
+    ("--bets", "1,2 1,2,4,8 1,2,4, 1,,4 0,2,4 1,21,4 -1,2,4 1,2,4.0 1,2,99999999999999999999"),
+    ("--knock", "4 4,7,9 1,7 4,5 4,10 7,4 x,7 4,9223372036854775807"),
+  ]
+
+  with_tool(() => {
+    for (option, values) in bad {
+      for value in values.words() {
+        result = run_command("train s {option} {value}")
+        expect result.exit_code == 2 and result.stdout == ""
+        expect result.stderr.lines()[0].contains(option)
+      }
+    }
+
+    expect read_file_bytes("s") is none
+  })
+}
+
+test "the default rules give the same save, spelled out or not" with scenarios {
+  with_tool(() => {
+    _ = succeed("train s -n 1 --cards 11 --ante 1 --bets 1,2,4 --knock 4,7")
+    _ = succeed("train s -n 2 --ante 1")
+    expect read_file_bytes("s") == two_iterations
+  })
+}
+
+const snug_options = "--cards 8 --ante 3 --bets 5,1,20 --knock 2,6"
+
+test "a save goes on under its own rules, and refuses any others" with scenarios {
+  with_tool(() => {
+    _ = succeed("train straight -n 5 {snug_options}")
+    for n, options in [snug_options, "", "--cards 8", "--ante 3", "--bets 5,1,20", "--knock 2,6"] {
+      _ = succeed("train s -n {n} -t {n + 1} {options}".trim())
+    }
+
+    for option in ["--cards 11", "--cards 6", "--ante 1 -n 0", "--bets 5,1,19", "--knock 4,7"] {
+      expect run_command("train s {option}") == refusal("that save has other rules: {snug_options}")
+    }
+
+    expect run_command("train s --cards 8 --knock 4,7").exit_code == 2
+    expect read_file_bytes("s") == read_file_bytes("straight")
+  })
+}
+
+test "of two runs that start a save under different rules, just one keeps it" with scenarios {
+  set_time_limit(120s)
+  with_tool(() => {
+    (snug, plain) = simulate(only: [], () => {
+      tasks.all(
+        () => run_command("train s -n 0 {snug_options}"),
+        () => run_command("train s -n 1 --ante 1"),
+      )
+    })
+
+    saved = save.decode(read_file_bytes("s") else panic("one of them saves"))
+    (kept, stopped) = if saved.rules == houses.snug { (snug, plain) } else { (plain, snug) }
+    expect kept.exit_code == 0 and saved.iterations == Int(saved.rules == brim.standard)
+    expect CommandResult { ..stopped, stdout: "" }
+      == refusal("that save has other rules: {saved.rules.as_options()}")
+  })
+}
+
 const evening: [u8] = embed "../test/evening.txt"
 
 test "an evening at the table" with scenarios {

@@ -2,13 +2,14 @@
 import io
 import ./exploit
 import ./fast/processor
+import ./house { Request }
 import ./save
 import ./training { Count, Player }
 
 // The save has had more iterations than were asked for, and training can't be undone.
 pub data AlreadyPast { iterations: Count }
 
-pub fn run(path: Path, target: Count, threads: Int) {
+pub fn run(path: Path, request: Request, target: Count, threads: Int) {
   require threads >= 1
 
   // It only says that it's done once the player that was asked for is in the file that was named.
@@ -19,7 +20,25 @@ pub fn run(path: Path, target: Count, threads: Int) {
       and saved.iterations <= target
   }
 
-  var player = save.load(path) catch io.Error { reason: :missing, .. } { Player.new() }
+  // A save goes on under its own rules. If others were asked for, nothing is saved or printed.
+  claim before save.store(_, player, _) {
+    request.allows(player.rules)
+      and if last save.load returned found {
+        player.rules == found.rules
+      } else {
+        player.rules == request.with_defaults()
+      }
+  }
+
+  claim if last save.load returned found and not request.allows(found.rules) {
+    fails save.OtherRules and save.store never called and Console.print never called
+  }
+
+  var player = save.load(path) catch io.Error { reason: :missing, .. } {
+    Player.new(request.with_defaults())
+  }
+
+  if not request.allows(player.rules) { fail save.OtherRules { rules: player.rules } }
   if player.iterations > target { fail AlreadyPast { iterations: player.iterations } }
 
   Console.print("iterations  coins a hand that a perfect opponent wins")
