@@ -4,6 +4,7 @@ must only panic explicitly
 import cli
 import cores
 import io
+import ./balance
 import ./brim
 import ./house
 import ./play_command
@@ -21,6 +22,7 @@ type Command =
   | rules(save: cli.File?)        // explain the game, by SAVE's rules if it's given
   | train(save: cli.File, Train)  // train a player, going on from SAVE if it exists
   | play(save: cli.File, Play)    // play against the player in SAVE
+  | balance(save: cli.File)       // measure the game as the player in SAVE plays it
 
 type Threads = Int where it >= 1, "has to be at least 1"
 
@@ -47,6 +49,8 @@ Train is cli.Cli {
 }
 
 fn run(command: Command) {
+  claim if command is not :train(_, _) { save.store never called }
+
   match command {
     :rules(none) => Console.print(brim.standard.explained())
     :rules(some(file)) => Console.print(save.load(file.path()).rules.explained())
@@ -55,6 +59,7 @@ fn run(command: Command) {
       train_command.run(file.path(), request, train.iterations, train.threads else cores.count())
     }
     :play(file, play) => play_command.run(save.load(file.path()), play.seed else fresh_seed())
+    :balance(file) => Console.print(balance.report(save.load(file.path())))
   }
 }
 

@@ -217,6 +217,37 @@ test "playing needs a save" with scenarios {
   })
 }
 
+test "balance and rules refuse a missing or bad save as play does" with scenarios {
+  with_tool(() => {
+    write_file("diary", "dear diary")
+    write_file("torn", "housebrim 1\nabc")
+    for name in ["missing", "diary", "torn"] {
+      expected = run_command("play {name}")
+      expect expected.exit_code == 1
+      expect run_command("balance {name}") == expected and run_command("rules {name}") == expected
+    }
+  })
+}
+
+test "balance measures a save by its own rules, and leaves it alone" with scenarios {
+  expected = """
+    Rules: --cards 8 --ante 10 --bets 20,20,20 --knock 3,5
+    Iterations: 100
+    A perfect opponent wins: 0.64061
+    The first seat wins: -0.62736
+    Showdowns: 38.7%
+    Bluffs: 17.3%
+
+    """
+  with_tool(() => {
+    _ = succeed("train h --cards 8 --ante 10 --bets 20,20,20 -n 37 -t 3")
+    expect succeed("train h -n 100 -t 1 --knock 3,5").contains("100  0.64061")
+    before = read_file_bytes("h")
+    expect succeed("balance h") == expected
+    expect read_file_bytes("h") == before
+  })
+}
+
 test "a seed deals the same cards however they're played" with scenarios {
   with_tool(() => {
     _ = succeed("train s -n 0")

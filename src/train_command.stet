@@ -1,5 +1,6 @@
 // The train command: resumes or starts a player, and saves and reports on it as it goes.
 import io
+import ./balance { coins_a_hand }
 import ./exploit
 import ./fast/processor
 import ./house { Request }
@@ -64,7 +65,7 @@ pub fn run(path: Path, request: Request, target: Count, threads: Int) {
 
 fn report(player: Player) {
   winnings = exploit.perfect_winnings(player)
-  Console.print("{player.iterations.with_commas().pad_start(10)}  {winnings.to_fixed(5)}")
+  Console.print("{player.iterations.with_commas().pad_start(10)}  {coins_a_hand(winnings)}")
   _ = Stdout.flush()
 }
 
