@@ -107,10 +107,13 @@ pub spec fn Iteration.grown(
   fade: Fade,
 ) -> ByCard<[Weight; 3]> {
   by_card(card => by_move(m => {
-    gain =
-      gain_of_rows(@rules, @policy, @learner, Total { id, slot, m, card }, row_count(@rules.cards))
-    grown_total(totals[card][m], fade, gain)
+    grown_total(totals[card][m], fade, @gain(Total { id, slot, m, card }))
   }))
+}
+
+// What all of the house's deals add to a total.
+pub spec fn Iteration.gain(self, total: Total) -> Int {
+  gain_of_rows(@rules, @policy, @learner, total, row_count(@rules.cards))
 }
 
 // The upper limit only makes this a Weight. The code has none, and is proved to give the same.

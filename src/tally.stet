@@ -282,26 +282,44 @@ inline fn Walk.settle(self, ending: Ending, edit values: Grid) {
   spec deals = @deals()
   claim every rival in @run.low..=@run.high { are_payoffs(values[rival], deals, ending, rival) }
 
-  // A card that isn't in this deck has nothing at stake.
   stake = i32(ending.stake(@rules)) * coin
+  won = if ending is :folded(quitter, _) and quitter == @learner { -stake } else { stake }
+
+  // A card that isn't in this deck has nothing at stake.
   var stakes: ByCard<Value> = [0; lanes]
   for own in 0..lanes {
-    stakes[own] = if own <= @rules.cards { stake } else { 0 }
+    stakes[own] = if own <= @rules.cards { won } else { 0 }
   }
 
   for rival in @run.low..@run.high + 1 {
+    invariant every done in @run.low..rival { are_payoffs(values[done], deals, ending, done) }
+
     prove every own in 0..lanes { has_right_sign(@run.tankard, rival, own) } by {
       sign_is_right(@run.tankard, rival, own)
     }
 
     row = signs[@run.tankard][rival]
+
+    // Without this step, the proof needs a long search.
+    prove every own in 0..lanes {
+      spec payoff = deals.payoff(ending, own, rival)
+      if row[own] == 0 {
+        payoff == 0
+      } else if row[own] < 0 and ending is :showdown(_) {
+        payoff == -stakes[own]
+      } else {
+        payoff == stakes[own]
+      }
+    }
+
     match ending {
-      :folded(quitter, _) => for own in 0..lanes {
-        won = if quitter == @learner { -stakes[own] } else { stakes[own] }
-        values[rival][own] = if row[own] == 0 { 0 } else { won }
+      :folded(_, _) => for own in 0..lanes {
+        values[rival][own] = if row[own] == 0 { 0 } else { stakes[own] }
       }
       :showdown(_) => for own in 0..lanes { values[rival][own] = row[own] * stakes[own] }
     }
+
+    prove are_payoffs(values[rival], deals, ending, rival)
   }
 }
 
