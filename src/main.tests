@@ -143,6 +143,8 @@ test "a house rule that can't be is refused by name, and writes nothing" with sc
       }
     }
 
+    result = run_command("train s --cards 8 --knock 4,7")
+    expect result.exit_code == 2 and result.stdout == "" and result.stderr.contains("--knock")
     expect read_file_bytes("s") is none
   })
 }
@@ -243,6 +245,8 @@ test "balance measures a save by its own rules, and leaves it alone" with scenar
     _ = succeed("train h --cards 8 --ante 10 --bets 20,20,20 -n 37 -t 3")
     expect succeed("train h -n 100 -t 1 --knock 3,5").contains("100  0.64061")
     before = read_file_bytes("h")
+    expect run_command("train h -n 200 --ante 1")
+      == refusal("that save has other rules: --cards 8 --ante 10 --bets 20,20,20 --knock 3,5")
     expect succeed("balance h") == expected
     expect read_file_bytes("h") == before
   })

@@ -1,5 +1,5 @@
 #!/bin/sh
-# Plays the built program, $PROGRAM, after an ordinary training, and compares all that it prints.
+# Plays the built program, $PROGRAM, after a training, and compares all that it prints.
 set -eu
 transcripts=$(dirname "$0")/transcripts
 
@@ -13,6 +13,8 @@ evening() {
 
 "$PROGRAM" train s > printed
 diff "$transcripts/training.txt" printed
+"$PROGRAM" balance s > printed
+diff "$transcripts/balance.txt" printed
 
 # A reply may be a whole offer, but may have no other amount.
 evening offer 1 'bet 1' q
@@ -28,3 +30,12 @@ evening fold 3 c f q
 
 # A card that's folded unseen doesn't sway the later hands.
 evening unseen 2 c f c c c c f q
+
+# A save's own rules are explained, and played by.
+"$PROGRAM" train h --cards 8 --ante 10 --bets 20,20,20 -n 37 -t 3 > /dev/null
+"$PROGRAM" rules h > printed
+diff "$transcripts/house-rules.txt" printed
+
+rm s
+"$PROGRAM" train s --ante 2 --bets 1,3,5 --knock 3,8 -n 100 > /dev/null
+evening house-evening 51 check 'bet 2' '?' 'bet 3' 'bet 5' 'call 1' check 'call 5' q
