@@ -1,7 +1,8 @@
 # Notes
 
 ## Open questions
-None.
+- Should `--knock 4,7` alone, on an eight-card save, exit with 1 or 2? It differs from the save's
+  knock, and it also leaves that deck only one large card. For now it's 1, with the save's rules.
 
 ## Rules that must always hold
 Each of these holds under all house rules, up to the highest stakes.
@@ -28,8 +29,7 @@ Each of these holds under all house rules, up to the highest stakes.
   each size at least two cards. By default, small and large each get a third of the deck, rounded to
   the nearest.
 - A command line is judged by itself before the save is read, and exits with 2 if it couldn't start
-  a new save. So `--cards 8 --knock 4,7` always exits with 2, while `--knock 4,7` alone on an
-  eight-card save differs from the save, and exits with 1.
+  a new save. So `--cards 8 --knock 4,7` always exits with 2.
 - On resuming, an option that's left out takes the save's value. One that differs, even a default,
   is refused before any report, with the save's rules. That comes before the check of `--iterations`.
 - Saves from before house rules have the default rules. Those rules, spelled out or not, give the

@@ -8,16 +8,18 @@ trains the identical player on any machine and any number of threads, and then d
     tmp/cardsharp train tmp/sharp.save                        # 1,000 iterations
     tmp/cardsharp train tmp/sharp.save -n 5000 --threads 3    # resumes, up to 5,000 in all
     tmp/cardsharp play tmp/sharp.save                         # --seed N repeats an evening
+    tmp/cardsharp balance tmp/sharp.save                      # how the game goes, as it plays it
 
 Sending the report into the save itself, as in `train s >> s` or `train s > s`, ruins the save.
 
 At a prompt such as `fold, call 1, raise to 2?`, you can type `r`, `raise` or `raise to 2`.
 
-In Brim, each player holds a *pour* from 1 to 11, and a third card, face down, is the *tankard*. The
-bigger pour wins unless it spills. There are 990 deals and three rounds of betting, and more is
-revealed about the tankard before each of the last two.
+In Brim, each player holds a *pour*, and a third card, face down, is the *tankard*. The bigger pour
+wins unless it spills. There are three rounds of betting, and more is revealed about the tankard
+before each of the last two. The default rules have cards from 1 to 11, which make 990 deals.
 
-Training reports how many coins a hand a perfect opponent would win, where the ante is 1 coin:
+Training reports how many coins a hand a perfect opponent would win. Under the default rules, where
+the ante is 1 coin:
 
 | Iterations | 0 | 10 | 100 | 1,000 | 10,000 |
 |-|-|-|-|-|-|
@@ -32,7 +34,32 @@ give the fingerprint `58701d2717952abb` everywhere. That's the start of the save
 | With AVX2 only | 3.6 s | 1.6 s |
 
 An x86-64 processor without AVX2 runs the plain version, which takes about a second for each thousand
-iterations on one thread.
+iterations on one thread. So does any training under other rules.
+
+## House rules
+| Option of `train` | What it sets | Default |
+|-|-|-|
+| `--cards N` | The deck is 1 to N, for N from 6 to 11 | 11 |
+| `--ante N` | From 1 to 10 | 1 |
+| `--bets A,B,C` | Each round's bet, from 1 to 20 | `1,2,4` |
+| `--knock X,Y` | A tankard is small up to X, and middling up to Y. Each size needs two cards | Thirds of the deck: `4,7` for 11 cards |
+
+A save remembers its rules. `play`, `balance` and `rules SAVE` go by them, and `train` goes on under
+them and refuses any others. To compare variants, train a save for each:
+
+    $ tmp/cardsharp train tmp/dear.save --cards 8 --ante 10 --bets 20,20,20 -n 100
+    $ tmp/cardsharp balance tmp/dear.save
+    Rules: --cards 8 --ante 10 --bets 20,20,20 --knock 3,5
+    Iterations: 100
+    A perfect opponent wins: 0.64061
+    The first seat wins: -0.62736
+    Showdowns: 38.7%
+    Bluffs: 17.3%
+
+The last three are for the cardsharp playing itself, over every deal and every way to play it. What
+the first seat wins is in coins a hand. Showdowns are the hands in which nobody folds. Bluffs are the
+last round's bets and raises that are made with a pour that beats fewer than half of the cards that
+the other player could hold. Trust them once the perfect opponent's figure is small beside the ante.
 
 ## How it works
 In each iteration the strategy is frozen, and one seat learns against it. The deals are divided
@@ -42,22 +69,26 @@ so the division can't show in the result.
 
 There are two versions, which give the same player.
 - The plain one is in src/training.stet, src/shares.stet and src/tally.stet.
-- The fast one is in src/fast, and starts at crew.stet. It gives each thread some of the tankards,
-  and plays eight subgames at once in vectors of floats, which hold those whole numbers exactly.
-  If a save's totals are too large for that, or become so, its work is dropped and the plain one
-  runs. Training from scratch didn't need that in 20,000,000 iterations. The plain one also runs if
-  the processor can't multiply and add in one instruction, which processor.stet finds by timing it.
+- The fast one is in src/fast, starts at crew.stet, and is only for the default rules. It gives each
+  thread some of the tankards, and plays eight subgames at once in vectors of floats, which hold
+  those whole numbers exactly. If a save's totals are too large for that, or become so, its work is
+  dropped and the plain one runs. Training from scratch didn't need that in 20,000,000 iterations.
+  The plain one also runs if the processor can't multiply and add in one instruction, which
+  processor.stet finds by timing it.
 
-To change the game, start in src/brim.stet. The fast version is laid out for this deck and this
-betting, so it has to be changed too, or left out of `Player.train_to`. A change to training
-starts in src/definition.stet. The table talk is in src/talk.stet.
+To change the game in other ways than house rules can, start in src/brim.stet. The fast version is
+laid out for the default deck and betting, so it has to be changed too, or left out of
+`Player.train_to`. A change to training starts in src/definition.stet. The table talk is in
+src/talk.stet.
 
 ## What's proved
+Apart from the fast version, all of this holds under any house rules.
+
 **The plain version gives the same player for any number of threads, and after resuming.** From any
 player, it gives just what src/definition.stet does, which plays one deal at a time and has no
 threads. The two share the game's rules, the rate of fading and the turning of weights into chances.
 
-**An ordinary training runs the fast version, and that it gives the same player is only tested.**
+**The default rules usually run the fast version, and that it gives the same player is only tested.**
 The prover doesn't know that a float rounds to the nearest, which is what that version is built on.
 These parts of it are proved:
 - It only starts from a save whose totals are all within its limits and are for moves, cards and
@@ -107,10 +138,19 @@ when only their unshown cards differ is tested. So is when, within a hand, it pr
 landlord's clue and your prompts, and that it skips none of your replies.
 
 **Saves:**
-- A save reads back as the very player that was saved, and only saving changes a file.
-- The rule for what to save refuses a file that's damaged or isn't a save, keeps a save that's
-  further on, and replaces any other. It believes that a file with the checksum of this run's last
-  save is that save. Applying the rule to the disk is only tested.
+- A save reads back as the very player that was saved, with its rules. Only saving changes a file,
+  and only `train` saves.
+- The rule for what to save refuses a file that's damaged, isn't a save or has other rules, keeps a
+  save that's further on, and replaces any other. It believes that a file with the checksum of this
+  run's last save is that save. Applying the rule to the disk is only tested.
+
+**A save keeps to its rules:**
+- `train` only saves a player that has the rules of the save that it loaded, if there was one. If it
+  finds that the options differ from them, it fails before it reports or saves. Reading the options
+  and comparing them with the save's are only tested.
+- At the table, the deck has the player's number of cards, and what announces, prompts, talks during
+  the betting and settles is given the player's rules. That they use them rightly is only tested, as
+  is that `balance`, `rules SAVE` and the perfect opponent's figure go by the save's rules.
 
 ## What's only tested
 - The fast version trains exactly the plain one's player, and so the same one for every number of
@@ -124,13 +164,18 @@ landlord's clue and your prompts, and that it skips none of your replies.
   and products for every chance. That takes seconds, so run it after a change to src/fast, and on a
   new kind of processor. `stet test --thorough --scripts` runs a sample of it.
 - The perfect opponent's winnings match a plain search to the last bit, match two cases that are
-  worked out another way, and fall with training.
+  worked out another way, and fall with training. The search and one of the cases are tried under
+  random house rules, and the fall under the default rules and three others, up to the highest stakes.
+- The last three figures of `balance` match a plain walk through every way to play, for random
+  players and rules, and match players whose figures can be worked out by hand.
+- With every deck, knock and clue, a boast names a card of the deck that wins most showdowns.
 - A whole evening reads the same whatever the unshown cards are, except for the reminders of your
   own card, and the moves that the cardsharp's leads it to. Random evenings are played again with
   other cards, and their hands end in every way, in each round and from both seats.
 - Every offer of every prompt can be typed back, and stakes the amount that it names. A reply that's
   a word away from an offer is refused, unless it's a move's word or letter or another offer.
 - A kill, a power cut, a failing disk or a second run leaves a whole save, and never an earlier one.
+  Of two runs that start a save under different rules, just one keeps it.
 
 Run the scripts with `stet test --thorough --scripts`. Without `--thorough` they get a far slower
 build, on which they take minutes and test/processors.py fails its check of speed.
