@@ -64,17 +64,5 @@ pub proof fn every_row_has_one_share(
     has_row(cards, share, count, tankard, rival) == (share == owner)
   }
 
-  prove every share in 0..=count {
-    (first_row(cards, share, count) <= row) == (share <= owner)
-  } by {
-    starts_by_row(row_count(cards), share, count, row)
-  }
-}
-
-// The shares that start at or before a row are those up to its owner.
-proof fn starts_by_row(rows: Int, share: Int, count: Int, row: Int) {
-  require rows > 0, share >= 0, count > 0, row >= 0
-  claim (share * rows / count <= row) == (share <= ((row + 1) * count - 1) / rows)
-
-  prove (share * rows / count <= row) == (share * rows < (row + 1) * count)
+  prove every share in 0..=count { (first_row(cards, share, count) <= row) == (share <= owner) }
 }
