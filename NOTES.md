@@ -1,8 +1,11 @@
 # Notes
 
 ## Open questions
-- Should `--knock 4,7` alone, on an eight-card save, exit with 1 or 2? It differs from the save's
-  knock, and it also leaves that deck only one large card. For now it's 1, with the save's rules.
+- Should the last word count bluffs in hands that end in a fold? The ticket counts them, but rules 4
+  and 9 forbid it, since those pours are never shown. After one such hand, "1 bluff from me" would
+  give away the cardsharp's pour, and "1 from you" would mean that it had looked at yours. For now
+  the rules win, and only showdowns count. So a bluff that works is never counted, and the counts run
+  lower than `balance` suggests. Counting them all needs an exception to both rules for that line.
 
 ## Rules that must always hold
 Each of these holds under all house rules, up to the highest stakes.
@@ -23,6 +26,8 @@ Each of these holds under all house rules, up to the highest stakes.
    moves.
 10. The seats alternate all evening.
 11. A save is only ever trained, measured and played by the rules that it was started with.
+12. The cardsharp never counts a bluff that wasn't made, or gives one of us the other's.
+13. Counting bluffs changes nothing that's printed before the last word.
 
 ## Other rules
 - House rules are 6 to 11 cards, an ante of 1 to 10, three bets of 1 to 20, and a knock that leaves
@@ -32,6 +37,7 @@ Each of these holds under all house rules, up to the highest stakes.
   a new save. So `--cards 8 --knock 4,7` always exits with 2.
 - On resuming, an option that's left out takes the save's value. One that differs, even a default,
   is refused before any report, with the save's rules. That comes before the check of `--iterations`.
+  So `--knock 4,7` alone, on an eight-card save, exits with 1.
 - Saves from before house rules have the default rules. Those rules, spelled out or not, give the
   same files as they did then.
 - `balance` counts every deal and every way to play it, and samples nothing. A bet and a raise in the
@@ -70,5 +76,8 @@ Each of these holds under all house rules, up to the highest stakes.
   gets "Pick one of those moves" and the same prompt again, and changes nothing.
 - A hand that ends in a fold is never shown, and nor is one that you leave. The card that a boast
   names is made up from the clue, so it's only the cardsharp's own by accident.
+- When you leave, by `q` or the end of input, the cardsharp has the last word: "By my count, that's
+  2 bluffs from me and 1 from you." It says nothing if both counts are 0. A bluff is what `balance`
+  calls one, and both of you can bluff in one hand, but only hands that end in a showdown count.
 - The exit code is 1 if a file can't be used, and 2 for a wrong command line. A training that can't
   write its report still saves, says so, and exits with 101.
