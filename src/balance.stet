@@ -1,6 +1,7 @@
 // Works out how the game goes when the cardsharp plays itself, over every deal and every way to
 // play it.
-import ./brim { Deal, Move, Rules, Seat }
+import ./bluffs
+import ./brim { Deal, Move }
 import ./chances { certain }
 import ./exploit
 import ./strategy { Sight }
@@ -61,9 +62,9 @@ fn Totals.add_deal(edit self, player: Player, deal: Deal) {
     odds = strategy.chances_at(player, Sight.of(rules, deal, id))
     for m, move in Move.all {
       chance = reach[id] * F64(odds.of(move)) / F64(certain)
-      if move is :raise and turn.betting.round is :turned {
+      if bluffs.is_last_bet(turn.betting, move) {
         @last_bets += chance
-        if is_weak(rules, deal, turn.betting.seat) { @bluffs += chance }
+        if bluffs.is_weak(rules, deal, turn.betting.seat) { @bluffs += chance }
       }
 
       match turn.next[m] {
@@ -76,16 +77,4 @@ fn Totals.add_deal(edit self, player: Player, deal: Deal) {
       }
     }
   }
-}
-
-// Whether this seat's pour beats fewer than half of the cards that the other player could hold.
-fn is_weak(rules: Rules, deal: Deal, seat: Seat) -> Bool {
-  pour = deal.card(seat)
-  var beaten = 0
-  for rival in 1..=rules.cards {
-    if rival == pour or rival == deal.tankard { continue }
-    if brim.beats(pour, rival, deal.tankard) { beaten += 1 }
-  }
-
-  2 * beaten < rules.cards - 2
 }

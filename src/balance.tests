@@ -19,7 +19,7 @@ test "if every opening is a bet and every answer a fold, the first seat wins the
 // one that beats two of the four isn't weak.
 test "players who always raise bluff as often as their pours are weak" {
   (cards, share) = each((6, "40.0%"), (7, "50.0%"), (8, "42.9%"), (11, "50.0%"))
-  player = stubborn([0, 0, 1], Rules { ..houses.smallest, cards })
+  player = stubborn([0, 0, 1], brim.Rules { ..houses.smallest, cards })
   expect report(player).ends_with("Bluffs: {share}")
 }
 
@@ -54,7 +54,7 @@ fn plain_walk(
   }
 }
 
-test "the totals are the plain version's, for any player and rules" (seed: u16, rules: Rules) {
+test "the totals are the plain version's, for any player and rules" (seed: u16, rules: brim.Rules) {
   (player, n) = (lopsided(seed, rules), rules.cards)
   var plain = Totals {}
   for i in 0..n * n * n {
