@@ -1,5 +1,5 @@
 // A bluff is a bet or a raise in the last round, with a weak pour.
-import ./brim { Betting, Deal, Move, Rules, Seat }
+import ./brim { Betting, Deal, Ending, Move, Rules, Seat }
 
 pub fn is_last_bet(betting: Betting, move: Move) -> Bool {
   move is :raise and betting.round is :turned
@@ -15,4 +15,18 @@ pub fn is_weak(rules: Rules, deal: Deal, seat: Seat) -> Bool {
   }
 
   2 * beaten < rules.cards - 2
+}
+
+// How often each player has bluffed.
+pub data Bluffs { sharps: Int = 0, yours: Int = 0 }
+
+// Counts a finished hand's bluffs, given which seats bet or raised in its last round. Neither can
+// do that twice. A folded hand has none, as counting them would tell of pours that were never
+// shown.
+pub fn shown(rules: Rules, ending: Ending, deal: Deal, you: Seat, has_bet: [Bool; 2]) -> Bluffs {
+  if ending is :folded(_, _) { return Bluffs {} }
+  Bluffs {
+    sharps: Int(has_bet[Int(you.other())] and is_weak(rules, deal, you.other())),
+    yours: Int(has_bet[Int(you)] and is_weak(rules, deal, you)),
+  }
 }

@@ -1,6 +1,7 @@
 // The play command: deals hands between a person and the cardsharp until the person leaves.
 import io
 import random { Rng }
+import ./bluffs { Bluffs }
 import ./brim { Betting, Card, Clue, Deal, DeckSize, Ending, Knock, Move, Rules, Seat, coins }
 import ./chances { Roll, certain }
 import ./strategy { Sight }
@@ -44,7 +45,7 @@ pub fn run(player: Player, seed: i128) {
   }
 
   // Outside the hands, it only prints these lines, each in its turn, and they're made from the
-  // count of hands and what each one won.
+  // count of hands and what each one came to.
   claim never uses Stdout except [greet, announce_number, play_hand, announce_standing, see_off]
   claim never uses Log
   claim before greet() { greet never called }
@@ -58,11 +59,11 @@ pub fn run(player: Player, seed: i128) {
   claim before play_hand(_, _, _, _) { announce_number.calls.size == play_hand.calls.size + 1 }
   claim before announce_standing(purse) {
     play_hand.calls.size == announce_standing.calls.size + 1
-      and last play_hand returned some(won)
-      and purse == last_standing() + won
+      and last play_hand returned some(score)
+      and purse == last_standing() + score.won
   }
 
-  claim before see_off(purse, hands) {
+  claim before see_off(purse, hands, _) {
     last play_hand returned none
       and see_off never called
       and purse == last_standing()
@@ -73,7 +74,7 @@ pub fn run(player: Player, seed: i128) {
 
   // The deck has its own generator, so that a seed deals the same cards however they're played.
   var deck = random.stream(seed, 0), sharp = Sharp(player, seed)
-  var input = io.stdin(), hands = 0, purse: Purse = 0
+  var input = io.stdin(), hands = 0, purse: Purse = 0, counted = Bluffs {}
   greet()
   loop {
     invariant identical(sharp, left_by_hands(Sharp(player, seed)))
@@ -89,13 +90,16 @@ pub fn run(player: Player, seed: i128) {
     you: Seat = if hands % 2 == 0 { :first } else { :second }
     number = hands.checked_add(1) else panic("nobody plays for that long")
     announce_number(number)
-    won = play_hand(edit sharp, shuffle(edit deck, player.rules.cards), you, edit input) else break
-    purse = Purse.of(purse + won) else panic("nobody plays for that long")
+    score =
+      play_hand(edit sharp, shuffle(edit deck, player.rules.cards), you, edit input) else break
+    purse = Purse.of(purse + score.won) else panic("nobody plays for that long")
+    counted.sharps += score.bluffs.sharps
+    counted.yours += score.bluffs.yours
     hands = number
     announce_standing(purse)
   }
 
-  see_off(purse, hands)
+  see_off(purse, hands, counted)
 }
 
 // In these questions, an edited argument has the value that the call left in it.
@@ -120,10 +124,11 @@ fn announce_number(number: Int) { Console.print("\n--- Hand {number} ---") }
 
 fn announce_standing(purse: Purse) { Console.print("You're {standing(purse)}.") }
 
-fn see_off(purse: Purse, hands: Int) {
+fn see_off(purse: Purse, hands: Int, counted: Bluffs) {
   Console.print(
     "\nYou leave the table {standing(purse)}, after {hands.with_noun("hand", "hands")}."
   )
+  if talk.last_word(counted) is some(line) { say(line) }
 }
 
 fn shuffle(edit deck: Rng, size: DeckSize) -> Deal {
@@ -134,8 +139,11 @@ fn shuffle(edit deck: Rng, size: DeckSize) -> Deal {
   Deal { first: cards[0], second: cards[1], tankard: cards[2] }
 }
 
-// Returns the coins that you win, or none if you leave before the hand is over.
-fn play_hand(edit sharp: Sharp, deal: Deal, you: Seat, edit input: io.Reader) -> Int? {
+// What a hand came to: the coins that you won, and the bluffs that it showed.
+data Score { won: Int, bluffs: Bluffs }
+
+// Returns none if you leave before the hand is over.
+fn play_hand(edit sharp: Sharp, deal: Deal, you: Seat, edit input: io.Reader) -> Score? {
   // Everything that names or counts coins or cards is given the player's own rules.
   spec house = (old sharp).player.rules
   claim before announce_hand(given, _) { given == house }
@@ -172,9 +180,9 @@ fn play_hand(edit sharp: Sharp, deal: Deal, you: Seat, edit input: io.Reader) ->
     identical(voice, left_by_turns(old sharp).voice) and settle never called
   }
 
-  claim if succeeds and result is some(won) {
+  claim if succeeds and result is some(score) {
     last settle(_, _, _, _, voice) returned settled
-      and settled == won
+      and settled == score.won
       and identical(sharp, Sharp { ..left_by_turns(old sharp), voice })
   }
 
@@ -199,6 +207,7 @@ fn play_hand(edit sharp: Sharp, deal: Deal, you: Seat, edit input: io.Reader) ->
 
   rules = sharp.player.rules
   var turn = tree.opening, announced = Clue.hidden
+  var has_bet = [false; 2]  // Whether each seat has bet or raised in the last round.
   announce_hand(rules, deal.card(you))
   loop {
     invariant is_at(:turn(turn))
@@ -214,9 +223,13 @@ fn play_hand(edit sharp: Sharp, deal: Deal, you: Seat, edit input: io.Reader) ->
       sharp.act(Sight.of(rules, deal, turn))
     }
 
+    if bluffs.is_last_bet(betting, move) { has_bet[Int(betting.seat)] = true }
     match make_move(turn, move) {
       :turn(later) => turn = later
-      :ends(ending) => return settle(rules, ending, deal, you, edit sharp.voice)
+      :ends(ending) => {
+        won = settle(rules, ending, deal, you, edit sharp.voice)
+        return Score { won, bluffs: bluffs.shown(rules, ending, deal, you, has_bet) }
+      }
       :illegal => never
     }
   }

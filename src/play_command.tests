@@ -11,15 +11,15 @@ fn trained(rules: Rules) -> Player {
 const veteran = trained(standard)
 const snug_veteran = trained(houses.snug)
 
-// Plays one hand with these replies, and returns what was won and printed.
-fn transcript(player: Player, deal: Deal, you: Seat, seed: Int, replies: Str) -> (Int?, Text) {
+// Plays one hand with these replies, and returns what it came to and what was printed.
+fn transcript(player: Player, deal: Deal, you: Seat, seed: Int, replies: Str) -> (Score?, Text) {
   var screen = FakeStdout.new(), sharp = Sharp(player, seed)
-  won = with Stdin = FakeStdin.new(replies), Console, Stdout = edit screen {
+  score = with Stdin = FakeStdin.new(replies), Console, Stdout = edit screen {
     var input = io.stdin()
     play_hand(edit sharp, deal, you, edit input)
   }
 
-  (won, screen.out.utf8_lossy())
+  (score, screen.out.utf8_lossy())
 }
 
 // Returns all that's printed before the showdown, with the reminders of your own card blanked out.
@@ -109,6 +109,48 @@ test "you and the cardsharp take turns to speak first all evening" (seed: Int, g
   }
 }
 
+fn number_after(text: Str, lead: Str) -> Int {
+  rest = text.cut_text(lead).1 else panic("a showdown names all three cards")
+  rest[..rest.skip(0, digits)].to_int() else panic("a card is a number")
+}
+
+const digits = ascii_set("0123456789")
+
+// A model of the last word, by an onlooker who only reads what the whole table was told.
+fn onlookers_last_word(rules: Rules, printed: Str) -> Text {
+  var its_count = 0, your_count = 0
+  for hand in hands_in(printed) {
+    (betting, some(showdown)) = hand.cut_text("Showdown!") else continue
+    last_round = betting.cut_text("It holds").1 else panic("the tankard is turned over first")
+    (tankard, yours) = (number_after(last_round, " "), number_after(showdown, "Your "))
+    its = number_after(showdown, "The cardsharp's ")
+
+    // From the worst pour to the best. With an odd number, the middle one beats exactly half.
+    spills = List.filled_by(rules.cards - tankard, i => rules.cards - i)
+    ranked = spills + List.filled_by(tankard - 1, i => i + 1)
+    weak = ranked[..ranked.size / 2]
+
+    // Your replies aren't printed, but it only calls or raises in answer to a bet of yours.
+    moves = ["bets", "raises", "calls"].filter(word => last_round.contains("The cardsharp {word}"))
+    if weak.has(its) { its_count += moves.count(word => word != "calls") }
+    if weak.has(yours) { your_count += moves.count(word => word != "bets") }
+  }
+
+  if its_count + your_count == 0 { return "" }
+  noun = if its_count == 1 { "bluff" } else { "bluffs" }
+  "    \"By my count, that's {its_count} {noun} from me and {your_count} from you.\"\n"
+}
+
+test "the last word is what an onlooker would count, under any rules" (
+  rules: Rules,
+  seed: Int,
+  guest: Guest,
+) {
+  player = houses.stubborn(each([1, 1, 1], [0, 1, 1], [0, 0, 1]), rules)
+  printed = evening(player, seed, guest.replies())
+  expect printed.ends_with(" hands.\n{onlookers_last_word(rules, printed)}")
+}
+
 // Deals afresh each card that this hand's transcript doesn't show to the whole table.
 fn redeal(rules: Rules, deal: Deal, hand: Str, kept: Seat?, edit dice: Rng) -> Deal {
   if hand.contains("Showdown!") { return deal }
@@ -139,18 +181,19 @@ fn replay(player: Player, seed: Int, replies: Str, printed: Str, keeps_its_card:
       deal =
         redeal(player.rules, real, hand, if keeps_its_card { you.other() } else { none }, edit dice)
       var screen = FakeStdout.new()
-      won = with Console, Stdout = edit screen { play_hand(edit sharp, deal, you, edit input) }
+      score = with Console, Stdout = edit screen { play_hand(edit sharp, deal, you, edit input) }
       told.add("\n--- Hand {played + 1} ---\n")
       told.add(
         screen.out.utf8_lossy()
           .replace("pour is {deal.card(you)}.", "pour is {real.card(you)}.")
           .replace("[pour {deal.card(you)},", "[pour {real.card(you)},")
       )
-      if won is some(count) {
+      if score?.won is some(count) {
         purse += count
         told.add("You're {standing(purse)}.\n")
       } else {
         told.add("\nYou leave the table {standing(purse)}, after {played} hands.\n")
+        told.add(onlookers_last_word(player.rules, told))
       }
 
       you = you.other()
@@ -335,6 +378,35 @@ test "any blank may be at a reply's ends, but only spaces and tabs part its word
 test "a hand that's left unfinished counts for nothing" {
   expect transcript(veteran, dealt(:first, 1, 2, 3), :first, 0, each("", "q\n", "?\nwhat\n")).0
     is none
+}
+
+// This one bets or raises whenever it can.
+const bully = houses.stubborn([0, 0, 1])
+
+test "a bluff that's raised or called counts, but not if the hand is folded or left" {
+  deal = dealt(:first, 10, 11, 1)  // These are the two worst pours.
+  (last_round, expected): (Str, Bluffs?) = each(
+    ("b\nc\n", some(Bluffs { sharps: 1, yours: 1 })),
+    ("c\nr\n", some(Bluffs { sharps: 1, yours: 1 })),
+    ("c\nc\n", some(Bluffs { sharps: 1 })),
+    ("b\nf\n", some(Bluffs {})),
+    ("c\nf\n", some(Bluffs {})),
+    ("b\nq\n", none),
+    ("b\n", none),
+  )
+
+  expect transcript(bully, deal, :first, 0, "b\nc\nb\nc\n{last_round}").0?.bluffs == expected
+}
+
+test "nor does a bluff of yours that it folds to, since it never sees your pour" {
+  timid = houses.stubborn([1, 0, 0])
+  var player = houses.stubborn([0, 1, 0])
+  for id, turn in turns {
+    if turn.betting.faces_bet() { player.lessons[id] = timid.lessons[id] }
+  }
+
+  (score, _) = transcript(player, dealt(:first, 11, 2, 1), :first, 0, "c\nc\nb\n")
+  expect score == Score { won: 1, bluffs: Bluffs {} }
 }
 
 test "every deal comes up" {

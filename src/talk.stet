@@ -1,6 +1,7 @@
 // Table talk. While a hand is live, nothing here is told the cardsharp's card, so its boasts are
 // true only by accident and can't give it away.
 import random { Rng }
+import ./bluffs { Bluffs }
 import ./brim { Betting, Card, Clue, Move, Rules }
 
 pub type Voice { dice: Rng, said: Set<Text> }
@@ -36,6 +37,13 @@ pub fn Voice.on_showdown(edit self, has_won: Bool, has_spilled: Bool) -> Text {
   }
 
   @pick(lines)
+}
+
+// Returns what it says as you leave, unless there were no bluffs to count.
+pub fn last_word(count: Bluffs) -> Text? {
+  if count == Bluffs {} { return none }
+  mine = count.sharps.with_noun("bluff", "bluffs")
+  "By my count, that's {mine} from me and {count.yours.with_commas()} from you."
 }
 
 // Returns a pour that would be worth boasting of, going by the clue alone.

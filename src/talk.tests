@@ -70,3 +70,15 @@ test "it uses all of its taunts before it repeats one" (seed: u8) {
     expect heard.sorted() == taunts.sorted()
   }
 }
+
+test "its last word counts the bluffs, if there were any" {
+  expect last_word(Bluffs {}) is none
+  (sharps, yours, counts) = each(
+    (2, 1, "2 bluffs from me and 1"),
+    (1, 0, "1 bluff from me and 0"),
+    (0, 2, "0 bluffs from me and 2"),
+    (1001, 1_234_567, "1,001 bluffs from me and 1,234,567"),
+  )
+
+  expect last_word(Bluffs { sharps, yours }) == "By my count, that's {counts} from you."
+}

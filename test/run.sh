@@ -40,5 +40,8 @@ wait "$other"
 cmp long shared
 
 # Over thousands of hands, it takes the money of someone who always checks and calls.
-yes c | head -n 20000 | "$PROGRAM" play one --seed 1 | tail -n 1 > evening
-grep -q 'You leave the table [0-9],[0-9]* coins down' evening
+yes c | head -n 20000 | "$PROGRAM" play one --seed 1 | tail -n 2 > evening
+head -n 1 evening | grep -q 'You leave the table [0-9],[0-9]* coins down'
+
+# It bluffs along the way, and they never do.
+tail -n 1 evening | grep -qx '    "By my count, that.s [1-9][0-9]* bluffs from me and 0 from you\."'

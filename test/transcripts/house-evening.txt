@@ -52,3 +52,4 @@ You're 18 coins down.
 You each ante 2 coins. Your pour is 1.
 [pour 1, pot 4] check, bet 1? 
 You leave the table 18 coins down, after 2 hands.
+    "By my count, that's 0 bluffs from me and 1 from you."

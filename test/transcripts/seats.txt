@@ -88,3 +88,4 @@ You're even.
 You each ante 1 coin. Your pour is 1.
 [pour 1, pot 2] check, bet 1? 
 You leave the table even, after 6 hands.
+    "By my count, that's 2 bluffs from me and 0 from you."
