@@ -31,6 +31,11 @@ evening fold 3 c f q
 # A card that's folded unseen doesn't sway the later hands.
 evening unseen 2 c f c c c c f q
 
+# The last word counts both players' bluffs, however you leave, but not in an unfinished hand.
+evening both-bluff 260 c c c b c c c b q
+evening bluff-unfinished 361 b b c c c c b q
+evening bluffs-end-of-input 639 b c b c b c r b
+
 # A save's own rules are explained, and played by.
 "$PROGRAM" train h --cards 8 --ante 10 --bets 20,20,20 -n 37 -t 3 > /dev/null
 "$PROGRAM" rules h > printed
@@ -39,3 +44,8 @@ diff "$transcripts/house-rules.txt" printed
 rm s
 "$PROGRAM" train s --ante 2 --bets 1,3,5 --knock 3,8 -n 100 > /dev/null
 evening house-evening 51 check 'bet 2' '?' 'bet 3' 'bet 5' 'call 1' check 'call 5' q
+
+# With eight cards, a pour can beat exactly half of the others, and that's no bluff.
+rm s
+"$PROGRAM" train s --cards 8 > /dev/null
+evening bluff-half 1047 c c c b c c c b q
