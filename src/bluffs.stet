@@ -7,6 +7,10 @@ pub fn is_last_bet(betting: Betting, move: Move) -> Bool {
 
 // Whether this seat's pour beats fewer than half of the cards that the other player could hold.
 pub fn is_weak(rules: Rules, deal: Deal, seat: Seat) -> Bool {
+  claim if deal.card(seat) <= rules.cards and deal.tankard <= rules.cards {
+    result == (2 * worse_pours(rules.cards, deal.card(seat), deal.tankard) < rules.cards - 2)
+  }
+
   pour = deal.card(seat)
   var beaten = 0
   for rival in 1..=rules.cards {
@@ -15,6 +19,11 @@ pub fn is_weak(rules: Rules, deal: Deal, seat: Seat) -> Bool {
   }
 
   2 * beaten < rules.cards - 2
+}
+
+// A spill only beats the bigger spills. A pour that fits beats every spill, and the smaller pours.
+spec fn worse_pours(cards: Int, pour: Int, tankard: Int) -> Int {
+  if pour > tankard { cards - pour } else { (cards - tankard) + (pour - 1) }
 }
 
 // How often each player has bluffed.

@@ -70,6 +70,11 @@ pub fn run(player: Player, seed: i128) {
       and hands == announce_standing.calls.size
   }
 
+  // Each player's count of bluffs is the sum of their own, over the hands that were finished.
+  claim before see_off(_, _, total) {
+    total.sharps == sharps_bluffs() and total.yours == your_bluffs()
+  }
+
   claim if succeeds { see_off called }
 
   // The deck has its own generator, so that a seed deals the same cards however they're played.
@@ -79,6 +84,8 @@ pub fn run(player: Player, seed: i128) {
   loop {
     invariant identical(sharp, left_by_hands(Sharp(player, seed)))
     invariant greet called and see_off never called and purse == last_standing()
+    invariant counted.sharps == sharps_bluffs() and 0 <= counted.sharps <= hands
+    invariant counted.yours == your_bluffs() and 0 <= counted.yours <= hands
     invariant hands == shuffle.calls.size == play_hand.calls.size
     invariant hands == announce_number.calls.size == announce_standing.calls.size
     invariant if hands == 0 {
@@ -113,6 +120,18 @@ spec fn left_by_shuffles(at_first: Rng) -> Rng {
 
 spec fn last_standing() -> Int {
   if last announce_standing(purse) returned _ { purse } else { 0 }
+}
+
+spec fn sharps_bluffs() -> Int {
+  play_hand.calls.sum(call => if call.result is some(some(score)) {
+    score.bluffs.sharps
+  } else {
+    0
+  })
+}
+
+spec fn your_bluffs() -> Int {
+  play_hand.calls.sum(call => if call.result is some(some(score)) { score.bluffs.yours } else { 0 })
 }
 
 fn greet() {
@@ -186,6 +205,17 @@ fn play_hand(edit sharp: Sharp, deal: Deal, you: Seat, edit input: io.Reader) ->
       and identical(sharp, Sharp { ..left_by_turns(old sharp), voice })
   }
 
+  // A bluff is counted against the player who made it, if the hand ended in a showdown.
+  claim if succeeds and result is some(score) {
+    score.bluffs.yours == Int(has_shown_bluff(house, deal, you))
+      and score.bluffs.sharps == Int(has_shown_bluff(house, deal, you.other()))
+  }
+
+  // So the last word can't tell of a pour that was never shown.
+  claim if succeeds and result is some(score) and score.bluffs != Bluffs {} {
+    last settle(_, ending, _, _, _) returned _ and ending is :showdown(_)
+  }
+
   // Only you can cut a hand short.
   claim if succeeds and result is none { last ask returned none }
 
@@ -211,6 +241,7 @@ fn play_hand(edit sharp: Sharp, deal: Deal, you: Seat, edit input: io.Reader) ->
   announce_hand(rules, deal.card(you))
   loop {
     invariant is_at(:turn(turn))
+    invariant has_bet[0] == has_made_last_bet(:first) and has_bet[1] == has_made_last_bet(:second)
 
     betting = turns[turn].betting
     clue = rules.clue(betting.round, deal.tankard)
@@ -250,6 +281,18 @@ spec fn is_at(place: Next) -> Bool {
   } else {
     place == :turn(tree.opening)
   }
+}
+
+spec fn has_made_last_bet(seat: Seat) -> Bool {
+  any make_move(turn, move) returned _ {
+    move is :raise and turns[turn].betting.round is :turned and turns[turn].betting.seat == seat
+  }
+}
+
+spec fn has_shown_bluff(rules: Rules, deal: Deal, seat: Seat) -> Bool {
+  last make_move returned :ends(:showdown(_))
+    and has_made_last_bet(seat)
+    and bluffs.is_weak(rules, deal, seat)
 }
 
 spec fn left_by_turns(at_first: Sharp) -> Sharp {
