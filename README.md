@@ -14,6 +14,14 @@ Sending the report into the save itself, as in `train s >> s` or `train s > s`, 
 
 At a prompt such as `fold, call 1, raise to 2?`, you can type `r`, `raise` or `raise to 2`.
 
+When you leave, the cardsharp says how often each of you bluffed, unless both counts are 0:
+
+    You leave the table 5 coins down, after 9 hands.
+        "By my count, that's 2 bluffs from me and 1 from you."
+
+A bluff is what `balance` calls one (see "House rules"), but **only hands that end in a showdown
+count**. A folded hand's pours stay secret, so a bluff that works is never counted.
+
 In Brim, each player holds a *pour*, and a third card, face down, is the *tankard*. The bigger pour
 wins unless it spills. There are three rounds of betting, and more is revealed about the tankard
 before each of the last two. The default rules have cards from 1 to 11, which make 990 deals.
@@ -130,7 +138,11 @@ iterations or threads there are, and whatever save it resumes from. The exceptio
 - The cardsharp's dice, talk and strategy are only changed by its own turns and by the settling of a
   hand, and the deck only by dealing each hand once. So no code around those can let a card sway it.
 - Outside the hands, it prints just the greeting, each hand's number, the score and the farewell,
-  each once and in its turn. What prints those is only given the count of hands and the score.
+  each once and in its turn. What prints those is only given the count of hands, the score and
+  the counts of bluffs.
+- Each player's count of bluffs is just the number of showdowns in which that player bet or raised in
+  the last round with a pour that beats fewer than half of the other cards. A hand that's folded or
+  left adds nothing. Putting the two counts into words, each beside its player, is only tested.
 - Short of a failure or a panic, a hand or the evening can only be cut short at your prompt.
 
 Those claims and the ones above cover each step of an evening. That two whole evenings read the same
@@ -172,6 +184,8 @@ landlord's clue and your prompts, and that it skips none of your replies.
 - A whole evening reads the same whatever the unshown cards are, except for the reminders of your
   own card, and the moves that the cardsharp's leads it to. Random evenings are played again with
   other cards, and their hands end in every way, in each round and from both seats.
+- The last word has the counts that an onlooker would make from what was printed, under random house
+  rules.
 - Every offer of every prompt can be typed back, and stakes the amount that it names. A reply that's
   a word away from an offer is refused, unless it's a move's word or letter or another offer.
 - A kill, a power cut, a failing disk or a second run leaves a whole save, and never an earlier one.
