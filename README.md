@@ -90,11 +90,14 @@ laid out for the default deck and betting, so it has to be changed too, or left 
 src/talk.stet.
 
 ## What's proved
-Apart from the fast version, all of this holds under any house rules.
+Apart from the fast version, all of this holds under any house rules. That a printed line puts the
+right move, card or number into words is only tested.
 
 **The plain version gives the same player for any number of threads, and after resuming.** From any
 player, it gives just what src/definition.stet does, which plays one deal at a time and has no
 threads. The two share the game's rules, the rate of fading and the turning of weights into chances.
+That the `train` command goes on from the very player that it loaded, and saves the result unchanged,
+is only tested.
 
 **The default rules usually run the fast version, and that it gives the same player is only tested.**
 The prover doesn't know that a float rounds to the nearest, which is what that version is built on.
@@ -107,9 +110,10 @@ These parts of it are proved:
 - Each tankard goes to exactly one thread, and is listed there once for each way to the second
   round. A round plays each of its 90 deals exactly once. Carrying numbers between the lanes, the
   rounds and the threads is only tested.
-- In exact fractions, its formulas for products, fading and chances round as whole numbers do, up to
-  its limits, given that a quotient is off by at most seven roundings. By the definition, plays
-  never outgrow their limit. That the floats follow those formulas is only tested.
+- Within its limits, its formulas for products, fading and chances round just as whole numbers do.
+  That's proved in exact fractions, allowing seven rounding errors in each quotient. That the floats
+  follow those formulas is only tested.
+- By src/definition.stet, the average strategy's totals never outgrow the fast version's limit.
 
 **No whole number overflows and no index is out of range,** anywhere in src/, however many
 iterations or threads there are, and whatever save it resumes from. The exceptions are under
@@ -121,48 +125,54 @@ iterations or threads there are, and whatever save it resumes from. The exceptio
 - The chances of the legal moves add up to exactly one, and each is within 1/65,536 of its share of
   the weights. That holds in the plain version's training too. That the weights are the saved
   average strategy's, and that each move comes up as often as its chance, is only tested.
-- The move that's made and announced for the cardsharp is the one that `choose` picked for that
-  turn. It's never illegal, or one whose chance is zero. The move that's made for you is the one
-  that the prompt took, and it's legal too. Reading your reply is only tested.
-- For the same roll of its dice, that choice doesn't change with your card, or with anything about
-  the tankard that hasn't been announced.
+- The cardsharp makes the move that its dice picked from those chances. It's never illegal, or one
+  whose chance is zero. The move that's made for you is the one that the prompt took, and it's legal
+  too. Reading your reply is only tested.
+- For the same roll of its dice, its move doesn't change with your card, or with anything about the
+  tankard that hasn't been announced. Its dice, its talk and the deck all start from one seed, in
+  separate streams. That those streams are unrelated isn't proved.
 - If it would make the same move with another card, it prints the same, and its dice and its talk
   are left the same. The end of a folded hand prints the same whatever the three cards were.
 - The other functions that print during a hand are only given your card, the betting and the
   round's clue.
 - A showdown has exactly one winner, and one player wins what the other loses. The evening's score
-  is the sum of what its hands were settled for. Working out each of those is only tested.
+  is the sum of what its hands were settled for. That the right player is paid the right amount is
+  only tested.
 
 **Over a whole evening, however long:**
 - You have the first seat in the first hand, and then the seats alternate.
 - The cardsharp's dice, talk and strategy are only changed by its own turns and by the settling of a
-  hand, and the deck only by dealing each hand once. So no code around those can let a card sway it.
+  hand, and the deck only by dealing each hand once. So nothing in between can pass it a card.
 - Outside the hands, it prints just the greeting, each hand's number, the score and the farewell,
   each once and in its turn. What prints those is only given the count of hands, the score and
   the counts of bluffs.
 - Each player's count of bluffs is just the number of showdowns in which that player bet or raised in
   the last round with a pour that beats fewer than half of the other cards. A hand that's folded or
-  left adds nothing. Putting the two counts into words, each beside its player, is only tested.
+  left adds nothing.
 - Short of a failure or a panic, a hand or the evening can only be cut short at your prompt.
 
-Those claims and the ones above cover each step of an evening. That two whole evenings read the same
-when only their unshown cards differ is tested. So is when, within a hand, it prints your pour, the
-landlord's clue and your prompts, and that it skips none of your replies.
+Those proofs take an evening a step at a time. It's only tested that two whole evenings read the same
+when just their unshown cards differ, that your pour, the landlord's clue and your prompts come at the
+right points in a hand, and that none of your replies is skipped.
 
 **Saves:**
-- A save reads back as the very player that was saved, with its rules. Only saving changes a file,
-  and only `train` saves.
-- The rule for what to save refuses a file that's damaged, isn't a save or has other rules, keeps a
-  save that's further on, and replaces any other. It believes that a file with the checksum of this
-  run's last save is that save. Applying the rule to the disk is only tested.
+- A save's bytes read back as the very player that was saved, with its rules.
+- Only saving changes a file, and only `train` saves.
+- Saving refuses a file that has a wrong header, a wrong checksum or other rules. It keeps a save
+  that's further on, and replaces any other save. It trusts that a file with the checksum of this
+  run's last save is that save.
+
+The first and last of those are about bytes in memory. Reading and writing the file is only tested.
 
 **A save keeps to its rules:**
 - `train` only saves a player that has the rules of the save that it loaded, if there was one. If it
   finds that the options differ from them, it fails before it reports or saves. Reading the options
   and comparing them with the save's are only tested.
-- At the table, the deck has the player's number of cards, and what announces, prompts, talks during
-  the betting and settles is given the player's rules. That they use them rightly is only tested, as
-  is that `balance`, `rules SAVE` and the perfect opponent's figure go by the save's rules.
+- A hand's three cards are all different, and none is above the save's top card. That every deal
+  comes up is only tested, and that all are equally likely isn't proved.
+- The code that announces, prompts, talks during the betting and settles is given the save's rules.
+  That it follows them is only tested. So is that `balance`, `rules SAVE` and the perfect opponent's
+  figure do.
 
 ## What's only tested
 - The fast version trains exactly the plain one's player, and so the same one for every number of
