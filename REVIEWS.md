@@ -1,5 +1,40 @@
 # Reviews
 
+## 2027-01-07, a second review of the same code
+No bug found. This one looked where the review below didn't.
+
+### For the owner to decide
+Nothing new. Of the two gaps below, the first is still open. The second is settled: the ticket "Take
+the prompt's own words" says not to detect `train s >> s`, and asks only for README.md's warning.
+
+### What was tried
+- **Training itself.** A separate trainer, in whole numbers and one deal at a time, gave the same
+  saves byte for byte: 5,000 iterations under the default rules, and 50 to 500 under 21 others.
+- **Old and extreme saves.** It also matched 35 resumes: across changes in the rate of fading, up to
+  iteration 2^63 - 1, from a real save of 2,120,000, and with totals at and over the fast version's
+  limits. Saves with a right checksum but a number out of range were refused and left alone.
+- **Other builds.** The release, a development build, and a run under valgrind gave the same player.
+  So did saves passed to and from the builds before tuning, house rules and the last word. The first
+  two refuse a house save and leave it alone. In 300 random evenings, only the last word differed
+  from the latter two builds. Still only one x86-64 machine was used.
+- **The deck and the dice.** Over 106,000 hands with each size of deck, every deal came up, and about
+  equally often. An untrained cardsharp's moves and talk showed no link with any of the three cards,
+  nor one hand with the next. The first hands of 10,000 seeds in a row were as even. One of the 77
+  figures was 3.5 standard deviations out, and didn't recur with more hands or other seeds.
+- **The trend.** Under 64 rules at the edges of the ante, bets, deck and knock, the perfect opponent's
+  figure never rose from one report to the next, up to 2,000 iterations. It stayed level up to
+  5,980,000 under the default rules, and 1,080,000 under `--cards 6 --bets 20,20,20`.
+- **Failures while saving.** Errors injected into opening, reading, writing, syncing and renaming left
+  the old save or the new one, and "Saved" was only printed for the new one. Ctrl-C, three other
+  signals and too few file handles lost no save. A run that's suspended while it saves holds up a
+  second, which says why, and both then finish. A save keeps its permissions. Names of 255 bytes or
+  that aren't UTF-8 work, and pipes and devices are never written over.
+- **A closed pipe.** `train s -n 50000 | head -1` ends at its next report, with 141 and a whole save
+  of 10 iterations. NOTES.md's exit code of 101 doesn't cover that case.
+- **A crowded machine.** Sixteen variants at once took 6 s. Beside eight busy loops, 50,000 iterations
+  took 8 s. The slowest was sixteen at once with `--threads 121` on a busy machine, at 44 s.
+- **The terminal.** Ctrl-C, Ctrl-D in the middle of a reply, an arrow key and pasted replies.
+
 ## 2027-01-07, after the last word about bluffs
 No bug found.
 
