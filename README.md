@@ -11,6 +11,7 @@ trains the identical player on any machine and any number of threads, and then d
     tmp/cardsharp balance tmp/sharp.save                      # how the game goes, as it plays it
 
 Sending the report into the save itself, as in `train s >> s` or `train s > s`, ruins the save.
+To start a player again, remove its file.
 
 At a prompt such as `fold, call 1, raise to 2?`, you can type `r`, `raise` or `raise to 2`.
 
@@ -50,7 +51,7 @@ iterations on one thread. So does any training under other rules.
 | `--cards N` | The deck is 1 to N, for N from 6 to 11 | 11 |
 | `--ante N` | From 1 to 10 | 1 |
 | `--bets A,B,C` | Each round's bet, from 1 to 20 | `1,2,4` |
-| `--knock X,Y` | A tankard is small up to X, and middling up to Y. Each size needs two cards | Thirds of the deck: `4,7` for 11 cards |
+| `--knock X,Y` | A tankard is small up to X, and middling up to Y. Each size needs two cards | Small and large each get a third of the deck, rounded to the nearest: `4,7` for 11 cards |
 
 A save remembers its rules. `play`, `balance` and `rules SAVE` go by them, and `train` goes on under
 them and refuses any others. To compare variants, train a save for each:
