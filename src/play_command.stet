@@ -4,6 +4,11 @@ import random { Rng }
 import ./bluffs { Bluffs }
 import ./brim { Betting, Card, Clue, Deal, DeckSize, Ending, Knock, Move, Rules, Seat, coins }
 import ./chances { Roll, certain }
+import ./play/narration {
+  Purse, announce_clue, announce_hand, announce_move, announce_number, announce_showdown,
+  announce_standing, announce_winnings, greet, say, see_off,
+}
+import ./play/prompt { ask }
 import ./strategy { Sight }
 import ./talk { Voice }
 import ./training { Player }
@@ -17,9 +22,6 @@ type Sharp { player: read Player, dice: Rng, voice: Voice }
 fn Sharp.new(player: Player, seed: i128) -> Sharp {
   Sharp { player, dice: random.stream(seed, 1), voice: Voice(random.stream(seed, 2)) }
 }
-
-// What you've won in all. The limit only leaves room to add to it.
-type Purse = Int where -(1 << 62) <= it <= 1 << 62
 
 pub fn run(player: Player, seed: i128) {
   // You speak first in the first hand, and never have the same seat twice running.
@@ -57,6 +59,7 @@ pub fn run(player: Player, seed: i128) {
   }
 
   claim before play_hand(_, _, _, _) { announce_number.calls.size == play_hand.calls.size + 1 }
+
   claim before announce_standing(purse) {
     play_hand.calls.size == announce_standing.calls.size + 1
       and last play_hand returned some(score)
@@ -134,22 +137,6 @@ spec fn your_bluffs() -> Int {
   play_hand.calls.sum(call => if call.result is some(some(score)) { score.bluffs.yours } else { 0 })
 }
 
-fn greet() {
-  Console.print("The cardsharp kicks out a stool for you. The game is Brim.")
-  Console.print("Answer with a move or its first letter, ? for the rules, or q to leave.")
-}
-
-fn announce_number(number: Int) { Console.print("\n--- Hand {number} ---") }
-
-fn announce_standing(purse: Purse) { Console.print("You're {standing(purse)}.") }
-
-fn see_off(purse: Purse, hands: Int, counted: Bluffs) {
-  Console.print(
-    "\nYou leave the table {standing(purse)}, after {hands.with_noun("hand", "hands")}."
-  )
-  if talk.last_word(counted) is some(line) { say(line) }
-}
-
 fn shuffle(edit deck: Rng, size: DeckSize) -> Deal {
   claim result.first <= size and result.second <= size and result.tankard <= size
 
@@ -166,7 +153,7 @@ fn play_hand(edit sharp: Sharp, deal: Deal, you: Seat, edit input: io.Reader) ->
   // Everything that names or counts coins or cards is given the player's own rules.
   spec house = (old sharp).player.rules
   claim before announce_hand(given, _) { given == house }
-  claim before announce(given, _) { given == house }
+  claim before announce_clue(given, _) { given == house }
   claim before ask(given, _, _, _) { given == house }
   claim before settle(given, _, _, _, _) { given == house }
 
@@ -226,13 +213,13 @@ fn play_hand(edit sharp: Sharp, deal: Deal, you: Seat, edit input: io.Reader) ->
       and any turn in 0..turns.size { is_at(:turn(turn)) and betting == turns[turn].betting }
   }
 
-  claim before announce(_, clue) {
+  claim before announce_clue(_, clue) {
     any turn in 0..turns.size {
       is_at(:turn(turn)) and clue == house.clue(turns[turn].betting.round, deal.tankard)
     }
   }
 
-  claim never uses Stdout except [announce_hand, announce, ask, Sharp.act, settle]
+  claim never uses Stdout except [announce_hand, announce_clue, ask, Sharp.act, settle]
   claim never uses Log
 
   rules = sharp.player.rules
@@ -245,7 +232,7 @@ fn play_hand(edit sharp: Sharp, deal: Deal, you: Seat, edit input: io.Reader) ->
 
     betting = turns[turn].betting
     clue = rules.clue(betting.round, deal.tankard)
-    if clue != announced { announce(rules, clue) }
+    if clue != announced { announce_clue(rules, clue) }
     announced = clue
 
     move = if betting.seat == you {
@@ -304,29 +291,6 @@ spec fn is_move_due() -> Bool {
   Sharp.act.calls.size + ask.calls.size == make_move.calls.size
 }
 
-fn announce_hand(rules: Rules, pour: Card) {
-  Console.print("You each ante {coins(rules.ante)}. Your pour is {pour}.")
-}
-
-fn announce(rules: Rules, clue: Clue) { Console.print(announcement(rules, clue)) }
-
-fn announcement(rules: Rules, clue: Clue) -> Text {
-  match clue {
-    :hidden => "The tankard lies face down."
-    :knock(knock) => {
-      (low, high) = rules.span(knock)
-      "The landlord knocks on the tankard. {sound(knock)}! It's {knock.name}, {low} to {high}."
-    }
-    :shown(tankard) => "The tankard is turned over. It holds {tankard}."
-  }
-}
-
-table sound(knock: Knock) -> Str {
-  :small    => "Tink"
-  :middling => "Clonk"
-  :large    => "Boom"
-}
-
 fn Sharp.act(edit self, sight: Sight) -> Move uses Console {
   claim result == strategy.choose(@player, sight, next_roll(old @dice))
   claim announce_move(move: result) called and announce_move.calls.size == 1
@@ -340,98 +304,16 @@ fn Sharp.act(edit self, sight: Sight) -> Move uses Console {
   move
 }
 
-fn announce_move(rules: Rules, betting: Betting, move: Move) {
-  Console.print("The cardsharp {betting.word(move)}s{amount(rules, betting, move)}.")
-}
-
-fn say(line: Str) { Console.print("    \"{line}\"") }
-
-type Reply = move(Move) | rules | quit | unclear
-
-// Returns none if the person leaves, or the input ends.
-fn ask(rules: Rules, betting: Betting, pour: Card, edit input: io.Reader) -> Move? {
-  claim if succeeds and result is some(move) { betting.allows(move) }
-
-  offers = legal_moves(betting).map(move => offer(rules, betting, move))
-  loop {
-    io.write_stdout("[pour {pour}, pot {betting.pot(rules)}] {offers.join(", ")}? ")
-    match read_reply(rules, try input.read_line(), betting) {
-      :move(move) => return move
-      :rules => Console.print("\n{rules.explained()}\n")
-      :quit => return none
-      :unclear => Console.print("Pick one of those moves, or ? for the rules, or q to leave.")
-    }
-  }
-}
-
-// Only the words and amounts on offer count, so "check" can never call a bet by mistake.
-fn read_reply(rules: Rules, line: [u8], betting: Betting) -> Reply {
-  typed = single_spaced(line.trim()).utf8_lossy().lower_ascii()
-  for move in legal_moves(betting) {
-    word = betting.word(move)
-    if typed == word or typed == word.first_bytes(1) or typed == offer(rules, betting, move) {
-      return :move(move)
-    }
-  }
-
-  match typed {
-    "?" | "help" | "rules" => :rules
-    "q" | "quit" => :quit
-    else => :unclear
-  }
-}
-
-// Makes each run of spaces and tabs one space. `words` would split at other blanks too.
-fn single_spaced(line: [u8]) -> List<u8> {
-  var spaced = List<u8>()
-  for byte in line {
-    if byte is not ' ' | '\t' {
-      spaced.push(byte)
-    } else if spaced.last() != ' ' {
-      spaced.push(' ')
-    }
-  }
-
-  spaced
-}
-
-fn legal_moves(betting: Betting) -> List<Move> { Move.all.filter(move => betting.allows(move)) }
-
-fn offer(rules: Rules, betting: Betting, move: Move) -> Text {
-  "{betting.word(move)}{amount(rules, betting, move)}"
-}
-
-// Returns the coins that a move costs, as they are written after its word.
-fn amount(rules: Rules, betting: Betting, move: Move) -> Text {
-  cost = betting.cost(rules, move)
-  if cost == 0 { return "" }
-  if move is :raise and betting.faces_bet() { " to {cost}" } else { " {cost}" }
-}
-
 // Announces the result, and returns what you win. A folded hand is never shown.
 fn settle(rules: Rules, ending: Ending, deal: Deal, you: Seat, edit voice: Voice) -> Int
     uses Console {
-  if ending is :showdown(_) {
-    yours = pour_text(deal.card(you), deal.tankard)
-    theirs = pour_text(deal.card(you.other()), deal.tankard)
-    Console.print("Showdown! Your {yours}. The cardsharp's {theirs}.")
-  }
-
+  if ending is :showdown(_) { announce_showdown(deal, you) }
   won = ending.winnings(rules, deal, you)
-  Console.print(if won > 0 { "You win {coins(won)}." } else { "You lose {coins(-won)}." })
+  announce_winnings(won)
   match ending {
     :showdown(_) => say(voice.on_showdown(won < 0, deal.card(you.other()) > deal.tankard))
     :folded(quitter, _) => if quitter == you { say(voice.on_your_fold()) }
   }
 
   won
-}
-
-fn pour_text(pour: Card, tankard: Card) -> Text {
-  if pour > tankard { "{pour} spills" } else { "{pour} fits" }
-}
-
-fn standing(purse: Purse) -> Text {
-  if purse == 0 { return "even" }
-  "{coins(purse.abs())} {if purse > 0 { "up" } else { "down" }}"
 }

@@ -1,6 +1,9 @@
-import system { FakeStdin, FakeStdout }
 import ./brim { standard, top_card }
 import ./houses
+import ./play/narration { standing }
+import ./play/prompt { reader_of, take_printed, type_in }
+
+with prompt
 
 fn trained(rules: Rules) -> Player {
   var player = Player.new(rules)
@@ -13,13 +16,9 @@ const snug_veteran = trained(houses.snug)
 
 // Plays one hand with these replies, and returns what it came to and what was printed.
 fn transcript(player: Player, deal: Deal, you: Seat, seed: Int, replies: Str) -> (Score?, Text) {
-  var screen = FakeStdout.new(), sharp = Sharp(player, seed)
-  score = with Stdin = FakeStdin.new(replies), Console, Stdout = edit screen {
-    var input = io.stdin()
-    play_hand(edit sharp, deal, you, edit input)
-  }
-
-  (score, screen.out.utf8_lossy())
+  var sharp = Sharp(player, seed), input = reader_of(replies)
+  score = play_hand(edit sharp, deal, you, edit input)
+  (score, take_printed())
 }
 
 // Returns all that's printed before the showdown, with the reminders of your own card blanked out.
@@ -80,9 +79,9 @@ test "only its moves can give its own card away" (deal: Deal, you: Seat, seed: u
 
 // Returns all that an evening prints.
 fn evening(player: Player, seed: Int, replies: Str) -> Text {
-  var screen = FakeStdout.new()
-  with Stdin = FakeStdin.new(replies), Console, Stdout = edit screen { run(player, seed) }
-  screen.out.utf8_lossy()
+  type_in(replies)
+  run(player, seed)
+  take_printed()
 }
 
 fn hands_in(printed: Str) -> List<Str> { copy printed.split_text("\n--- Hand ")[1..] }
@@ -174,30 +173,27 @@ fn replay(player: Player, seed: Int, replies: Str, printed: Str, keeps_its_card:
     Answer with a move or its first letter, ? for the rules, or q to leave.
 
     """
-  with Stdin = FakeStdin.new(replies) {
-    var input = io.stdin(), you = Seat.first
-    for played, hand in hands_in(printed) {
-      real = shuffle(edit deck, player.rules.cards)
-      deal =
-        redeal(player.rules, real, hand, if keeps_its_card { you.other() } else { none }, edit dice)
-      var screen = FakeStdout.new()
-      score = with Console, Stdout = edit screen { play_hand(edit sharp, deal, you, edit input) }
-      told.add("\n--- Hand {played + 1} ---\n")
-      told.add(
-        screen.out.utf8_lossy()
-          .replace("pour is {deal.card(you)}.", "pour is {real.card(you)}.")
-          .replace("[pour {deal.card(you)},", "[pour {real.card(you)},")
-      )
-      if score?.won is some(count) {
-        purse += count
-        told.add("You're {standing(purse)}.\n")
-      } else {
-        told.add("\nYou leave the table {standing(purse)}, after {played} hands.\n")
-        told.add(onlookers_last_word(player.rules, told))
-      }
-
-      you = you.other()
+  var input = reader_of(replies), you = Seat.first
+  for played, hand in hands_in(printed) {
+    real = shuffle(edit deck, player.rules.cards)
+    deal =
+      redeal(player.rules, real, hand, if keeps_its_card { you.other() } else { none }, edit dice)
+    score = play_hand(edit sharp, deal, you, edit input)
+    told.add("\n--- Hand {played + 1} ---\n")
+    told.add(
+      take_printed()
+        .replace("pour is {deal.card(you)}.", "pour is {real.card(you)}.")
+        .replace("[pour {deal.card(you)},", "[pour {real.card(you)},")
+    )
+    if score?.won is some(count) {
+      purse += count
+      told.add("You're {standing(purse)}.\n")
+    } else {
+      told.add("\nYou leave the table {standing(purse)}, after {played} hands.\n")
+      told.add(onlookers_last_word(player.rules, told))
     }
+
+    you = you.other()
   }
 
   told
@@ -239,15 +235,6 @@ test "with eleven cards, a seed deals the same under any rules" (rules: Rules, s
   expect pours[0] == pours[1]
 }
 
-test "the landlord names the house's sizes" {
-  said = Knock.all.map(knock => announcement(houses.snug, :knock(knock)))
-  expect said == [
-    "The landlord knocks on the tankard. Tink! It's small, 1 to 2.",
-    "The landlord knocks on the tankard. Clonk! It's middling, 3 to 6.",
-    "The landlord knocks on the tankard. Boom! It's large, 7 to 8.",
-  ]
-}
-
 test "the guests' hands end in every way, in each round and from both seats" {
   player = if each(true, false) { veteran } else { novice }
   var seen = Set<(Int, Int, Int)>()
@@ -263,116 +250,6 @@ test "the guests' hands end in every way, in each round and from both seats" {
 
   // Either player can fold in any round, or you can leave. The last can also end in a showdown.
   expect seen.size == 2 * (3 * 3 + 1)
-}
-
-test "only the moves on offer are understood" {
-  opening = Betting.new()
-  :goes_on(facing_bet) = opening.after(:raise) else panic("a bet doesn't end the hand")
-  expect read_reply(standard, each("c", "check", " CHECK "), opening) == :move(:call)
-  expect read_reply(standard, each("b", "bet"), opening) == :move(:raise)
-  expect read_reply(standard, each("f", "call", "raise", ""), opening) == :unclear
-  expect read_reply(standard, "f", facing_bet) == :move(:fold)
-  expect read_reply(standard, each("check", "b"), facing_bet) == :unclear
-  expect read_reply(standard, [0xff], opening) == :unclear
-  expect read_reply(standard, "?", opening) == :rules
-    and read_reply(standard, "q", opening) == :quit
-}
-
-// Gives one prompt this input, and returns the move that's taken and what was printed.
-fn answer(rules: Rules, betting: Betting, typed: Str) -> (Move?, Text) {
-  var screen = FakeStdout.new()
-  move = with Stdin = FakeStdin.new(typed), Console, Stdout = edit screen {
-    var input = io.stdin()
-    ask(rules, betting, 7, edit input)
-  }
-
-  (move, screen.out.utf8_lossy())
-}
-
-fn prompt_at(rules: Rules, betting: Betting) -> Text { answer(rules, betting, "").1 }
-
-// Reads the offers off a prompt, as a person would.
-fn offers_in(prompt: Str) -> List<Str> {
-  offers = prompt.cut_text("] ").1 else panic("a prompt starts with the pour and the pot")
-  offers.trim_suffix("? ").split_text(", ")
-}
-
-test "whatever a prompt offers can be typed back, and stakes the amount that it names" {
-  rules = each(standard, houses.snug, houses.dearest)
-  for turn in turns {
-    betting = turn.betting
-    prompt = prompt_at(rules, betting)
-    var moves = List<Move>()
-    for offered in offers_in(prompt) {
-      (taken, printed) = answer(rules, betting, offered)
-      expect printed == prompt
-      expect taken == answer(rules, betting, offered.first_bytes(1)).0
-
-      move = taken else panic("an offer's letter is a move")
-      named = offered.words().filter_map(word => word.to_int())
-      expect betting.cost(rules, move) == named.sum()
-      moves.push(move)
-    }
-
-    expect moves == Move.all.filter(move => betting.allows(move))
-  }
-}
-
-// Returns an offer's words, and all that can be made of them by stopping short, or by dropping,
-// changing or adding one.
-fn near_misses(offered: Str) -> List<List<Str>> {
-  others = "fold check call bet raise to f c b r 0 1 2 4 8 02 +2 -2 12 21 2.0 coins , q"
-  words = offered.words().list()
-  var found = List<List<Str>>()
-  for at in 0..=words.size {
-    (before, rest, after) = (words[..at], words[at..], words[min(at + 1, words.size)..])
-    found.extend([copy before, before + after])
-    for other in others.words() {
-      found.extend([before + [other] + after, before + [other] + rest])
-    }
-  }
-
-  found
-}
-
-table Gap | text: Str {
-  space   | " "
-  spaces  | "   "
-  tab     | "\t"
-  mixed   | "\t \t\t "
-}
-
-test "a reply is a move only if it's an offer, its word or its letter, however it's spaced" (
-  turn: TurnId,
-  gap: Gap,
-  margin: Gap?,
-  is_upper: Bool,
-  house: Rules,
-) {
-  rules = if each(true, false) { standard } else { house }
-  betting = turns[turn].betting
-  prompt = prompt_at(rules, betting)
-  offers = offers_in(prompt)
-  refusal = "{prompt}Pick one of those moves, or ? for the rules, or q to leave.\n{prompt}"
-  edge = margin?.text else ""
-  for words in offers.flat_map(offered => near_misses(offered)) {
-    plain = words.join(" ")
-    spaced = "{edge}{words.join(gap.text)}{edge}\n"
-    answered = answer(rules, betting, if is_upper { spaced.upper_ascii() } else { spaced })
-    if plain == "q" {
-      expect answered == (none, prompt)
-    } else if offers.any(whole => [whole, whole.cut(' ').0, whole.first_bytes(1)].has(plain)) {
-      expect answered == answer(rules, betting, plain.first_bytes(1))
-    } else {
-      expect answered == (none, refusal)
-    }
-  }
-}
-
-test "any blank may be at a reply's ends, but only spaces and tabs part its words" {
-  expect read_reply(standard, "\r\u{c} bet 1\u{c}\r", Betting.new()) == :move(:raise)
-  gap = each("", "\r", "\u{b}", "\u{c}", "\u{a0}")
-  expect read_reply(standard, "bet{gap}1", Betting.new()) == :unclear
 }
 
 test "a hand that's left unfinished counts for nothing" {
