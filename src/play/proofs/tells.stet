@@ -1,6 +1,6 @@
 // Plays a part of a hand twice, with different hidden cards, to prove that nobody could tell.
 // Nothing calls these. A Screen only sees Console, so `act` and `settle` may use no other port.
-part of play_command
+part of hand
 
 fn next_roll(dice: Rng) -> Roll {
   var thrown = copy dice
