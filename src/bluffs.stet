@@ -29,6 +29,20 @@ spec fn worse_pours(cards: Int, pour: Int, tankard: Int) -> Int {
 // How often each player has bluffed.
 pub data Bluffs { sharps: Int = 0, yours: Int = 0 }
 
+pub fn Bluffs.add(edit self, more: Bluffs) {
+  proved require every bluffer: Bluffer { 0 <= @by(bluffer) + more.by(bluffer) <= Int.max_value() }
+
+  @sharps += more.sharps
+  @yours += more.yours
+}
+
+// These let a claim say one thing of both counts.
+pub type Bluffer = sharp | you
+
+pub spec fn Bluffs.by(self, bluffer: Bluffer) -> Int {
+  if bluffer is :sharp { @sharps } else { @yours }
+}
+
 // Counts a finished hand's bluffs, given which seats bet or raised in its last round. Neither can
 // do that twice. A folded hand has none, as counting them would tell of pours that were never
 // shown.

@@ -1,7 +1,7 @@
 // The play command: deals hands between a person and the cardsharp until the person leaves.
 import io
 import random { Rng }
-import ./bluffs { Bluffs }
+import ./bluffs { Bluffer, Bluffs }
 import ./brim { Card, Deal, DeckSize, Seat }
 import ./play/hand { Sharp, play_hand }
 import ./play/narration { Purse, announce_number, announce_standing, greet, see_off }
@@ -57,11 +57,7 @@ pub fn run(player: Player, seed: i128) {
       and hands == announce_standing.calls.size
   }
 
-  // Each player's count of bluffs is the sum of their own, over the hands that were finished.
-  claim before see_off(_, _, total) {
-    total.sharps == sharps_bluffs() and total.yours == your_bluffs()
-  }
-
+  claim before see_off(_, _, total) { is_sum_of_hands(total) }
   claim if succeeds { see_off called }
 
   // The deck has its own generator, so that a seed deals the same cards however they're played.
@@ -71,8 +67,8 @@ pub fn run(player: Player, seed: i128) {
   loop {
     invariant identical(sharp, left_by_hands(Sharp(player, seed)))
     invariant greet called and see_off never called and purse == last_standing()
-    invariant counted.sharps == sharps_bluffs() and 0 <= counted.sharps <= hands
-    invariant counted.yours == your_bluffs() and 0 <= counted.yours <= hands
+    invariant is_sum_of_hands(counted)
+    invariant every bluffer: Bluffer { 0 <= counted.by(bluffer) <= hands }
     invariant hands == shuffle.calls.size == play_hand.calls.size
     invariant hands == announce_number.calls.size == announce_standing.calls.size
     invariant if hands == 0 {
@@ -87,8 +83,7 @@ pub fn run(player: Player, seed: i128) {
     score =
       play_hand(edit sharp, shuffle(edit deck, player.rules.cards), you, edit input) else break
     purse = Purse.of(purse + score.won) else panic("nobody plays for that long")
-    counted.sharps += score.bluffs.sharps
-    counted.yours += score.bluffs.yours
+    counted.add(score.bluffs)
     hands = number
     announce_standing(purse)
   }
@@ -109,16 +104,13 @@ spec fn last_standing() -> Int {
   if last announce_standing(purse) returned _ { purse } else { 0 }
 }
 
-spec fn sharps_bluffs() -> Int {
-  play_hand.calls.sum(call => if call.result is some(some(score)) {
-    score.bluffs.sharps
-  } else {
-    0
-  })
-}
-
-spec fn your_bluffs() -> Int {
-  play_hand.calls.sum(call => if call.result is some(some(score)) { score.bluffs.yours } else { 0 })
+// Whether each player's count is the sum of their own bluffs, over the hands that were finished.
+spec fn is_sum_of_hands(counted: Bluffs) -> Bool {
+  every bluffer: Bluffer {
+    counted.by(bluffer) == play_hand.calls.sum(call => {
+      if call.result is some(some(score)) { score.bluffs.by(bluffer) } else { 0 }
+    })
+  }
 }
 
 fn shuffle(edit deck: Rng, size: DeckSize) -> Deal {
