@@ -2,7 +2,7 @@
 import io
 import random { Rng }
 import ../bluffs { Bluffs }
-import ../brim { Card, Clue, Deal, Ending, Move, Rules, Seat }
+import ../brim { Betting, Card, Clue, Deal, Ending, Move, Rules, Seat }
 import ../chances { Roll, certain }
 import ../strategy { Sight }
 import ../talk { Voice }
@@ -13,7 +13,7 @@ import ./narration {
 }
 import ./prompt { ask }
 
-part proofs/tells
+part proofs/hand, proofs/tells
 
 // The cardsharp in person. It's never given a Deal, only a Sight.
 pub type Sharp { player: read Player, dice: Rng, voice: Voice }
@@ -22,78 +22,50 @@ pub fn Sharp.new(player: Player, seed: i128) -> Sharp {
   Sharp { player, dice: random.stream(seed, 1), voice: Voice(random.stream(seed, 2)) }
 }
 
+fn Sharp.act(edit self, sight: Sight) -> Move uses Console {
+  claim result == strategy.choose(@player, sight, next_roll(old @dice))
+  claim announce_move(move: result) called and announce_move.calls.size == 1
+  claim before announce_move(given, _, _) { given == (old self).player.rules }
+  claim before Voice.on_move(_, given, _, _, _) { given == (old self).player.rules }
+
+  betting = turns[sight.turn].betting
+  move = strategy.choose(@player, sight, @dice.below(certain))
+  announce_move(@player.rules, betting, move)
+  if @voice.on_move(@player.rules, betting, sight.clue, move) is some(line) { say(line) }
+  move
+}
+
 // What a hand came to: the coins that you won, and the bluffs that it showed.
 pub data Score { won: Int, bluffs: Bluffs }
 
-// Returns none if you leave before the hand is over.
+// Returns none if you leave before the hand is over. The terms that its claims use are defined in
+// proofs/hand.stet.
 pub fn play_hand(edit sharp: Sharp, deal: Deal, you: Seat, edit input: io.Reader) -> Score? {
-  // Everything that names or counts coins or cards is given the player's own rules.
   spec house = (old sharp).player.rules
-  claim before announce_hand(given, _) { given == house }
-  claim before announce_clue(given, _) { given == house }
-  claim before ask(given, _, _, _) { given == house }
-  claim before settle(given, _, _, _, _) { given == house }
 
-  // The cardsharp is only asked at its own turn, and is only shown what it may see there.
-  claim before Sharp.act(_, sight) {
-    is_at(:turn(sight.turn))
-      and turns[sight.turn].betting.seat != you
-      and sight == Sight.of(house, deal, sight.turn)
+  // The moves that are made are the ones that were chosen, and only you can cut a hand short.
+  claim before make_move(turn, move) { is_at(:turn(turn)) and was_chosen(move, turn, you) }
+  claim before settle(rules, ending, dealt, seat, _) {
+    rules == house and is_at(:ends(ending)) and dealt == deal and seat == you
   }
 
-  // The move that's made is the one that you typed, or that it chose at that turn.
-  claim before make_move(turn, move) {
-    is_at(:turn(turn))
-      and if turns[turn].betting.seat == you {
-        last ask(_, betting, _, _) returned some(typed)
-          and betting == turns[turn].betting
-          and typed == move
-      } else {
-        last Sharp.act(_, sight) returned chosen and sight.turn == turn and chosen == move
-      }
-  }
-
-  claim before settle(_, ending, dealt, seat, _) {
-    is_at(:ends(ending)) and dealt == deal and seat == you
-  }
-
-  // Only its own turns, once each, and the settling change the cardsharp.
-  claim before Sharp.act(actor, _) { identical(actor, left_by_turns(old sharp)) and is_move_due() }
-  claim before settle(_, _, _, _, voice) {
-    identical(voice, left_by_turns(old sharp).voice) and settle never called
-  }
-
-  claim if succeeds and result is some(score) {
-    last settle(_, _, _, _, voice) returned settled
-      and settled == score.won
-      and identical(sharp, Sharp { ..left_by_turns(old sharp), voice })
-  }
-
-  // A bluff is counted against the player who made it, if the hand ended in a showdown.
-  claim if succeeds and result is some(score) {
-    score.bluffs.yours == Int(has_shown_bluff(house, deal, you))
-      and score.bluffs.sharps == Int(has_shown_bluff(house, deal, you.other()))
-  }
-
-  // So the last word can't tell of a pour that was never shown.
-  claim if succeeds and result is some(score) and score.bluffs != Bluffs {} {
-    last settle(_, ending, _, _, _) returned _ and ending is :showdown(_)
-  }
-
-  // Only you can cut a hand short.
   claim if succeeds and result is none { last ask returned none }
 
-  // All else that's printed is made from your own card, the betting and the round's clue.
-  claim before announce_hand(_, pour) { pour == deal.card(you) }
-  claim before ask(_, betting, pour, _) {
-    pour == deal.card(you)
-      and any turn in 0..turns.size { is_at(:turn(turn)) and betting == turns[turn].betting }
-  }
+  // The cardsharp sees only what it may, and only its own turns and the settling change it.
+  claim before Sharp.act(_, sight) { is_sharps_sight(sight, house, deal, you) }
+  claim before Sharp.act(actor, _) { identical(actor, left_by_turns(old sharp)) and is_move_due() }
+  claim before settle(_, _, _, _, voice) { is_unsettled(voice, old sharp) }
+  claim if succeeds and result is some(score) { is_as_settled(score, sharp, old sharp) }
 
-  claim before announce_clue(_, clue) {
-    any turn in 0..turns.size {
-      is_at(:turn(turn)) and clue == house.clue(turns[turn].betting.round, deal.tankard)
-    }
+  // Only bluffs that were shown are counted, so the last word can't tell of a hidden pour.
+  claim if succeeds and result is some(score) { are_shown_bluffs(score.bluffs, house, deal, you) }
+  claim if succeeds and result is some(score) and score.bluffs != Bluffs {} { was_showdown() }
+
+  // All else that's printed is made from the rules, your own card, the betting and the clue.
+  claim before announce_hand(rules, pour) { rules == house and pour == deal.card(you) }
+  claim before announce_clue(rules, clue) { rules == house and is_clue_now(clue, house, deal) }
+  claim before ask(rules, betting, pour, _) {
+    rules == house and is_betting_now(betting) and pour == deal.card(you)
   }
 
   claim never uses Stdout except [announce_hand, announce_clue, ask, Sharp.act, settle]
@@ -136,49 +108,6 @@ fn make_move(turn: TurnId, move: Move) -> Next {
 
   proof tree.follows_the_rules(turn, move)
   turns[turn].next[Int(move)]
-}
-
-// Whether the moves that have been made in this hand lead here.
-spec fn is_at(place: Next) -> Bool {
-  if make_move called {
-    last make_move returned next and next == place
-  } else {
-    place == :turn(tree.opening)
-  }
-}
-
-spec fn has_made_last_bet(seat: Seat) -> Bool {
-  any make_move(turn, move) returned _ {
-    move is :raise and turns[turn].betting.round is :turned and turns[turn].betting.seat == seat
-  }
-}
-
-spec fn has_shown_bluff(rules: Rules, deal: Deal, seat: Seat) -> Bool {
-  last make_move returned :ends(:showdown(_))
-    and has_made_last_bet(seat)
-    and bluffs.is_weak(rules, deal, seat)
-}
-
-spec fn left_by_turns(at_first: Sharp) -> Sharp {
-  if last Sharp.act(left, _) returned _ { left } else { at_first }
-}
-
-// Whether each move that's been asked for has been made.
-spec fn is_move_due() -> Bool {
-  Sharp.act.calls.size + ask.calls.size == make_move.calls.size
-}
-
-fn Sharp.act(edit self, sight: Sight) -> Move uses Console {
-  claim result == strategy.choose(@player, sight, next_roll(old @dice))
-  claim announce_move(move: result) called and announce_move.calls.size == 1
-  claim before announce_move(given, _, _) { given == (old self).player.rules }
-  claim before Voice.on_move(_, given, _, _, _) { given == (old self).player.rules }
-
-  betting = turns[sight.turn].betting
-  move = strategy.choose(@player, sight, @dice.below(certain))
-  announce_move(@player.rules, betting, move)
-  if @voice.on_move(@player.rules, betting, sight.clue, move) is some(line) { say(line) }
-  move
 }
 
 // Announces the result, and returns what you win. A folded hand is never shown.
