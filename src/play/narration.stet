@@ -1,7 +1,7 @@
 // What's printed at the table, other than the prompt. Each function is given only what it tells of,
 // so one that isn't given a card can't give it away.
 import ../bluffs { Bluffs }
-import ../brim { Betting, Card, Clue, Deal, Knock, Move, Rules, Seat, coins }
+import ../brim { Betting, Card, Clue, Deal, Knock, Move, Rules, Seat, coins, max_stake }
 import ../talk
 
 // What you've won in all. The limit only leaves room to add to it.
@@ -72,7 +72,10 @@ fn pour_text(pour: Card, tankard: Card) -> Text {
   if pour > tankard { "{pour} spills" } else { "{pour} fits" }
 }
 
-pub fn announce_winnings(won: Purse) {
+// What you win from one hand, which is negative for a loss.
+pub type Winnings = Int where -max_stake <= it <= max_stake
+
+pub fn announce_winnings(won: Winnings) {
   Console.print(if won > 0 { "You win {coins(won)}." } else { "You lose {coins(-won)}." })
 }
 
