@@ -1,16 +1,17 @@
-import ./houses { lopsided, stubborn }
+import ./sample_players { lopsided, stubborn }
+import ./sample_rules
 import ./tree { Next }
 
 expect coins_a_hand(-0.000004) == "0.00000" and coins_a_hand(-0.0) == "0.00000"
 expect coins_a_hand(-0.000006) == "-0.00001" and coins_a_hand(12.345678) == "12.34568"
 
 test "players who never bet always show down, break even and never bluff" {
-  printed = report(stubborn([0, 1, 0], each(brim.standard, houses.snug)))
+  printed = report(stubborn([0, 1, 0], each(brim.standard, sample_rules.snug)))
   expect printed.ends_with("The first seat wins: 0.00000\nShowdowns: 100.0%\nBluffs: 0.0%")
 }
 
 test "if every opening is a bet and every answer a fold, the first seat wins the ante" {
-  var player = stubborn([1, 0, 0], houses.snug)
+  var player = stubborn([1, 0, 0], sample_rules.snug)
   player.lessons[tree.opening] = stubborn([0, 0, 1]).lessons[tree.opening]
   expect report(player).ends_with("The first seat wins: 3.00000\nShowdowns: 0.0%\nBluffs: 0.0%")
 }
@@ -19,7 +20,7 @@ test "if every opening is a bet and every answer a fold, the first seat wins the
 // one that beats two of the four isn't weak.
 test "players who always raise bluff as often as their pours are weak" {
   (cards, share) = each((6, "40.0%"), (7, "50.0%"), (8, "42.9%"), (11, "50.0%"))
-  player = stubborn([0, 0, 1], brim.Rules { ..houses.smallest, cards })
+  player = stubborn([0, 0, 1], brim.Rules { ..sample_rules.smallest, cards })
   expect report(player).ends_with("Bluffs: {share}")
 }
 

@@ -1,5 +1,5 @@
 import ./brim { Card, standard }
-import ./houses
+import ./sample_rules
 
 fn weak_pours(rules: Rules, tankard: Card) -> List<Card> {
   var pours = List<Card>()
@@ -20,6 +20,6 @@ test "the weak pours are the worst spills, and then the smallest that fit" {
 }
 
 test "a pour that beats exactly half of the house's other cards isn't weak" {
-  expect weak_pours(houses.snug, 3) == [6, 7, 8]   // The 5 beats three of six.
-  expect weak_pours(houses.smallest, 6) == [1, 2]  // The 3 beats two of four.
+  expect weak_pours(sample_rules.snug, 3) == [6, 7, 8]   // The 5 beats three of six.
+  expect weak_pours(sample_rules.smallest, 6) == [1, 2]  // The 3 beats two of four.
 }

@@ -1,3 +1,5 @@
+import ./sample_rules { dearest, snug }
+
 fn after_moves(moves: [Move]) -> Outcome {
   var outcome = Outcome.goes_on(Betting.new())
   for move in moves {
@@ -44,30 +46,28 @@ fn ending_after(moves: [Move]) -> Ending {
   ending
 }
 
-const house = Rules { cards: 8, ante: 3, bets: [5, 1, 20], knock: Sizes { small: 2, middling: 6 } }
-
-expect "{house.as_options()}" == "--cards 8 --ante 3 --bets 5,1,20 --knock 2,6"
+expect "{snug.as_options()}" == "--cards 8 --ante 3 --bets 5,1,20 --knock 2,6"
 
 test "a house has its own knock" {
-  expect house.clue(:knocked, each(1..=2)) == :knock(:small)
-  expect house.clue(:knocked, each(3..=6)) == :knock(:middling)
-  expect house.clue(:knocked, each(7..=8)) == :knock(:large)
+  expect snug.clue(:knocked, each(1..=2)) == :knock(:small)
+  expect snug.clue(:knocked, each(3..=6)) == :knock(:middling)
+  expect snug.clue(:knocked, each(7..=8)) == :knock(:large)
 }
 
 test "a player who folds loses only what they have put in" {
   early = ending_after([:raise, :fold])
-  expect early is :folded(:second, _) and early.stake(standard) == 1 and early.stake(house) == 3
+  expect early is :folded(:second, _) and early.stake(standard) == 1 and early.stake(snug) == 3
   late = ending_after([:raise, :call, :raise, :raise, :fold])
-  expect late is :folded(:first, _) and late.stake(standard) == 4 and late.stake(house) == 9
+  expect late is :folded(:first, _) and late.stake(standard) == 4 and late.stake(snug) == 9
 }
 
 test "showdowns range from the antes to the largest stake" {
   least = ending_after([Move.call; 6])
-  expect least is :showdown(_) and least.stake(standard) == 1 and least.stake(house) == 3
+  expect least is :showdown(_) and least.stake(standard) == 1 and least.stake(snug) == 3
   most = ending_after([:raise, :raise, :call, :raise, :raise, :call, :raise, :raise, :call])
-  expect most is :showdown(_) and most.stake(standard) == 15 and most.stake(house) == 55
+  expect most is :showdown(_) and most.stake(standard) == 15 and most.stake(snug) == 55
   expect max_standard_stake == 15
-  expect most.stake(Rules { ..house, ante: 10, bets: [20, 20, 20] }) == max_stake
+  expect most.stake(dearest) == max_stake
 }
 
 test "the winner takes the loser's stake" {

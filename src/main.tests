@@ -3,7 +3,8 @@ import tasks
 import server/scenarios {
   CommandResult, check_all_or_nothing, read_file, read_file_bytes, run_command, write_file,
 }
-import ./houses
+import ./sample_players { plainly_trained }
+import ./sample_rules
 
 fn with_tool(scene: fn()) { scenarios.run(main, autostart: false, scene) }
 
@@ -36,7 +37,7 @@ test "and with a save's own numbers" with scenarios {
     .replace("Bets are 4 coins", "Bets are 20 coins")
     .replace("(1-4), middling (5-7) or large (8-11)", "(1-2), middling (3-6) or large (7-8)")
   with_tool(() => {
-    write_file("s", save.encode(training.Player.new(houses.snug)))
+    write_file("s", save.encode(training.Player.new(sample_rules.snug)))
     expect succeed("rules s") == expected
   })
 }
@@ -106,13 +107,7 @@ test "whatever fails, the save is the old one or the new one" with scenarios {
   })
 }
 
-fn saved_after(iterations: Count) -> List<u8> {
-  var player = training.Player.new()
-  player.plain_train_to(iterations, 1)
-  save.encode(player)
-}
-
-const two_iterations = saved_after(2)
+const two_iterations = save.encode(plainly_trained(training.Player.new(), 2))
 
 test "a short training that overlaps a longer one doesn't undo it" with scenarios {
   set_time_limit(120s)
@@ -186,7 +181,7 @@ test "of two runs that start a save under different rules, just one keeps it" wi
     })
 
     saved = save.decode(read_file_bytes("s") else panic("one of them saves"))
-    (kept, stopped) = if saved.rules == houses.snug { (snug, plain) } else { (plain, snug) }
+    (kept, stopped) = if saved.rules == sample_rules.snug { (snug, plain) } else { (plain, snug) }
     expect kept.exit_code == 0 and saved.iterations == Int(saved.rules == brim.standard)
     expect CommandResult { ..stopped, stdout: "" }
       == refusal("that save has other rules: {saved.rules.as_options()}")

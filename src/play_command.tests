@@ -1,12 +1,13 @@
 import ./brim { Rules, standard }
-import ./houses
-import ./play/hand { novice, sound_alike, trained, veteran }
+import ./play/hand { sound_alike }
 import ./play/narration { standing }
 import ./play/prompt { reader_of, take_printed, type_in }
+import ./sample_players { novice, stubborn, trained, veteran }
+import ./sample_rules
 
 with prompt
 
-const snug_veteran = trained(houses.snug)
+const snug_veteran = trained(30, sample_rules.snug)
 
 // Returns all that an evening prints.
 fn evening(player: Player, seed: Int, replies: Str) -> Text {
@@ -76,7 +77,7 @@ test "the last word is what an onlooker would count, under any rules" (
   seed: Int,
   guest: Guest,
 ) {
-  player = houses.stubborn(each([1, 1, 1], [0, 1, 1], [0, 0, 1]), rules)
+  player = stubborn(each([1, 1, 1], [0, 1, 1], [0, 0, 1]), rules)
   printed = evening(player, seed, guest.replies())
   expect printed.ends_with(" hands.\n{onlookers_last_word(rules, printed)}")
 }

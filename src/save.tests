@@ -1,16 +1,10 @@
 import cli
 import server/scenarios { check_all_or_nothing, check_concurrent, run_command }
-import ./chances { max_weight }
-import ./houses
-import ./spots { lanes, max_slots }
+import ./sample_players { largest, trained }
+import ./sample_rules
+import ./spots { max_slots }
 import ./training { Lessons }
 import ./tree { turn_count }
-
-fn trained(iterations: Int, rules: Rules = brim.standard) -> Player {
-  var player = Player.new(rules)
-  player.train_to(iterations, 2)
-  player
-}
 
 const sample = encode(trained(2))
 
@@ -22,22 +16,19 @@ test "and so do its rules" (rules: Rules) {
 
 test "a save with the wrong header is never read under the wrong rules" {
   expect decode(concat([house_header, sample[header.size..]])) == trained(2)
-  expect decode(concat([header, encode(trained(2, houses.snug))[header.size..]])) fails :damaged
+  expect decode(concat([
+    header,
+    encode(trained(2, sample_rules.snug))[header.size..],
+  ])) fails :damaged
 }
 
 // If this changes, then older saves no longer resume as they should, so raise the header's number.
 test "every machine trains this very player" {
-  expect fingerprint(trained(100)) == "d093598d2a6e372c"
+  expect fingerprint(trained(100, threads: 2)) == "d093598d2a6e372c"
 }
 
 test "the largest player fits in a save" {
-  full = Lessons { regrets: [[max_weight; 3]; lanes], plays: [[max_weight; 3]; lanes] }
-  player = Player {
-    rules: each(brim.standard, houses.dearest),
-    iterations: Int.max_value(),
-    lessons: List.filled(turn_count, [full; max_slots]),
-  }
-
+  player = largest(Int.max_value(), each(brim.standard, sample_rules.dearest))
   expect encode(player).size < max_bytes / 2 and decode(encode(player)) == player
 }
 
@@ -78,16 +69,16 @@ test "a save is only ever replaced by one that's at least as far on" {
 
 test "and never by one with other rules, however far on either is" {
   iterations = each(1, 2, 3)
-  expect replacement(sample, trained(iterations, houses.snug)) fails OtherRules {
+  expect replacement(sample, trained(iterations, sample_rules.snug)) fails OtherRules {
     rules: brim.standard,
   }
 
   receipt = Receipt { iterations: 2, rules: brim.standard, digest: digest_in(sample) }
   expect replacement(
-    encode(trained(2, houses.snug)),
+    encode(trained(2, sample_rules.snug)),
     trained(iterations),
     receipt,
-  ) fails OtherRules { rules: houses.snug }
+  ) fails OtherRules { rules: sample_rules.snug }
 }
 
 test "a receipt only vouches for the very file that it came with" {
@@ -110,7 +101,7 @@ Storing is cli.Cli { file as "FILE", iterations as "N" }
 
 fn store_only() -> u8 {
   storing = cli.read<Storing>("store") catch e { return cli.report(e) }
-  rules = if storing.is_snug { houses.snug } else { brim.standard }
+  rules = if storing.is_snug { sample_rules.snug } else { brim.standard }
   player = Player { ..Player.new(rules), iterations: storing.iterations }
   _ = store(storing.file.path(), player) catch _ { return 1 }
   0

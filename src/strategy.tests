@@ -1,3 +1,5 @@
+import ./sample_players { trained }
+
 // Returns the turn that these moves lead to.
 fn turn_after(moves: [Move]) -> TurnId {
   var id = tree.opening
@@ -10,8 +12,7 @@ fn turn_after(moves: [Move]) -> TurnId {
 }
 
 test "a trained player bluffs with the worst card, and doesn't fold the best" {
-  var player = Player.new()
-  player.train_to(200, 2)
+  player = trained(200, threads: 2)
 
   // An 11 loses every showdown.
   checked_to = turn_after([Move.call; 5])

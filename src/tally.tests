@@ -1,7 +1,7 @@
 import random
 import ./brim { Deal }
 import ./chances
-import ./houses
+import ./sample_rules
 
 // A policy with lopsided chances, among which are zeros and ones too small to survive rounding.
 fn wild_policy(seed: u16) -> Policy {
@@ -113,5 +113,5 @@ test "even if everyone always raises, at the highest stakes" {
   })
 
   run = Run { tankard: top_card, low: 1, high: top_card }
-  expect_plain_tally(houses.dearest, policy, each(Seat.all), run)
+  expect_plain_tally(sample_rules.dearest, policy, each(Seat.all), run)
 }

@@ -1,54 +1,38 @@
-import ./houses
-
-fn trained(iterations: Count, threads: Int) -> Player {
-  var player = Player.new()
-  player.train_to(iterations, threads)
-  player
-}
+import ./sample_players { largest, plainly_trained, trained }
+import ./sample_rules
 
 test "every number of threads trains the same player" {
-  expected = trained(4, 1)
+  expected = trained(4)
   expect expected.lessons != Player.new().lessons
-  for threads in 2..=max_rows + 1 { expect trained(4, threads) == expected }
+  for threads in 2..=max_rows + 1 { expect trained(4, threads: threads) == expected }
 }
 
 test "and so it does in the plain version" {
-  expected = trained(4, 1)
-  for threads in 1..=max_rows + 1 {
-    var player = Player.new()
-    player.plain_train_to(4, threads)
-    expect player == expected
-  }
+  expected = trained(4)
+  for threads in 1..=max_rows + 1 { expect plainly_trained(Player.new(), 4, threads) == expected }
 }
 
 test "so does a longer training, when many chances have become tiny or zero" {
-  expected = trained(120, 1)
+  expected = trained(120)
   for threads in [3, 50] {
-    expect trained(120, threads) == expected
-    var player = Player.new()
-    player.plain_train_to(120, threads)
-    expect player == expected
+    expect trained(120, threads: threads) == expected
+    expect plainly_trained(Player.new(), 120, threads) == expected
   }
 }
 
 test "training in two parts is the same as training straight through" {
-  var player = trained(each(0, 1, 2, 15, 16, 19, 20), 2)
+  var player = trained(each(0, 1, 2, 15, 16, 19, 20), threads: 2)
   player.train_to(20, 5)
-  expect player == trained(20, 1)
+  expect player == trained(20)
 }
 
 test "the largest totals and the last iterations don't overflow" {
-  full = Lessons { regrets: [[max_weight; 3]; lanes], plays: [[max_weight; 3]; lanes] }
-  var player = Player {
-    rules: each(brim.standard, houses.dearest),
-    iterations: Int.max_value() - 4,
-    lessons: List.filled(turn_count, [full; max_slots]),
-  }
-
+  start = largest(Int.max_value() - 4, each(brim.standard, sample_rules.dearest))
+  var player = copy start
   player.train_to(Int.max_value(), max_rows)
   expect player.iterations == Int.max_value()
 
-  var totals = copy full.regrets
+  var totals = copy start.lessons[0][0].regrets
   absorb(edit totals, [[max_gain; lanes]; 3], slowest_fade)
   expect totals[1][0] <= max_weight
 }
@@ -57,16 +41,13 @@ test "any house trains the same player on any threads, and after a stop" (
   rules: Rules,
   threads: ShareCount,
 ) {
-  var straight = Player.new(rules), resumed = Player.new(rules)
-  straight.plain_train_to(3, 1)
-  resumed.train_to(1, threads)
+  var resumed = trained(1, rules, threads)
   resumed.train_to(3, threads / 2 + 1)
-  expect resumed == straight and resumed.rules == rules
+  expect resumed == plainly_trained(Player.new(rules), 3) and resumed.rules == rules
 }
 
 test "nothing is learned about cards that aren't in the deck" {
-  var player = Player.new(houses.snug)
-  player.train_to(4, 3)
+  player = trained(4, sample_rules.snug, threads: 3)
   blank = Player.new().lessons[0][0]
   for by_clue in player.lessons {
     expect by_clue[8..].all(spot => spot == blank)

@@ -1,10 +1,5 @@
+import ../sample_players { trained }
 import ../training { Player }
-
-fn trained(iterations: Int) -> Player {
-  var player = Player.new()
-  player.train_to(iterations, 1)
-  player
-}
 
 const every_tankard: Share = List.filled_by(top_card, i => i + 1)
 

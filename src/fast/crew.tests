@@ -1,12 +1,8 @@
 import random
 import ../brim { top_card }
+import ../sample_players { plainly_trained }
 import ../training { Player }
 import ./layout
-
-fn plainly_trained(take player: Player, target: Count) -> Player {
-  player.plain_train_to(target, 1)
-  player
-}
 
 fn expect_plain_result(start: Player, count: Int, threads: Int) {
   var lessons: AllLessons = copy start.lessons

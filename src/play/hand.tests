@@ -1,16 +1,8 @@
 import ../brim { standard, top_card }
-import ../houses
+import ../sample_players { novice, stubborn, veteran }
 import ./prompt { reader_of, take_printed }
 
 with prompt
-
-pub fn trained(rules: Rules) -> Player {
-  var player = Player.new(rules)
-  player.train_to(30, 1)
-  player
-}
-
-pub const veteran = trained(standard)
 
 // Plays one hand with these replies, and returns what it came to and what was printed.
 fn transcript(player: Player, deal: Deal, you: Seat, seed: Int, replies: Str) -> (Score?, Text) {
@@ -62,9 +54,7 @@ test "and whatever the tankard is, until that's announced" (deal: Deal, you: Sea
   }
 }
 
-// An untrained player moves the same way with any card, so any difference would be a tell.
-pub const novice = Player.new()
-
+// A novice moves the same way with any card, so any difference would be a tell.
 test "only its moves can give its own card away" (deal: Deal, you: Seat, seed: u8) {
   replies = each("b\nc\n", "c\nc\nf\n").repeat(9)
   expected = conduct(novice, deal, you, seed, replies)
@@ -81,7 +71,7 @@ test "a hand that's left unfinished counts for nothing" {
 }
 
 // This one bets or raises whenever it can.
-const bully = houses.stubborn([0, 0, 1])
+const bully = stubborn([0, 0, 1])
 
 test "a bluff that's raised or called counts, but not if the hand is folded or left" {
   deal = dealt(:first, 10, 11, 1)  // These are the two worst pours.
@@ -99,8 +89,8 @@ test "a bluff that's raised or called counts, but not if the hand is folded or l
 }
 
 test "nor does a bluff of yours that it folds to, since it never sees your pour" {
-  timid = houses.stubborn([1, 0, 0])
-  var player = houses.stubborn([0, 1, 0])
+  timid = stubborn([1, 0, 0])
+  var player = stubborn([0, 1, 0])
   for id, turn in turns {
     if turn.betting.faces_bet() { player.lessons[id] = timid.lessons[id] }
   }

@@ -1,7 +1,7 @@
-import ../houses
+import ../sample_rules
 
 test "the landlord names the house's sizes" {
-  said = Knock.all.map(knock => clue_text(houses.snug, :knock(knock)))
+  said = Knock.all.map(knock => clue_text(sample_rules.snug, :knock(knock)))
   expect said == [
     "The landlord knocks on the tankard. Tink! It's small, 1 to 2.",
     "The landlord knocks on the tankard. Clonk! It's middling, 3 to 6.",

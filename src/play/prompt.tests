@@ -1,5 +1,5 @@
 import ../brim { standard }
-import ../houses
+import ../sample_rules
 import ../tree { TurnId, turns }
 
 with prompt
@@ -33,7 +33,7 @@ fn offers_in(prompt: Str) -> List<Str> {
 }
 
 test "whatever a prompt offers can be typed back, and stakes the amount that it names" {
-  rules = each(standard, houses.snug, houses.dearest)
+  rules = each(standard, sample_rules.snug, sample_rules.dearest)
   for turn in turns {
     betting = turn.betting
     prompt = prompt_at(rules, betting)
