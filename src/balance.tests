@@ -55,7 +55,7 @@ fn plain_walk(
   }
 }
 
-test "the totals are the plain version's, for any player and rules" (seed: u16, rules: brim.Rules) {
+test "balance's totals are the model's, for any player and rules" (seed: u16, rules: brim.Rules) {
   (player, n) = (lopsided(seed, rules), rules.cards)
   var plain = Totals {}
   for i in 0..n * n * n {

@@ -20,7 +20,7 @@ fn refusal(message: Str) -> CommandResult {
 
 const standard_text: [u8] = embed "../test/rules.txt"
 
-test "it explains the game" with scenarios {
+test "the rules command explains the game, and only known commands are taken" with scenarios {
   with_tool(() => {
     expect run_command("rules") == CommandResult { stdout: standard_text.utf8_lossy() }
     expect run_command("--help").stdout.contains("usage")
@@ -28,7 +28,7 @@ test "it explains the game" with scenarios {
   })
 }
 
-test "and with a save's own numbers" with scenarios {
+test "the rules command explains the game with a save's own numbers" with scenarios {
   expected = standard_text.utf8_lossy()
     .replace("eleven cards, numbered 1 to 11", "eight cards, numbered 1 to 8")
     .replace("antes 1 coin", "antes 3 coins")
@@ -190,7 +190,7 @@ test "of two runs that start a save under different rules, just one keeps it" wi
 
 const evening: [u8] = embed "../test/evening.txt"
 
-test "an evening at the table" with scenarios {
+test "an evening at the table reads as its transcript does" with scenarios {
   with_tool(() => {
     _ = succeed("train s -n 50")
     expect run_command("play s --seed 1", input: "c\nb\nr\nhuh\nc\nc\nc\nc\nq\n")

@@ -139,7 +139,7 @@ test "an evening reads the same whatever you held unseen, and whatever stayed in
   expect printed == replay(veteran, seed, guest.replies(), printed, keeps_its_card: true)
 }
 
-test "and whatever the cardsharp held unseen, if its moves don't depend on that" (
+test "an evening reads the same whatever the cardsharp held unseen, if its moves ignore that" (
   seed: Int,
   guest: Guest,
 ) {
@@ -147,7 +147,7 @@ test "and whatever the cardsharp held unseen, if its moves don't depend on that"
   expect printed == replay(novice, seed, guest.replies(), printed, keeps_its_card: false)
 }
 
-test "those hold under house rules too, where the seats still alternate" (
+test "under house rules, an evening reads the same whatever was unseen, and the seats alternate" (
   rules: Rules,
   seed: Int,
   guest: Guest,

@@ -10,7 +10,7 @@ const sample = encode(trained(2))
 
 test "a player reads back as it was saved" { expect decode(sample) == trained(2) }
 
-test "and so do its rules" (rules: Rules) {
+test "a player's rules read back as they were saved" (rules: Rules) {
   expect decode(encode(Player.new(rules))) == Player.new(rules)
 }
 
@@ -23,7 +23,7 @@ test "a save with the wrong header is never read under the wrong rules" {
 }
 
 // If this changes, then older saves no longer resume as they should, so raise the header's number.
-test "every machine trains this very player" {
+test "every machine trains the same player in 100 iterations" {
   expect fingerprint(trained(100, threads: 2)) == "d093598d2a6e372c"
 }
 
@@ -67,7 +67,7 @@ test "a save is only ever replaced by one that's at least as far on" {
   expect replacement("my diary".bytes, trained(1)) fails :foreign
 }
 
-test "and never by one with other rules, however far on either is" {
+test "a save is never replaced by one with other rules, however far on either is" {
   iterations = each(1, 2, 3)
   expect replacement(sample, trained(iterations, sample_rules.snug)) fails OtherRules {
     rules: brim.standard,

@@ -1,4 +1,4 @@
-test "once the tankard is shown, it boasts of the pour that beats all others" {
+test "once the tankard is shown, a boast names the pour that beats all others" {
   var dice = random.new(0)
   for tankard in 1..=brim.top_card {
     pour = fine_pour(brim.standard, :shown(tankard), edit dice)
@@ -15,7 +15,7 @@ fn boasted(rules: Rules, clue: Clue) -> List<Card> {
   pours.sorted()
 }
 
-test "under the standard rules, it boasts of these pours" {
+test "under the default rules, each clue has its own few pours to boast of" {
   expect boasted(brim.standard, :hidden) == [3, 4, 5, 6]
   expect boasted(brim.standard, :knock(:small)) == [1, 2]
   expect boasted(brim.standard, :knock(:middling)) == [4, 5]
@@ -35,7 +35,7 @@ fn wins_less_losses(rules: Rules, round: brim.Round, clue: Clue, pour: Card) -> 
   lead
 }
 
-test "with every deck, knock and clue, it boasts of a card in the deck that usually wins" {
+test "with every deck, knock and clue, a boast names a card in the deck that usually wins" {
   cards = each(6..=11)
   for small in 2..=cards - 4 {
     for middling in small + 2..=cards - 2 {
@@ -52,7 +52,7 @@ test "with every deck, knock and clue, it boasts of a card in the deck that usua
   }
 }
 
-test "it sometimes boasts and sometimes keeps quiet, and a boast names its card" {
+test "the cardsharp sometimes boasts and sometimes keeps quiet, and a boast names a card" {
   var voice = Voice(random.new(0)), said = List<Text?>()
   for _ in 0..200 {
     said.push(voice.on_move(brim.standard, Betting.new(), :shown(8), :raise))
@@ -62,7 +62,7 @@ test "it sometimes boasts and sometimes keeps quiet, and a boast names its card"
   expect said.all(line => not (line else "").contains("#"))
 }
 
-test "it uses all of its taunts before it repeats one" (seed: u8) {
+test "the cardsharp uses all of its taunts before it repeats one" (seed: u8) {
   var voice = Voice(random.new(seed))
   for _ in 0..3 {
     var heard = List<Text>()
@@ -71,7 +71,7 @@ test "it uses all of its taunts before it repeats one" (seed: u8) {
   }
 }
 
-test "its last word counts the bluffs, if there were any" {
+test "the last word counts the bluffs, if there were any" {
   expect last_word(Bluffs {}) is none
   (sharps, yours, counts) = each(
     (2, 1, "2 bluffs from me and 1"),

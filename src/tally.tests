@@ -98,16 +98,20 @@ test "all 990 deals tally as they do when played one at a time" {
 
 const some_policy: Policy = wild_policy(2)
 
-test "so does any run of them" (learner: Seat, run: Run) {
+test "any run of deals tallies as it does when played one at a time" (learner: Seat, run: Run) {
   expect_plain_tally(brim.standard, some_policy, learner, run)
 }
 
-test "and so do any house's deals" (rules: Rules, learner: Seat, card: Card) {
+test "any house's deals tally as they do when played one at a time" (
+  rules: Rules,
+  learner: Seat,
+  card: Card,
+) {
   run = Run { tankard: card % rules.cards + 1, low: 1, high: rules.cards }
   expect_plain_tally(rules, some_policy, learner, run)
 }
 
-test "even if everyone always raises, at the highest stakes" {
+test "deals tally as they do one at a time even if everyone always raises, at the highest stakes" {
   policy: Policy = turns.map(turn => {
     [[chances.in_proportion([0, 1, 1 << 20], turn.betting); lanes]; spots.max_slots]
   })

@@ -7,12 +7,12 @@ test "every number of threads trains the same player" {
   for threads in 2..=max_rows + 1 { expect trained(4, threads: threads) == expected }
 }
 
-test "and so it does in the plain version" {
+test "the plain version trains the fast one's player on every number of threads" {
   expected = trained(4)
   for threads in 1..=max_rows + 1 { expect plainly_trained(Player.new(), 4, threads) == expected }
 }
 
-test "so does a longer training, when many chances have become tiny or zero" {
+test "threads and versions agree after a longer training, when many chances are tiny or zero" {
   expected = trained(120)
   for threads in [3, 50] {
     expect trained(120, threads: threads) == expected

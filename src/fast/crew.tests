@@ -42,7 +42,11 @@ fn wild_player(seed: u32, iterations: Count) -> Player {
   })
 }
 
-test "and so does any other, at any age and on any threads" (seed: u32, age: u8, threads: u8) {
+test "any player learns just what the plain version teaches it, at any age and on any threads" (
+  seed: u32,
+  age: u8,
+  threads: u8,
+) {
   iterations = (1 << Int(age % 26)) - 1 + Int(seed % 2)
   expect_plain_result(wild_player(seed, iterations), 3, Int(threads % 12) + 1)
 }
@@ -53,7 +57,7 @@ fn busy_player(iterations: Count) -> Player {
   drawn_player(iterations, () => (rng.between(1 << 29, 1 << 30), rng.between(1, max_plays)))
 }
 
-test "every division of the deals teaches that, whichever seat learns first" {
+test "every division of the deals teaches what the plain version does, whoever learns first" {
   expect_plain_result(busy_player(each(100, 101)), 3, each(1..=top_card))
 }
 
@@ -104,7 +108,7 @@ test "totals that are too large are left to the plain version" {
   expect_left_to_plain(player)
 }
 
-test "as are those that grow too large on the way" {
+test "totals that grow too large on the way are left to the plain version" {
   // A 1 is the best card with a tankard of 2, and a new player calls often enough for a bet to pay.
   var player = Player.new()
   (turn, slot, card) = each((tree.opening, 0, 4), (last_root, 1, 1))
@@ -112,7 +116,7 @@ test "as are those that grow too large on the way" {
   expect_left_to_plain(player)
 }
 
-test "and any for a move or a card that can't be" {
+test "totals for a move or a card that can't be are left to the plain version" {
   var player = Player.new()
   (card, m) = each((0, 1), (1, 1), (5, 0))
   edit spot = player.lessons[last_root][0]
@@ -120,7 +124,7 @@ test "and any for a move or a card that can't be" {
   expect_left_to_plain(player)
 }
 
-test "or for a clue that its round doesn't have" {
+test "totals for a clue that their round doesn't have are left to the plain version" {
   var player = Player.new()
   edit spot = player.lessons[tree.opening][1]
   if each(true, false) { spot.regrets[5][1] = 1 } else { spot.plays[5][1] = 1 }

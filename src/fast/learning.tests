@@ -52,7 +52,7 @@ test "chances are those of whole-number division" (seed: u32) {
   }
 }
 
-test "even where a quotient is whole, or as near to it as can be" (seed: u32) {
+test "chances are exact even where a quotient is whole, or as near to it as can be" (seed: u32) {
   var rng = random.new(seed)
   for _ in 0..50 {
     // `part * certain` is `miss` away from a multiple of `whole`.
@@ -82,7 +82,7 @@ test "regrets fade and gain as whole numbers do" (seed: u32) {
   }
 }
 
-test "so do plays, at every rate of fading" (seed: u32) {
+test "plays fade and gain as whole numbers do, at every rate of fading" (seed: u32) {
   var rng = random.new(seed)
   for fade in 0..=slowest_fade {
     for _ in 0..20 {

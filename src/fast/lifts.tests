@@ -18,7 +18,7 @@ test "a lifted product is rounded down" (number: Gap, chance: Chance) {
   expect_rounded_down(number, -chance)
 }
 
-test "even at the limits, and when it's whole or just beside a whole number" {
+test "a lifted product is rounded down at the limits, and on or just beside a whole number" {
   for number in [0, 1, certain / 2, certain, max_regret - 1, max_regret] {
     for steps in [0, 1, 2, certain / 2, certain - 1, certain] {
       for sign in [1, -1] {

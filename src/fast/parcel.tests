@@ -12,7 +12,7 @@ test "gains unpack as they were packed" (numbers: ByChoice<[Gain; width]>) {
   expect_round_trip(numbers)
 }
 
-test "even the largest, and those that carry into the high bits" {
+test "the largest gains, and those that carry into the high bits, unpack as they were packed" {
   edges: [Gain; width] = [max_gain, -max_gain, 0, -1, 1 << 32, (1 << 32) - 1, -(1 << 32), 1 << 31]
   expect_round_trip([edges; choice_count])
 }

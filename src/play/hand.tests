@@ -38,7 +38,11 @@ pub fn sound_alike(rules: Rules, a: Card, b: Card) -> Bool {
   [rules.knock.small, rules.knock.middling].all(limit => (a <= limit) == (b <= limit))
 }
 
-test "and whatever the tankard is, until that's announced" (deal: Deal, you: Seat, seed: u8) {
+test "the cardsharp acts and talks the same whatever the tankard is, until that's announced" (
+  deal: Deal,
+  you: Seat,
+  seed: u8,
+) {
   replies = each("b\nc\n", "c\nc\nf\n").repeat(9)
   expected = conduct(veteran, deal, you, seed, replies)
   for tankard in 1..=top_card {
@@ -55,7 +59,7 @@ test "and whatever the tankard is, until that's announced" (deal: Deal, you: Sea
 }
 
 // A novice moves the same way with any card, so any difference would be a tell.
-test "only its moves can give its own card away" (deal: Deal, you: Seat, seed: u8) {
+test "only the cardsharp's moves can give its own card away" (deal: Deal, you: Seat, seed: u8) {
   replies = each("b\nc\n", "c\nc\nf\n").repeat(9)
   expected = conduct(novice, deal, you, seed, replies)
   for theirs in 1..=top_card {
@@ -88,7 +92,7 @@ test "a bluff that's raised or called counts, but not if the hand is folded or l
   expect transcript(bully, deal, :first, 0, "b\nc\nb\nc\n{last_round}").0?.bluffs == expected
 }
 
-test "nor does a bluff of yours that it folds to, since it never sees your pour" {
+test "a bluff that the cardsharp folds to doesn't count, since it never sees your pour" {
   timid = stubborn([1, 0, 0])
   var player = stubborn([0, 1, 0])
   for id, turn in turns {
