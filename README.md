@@ -186,10 +186,10 @@ The first and last of those are about bytes in memory. Reading and writing the f
   numbers for every product of two chances, the fading of every regret, and the hardest quotients
   and products for every chance. That takes seconds, so run it after a change to src/fast, and on a
   new kind of processor. `stet test --thorough --scripts` runs a sample of it.
-- The perfect opponent's winnings match a plain search to the last bit, match two cases that are
+- The perfect opponent's winnings match a slow search to the last bit, match two cases that are
   worked out another way, and fall with training. The search and one of the cases are tried under
   random house rules, and the fall under the default rules and three others, up to the highest stakes.
-- The last three figures of `balance` match a plain walk through every way to play, for random
+- The last three figures of `balance` match a slow walk through every way to play, for random
   players and rules, and match players whose figures can be worked out by hand.
 - With every deck, knock and clue, a boast names a card of the deck that wins most showdowns.
 - A whole evening reads the same whatever the unshown cards are, except for the reminders of your

@@ -24,9 +24,9 @@ test "players who always raise bluff as often as their pours are weak" {
   expect report(player).ends_with("Bluffs: {share}")
 }
 
-// The plain version follows each way to play a deal to its end, and only counts there. `bets` says
+// This model follows each way to play a deal to its end, and only counts there. `bets` says
 // of each of the last round's bets so far whether it was a bluff.
-fn plain_walk(
+fn model_walk(
   player: Player,
   deal: Deal,
   next: Next,
@@ -51,22 +51,22 @@ fn plain_walk(
     var made = copy bets
     if move is :raise and betting.round is :turned { made.push(beaten < cards - 2 - beaten) }
     onward = chance * F64(odds.of(move)) / F64(certain)
-    plain_walk(player, deal, turns[id].next[m], onward, made, edit sums)
+    model_walk(player, deal, turns[id].next[m], onward, made, edit sums)
   }
 }
 
 test "balance's totals are the model's, for any player and rules" (seed: u16, rules: brim.Rules) {
   (player, n) = (lopsided(seed, rules), rules.cards)
-  var plain = Totals {}
+  var expected = Totals {}
   for i in 0..n * n * n {
     (first, second, tankard) = (i % n + 1, i / n % n + 1, i / n / n + 1)
     if Set.of([first, second, tankard]).size < 3 { continue }
-    plain_walk(player, Deal { first, second, tankard }, :turn(tree.opening), 1.0, [], edit plain)
+    model_walk(player, Deal { first, second, tankard }, :turn(tree.opening), 1.0, [], edit expected)
   }
 
   totals = play_itself(player)
-  expect (totals.first_seat_wins - plain.first_seat_wins).abs() < 1e-7
-  expect (totals.showdowns - plain.showdowns).abs() < 1e-7
-  expect (totals.last_bets - plain.last_bets).abs() < 1e-7
-  expect (totals.bluffs - plain.bluffs).abs() < 1e-7
+  expect (totals.first_seat_wins - expected.first_seat_wins).abs() < 1e-7
+  expect (totals.showdowns - expected.showdowns).abs() < 1e-7
+  expect (totals.last_bets - expected.last_bets).abs() < 1e-7
+  expect (totals.bluffs - expected.bluffs).abs() < 1e-7
 }

@@ -18,18 +18,18 @@ fn refusal(message: Str) -> CommandResult {
   CommandResult { exit_code: 1, stderr: "cardsharp: {message}\n" }
 }
 
-const standard_text: [u8] = embed "../test/rules.txt"
+const default_rules_text: [u8] = embed "../test/rules.txt"
 
 test "the rules command explains the game, and only known commands are taken" with scenarios {
   with_tool(() => {
-    expect run_command("rules") == CommandResult { stdout: standard_text.utf8_lossy() }
+    expect run_command("rules") == CommandResult { stdout: default_rules_text.utf8_lossy() }
     expect run_command("--help").stdout.contains("usage")
     expect run_command("cheat").exit_code == 2
   })
 }
 
 test "the rules command explains the game with a save's own numbers" with scenarios {
-  expected = standard_text.utf8_lossy()
+  expected = default_rules_text.utf8_lossy()
     .replace("eleven cards, numbered 1 to 11", "eight cards, numbered 1 to 8")
     .replace("antes 1 coin", "antes 3 coins")
     .replace("Bets are 1 coin", "Bets are 5 coins")
@@ -173,7 +173,7 @@ test "a save goes on under its own rules, and refuses any others" with scenarios
 test "of two runs that start a save under different rules, just one keeps it" with scenarios {
   set_time_limit(120s)
   with_tool(() => {
-    (snug, plain) = simulate(only: [], () => {
+    (snug_run, default_run) = simulate(only: [], () => {
       tasks.all(
         () => run_command("train s -n 0 {snug_options}"),
         () => run_command("train s -n 1 --ante 1"),
@@ -181,7 +181,12 @@ test "of two runs that start a save under different rules, just one keeps it" wi
     })
 
     saved = save.decode(read_file_bytes("s") else panic("one of them saves"))
-    (kept, stopped) = if saved.rules == sample_rules.snug { (snug, plain) } else { (plain, snug) }
+    (kept, stopped) = if saved.rules == sample_rules.snug {
+      (snug_run, default_run)
+    } else {
+      (default_run, snug_run)
+    }
+
     expect kept.exit_code == 0 and saved.iterations == Int(saved.rules == brim.standard)
     expect CommandResult { ..stopped, stdout: "" }
       == refusal("that save has other rules: {saved.rules.as_options()}")

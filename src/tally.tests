@@ -21,8 +21,8 @@ fn wild_policy(seed: u16) -> Policy {
   policy
 }
 
-// The plain version: one deal at a time, and nothing skipped. It returns the learner's value.
-fn plain_walk(
+// This model plays one deal at a time, and skips nothing. It returns the learner's value.
+fn model_walk(
   rules: Rules,
   policy: Policy,
   learner: Seat,
@@ -47,7 +47,7 @@ fn plain_walk(
     }
 
     after[m] =
-      plain_walk(rules, policy, learner, deal, turns[id].next[m], onward, edit regrets, edit plays)
+      model_walk(rules, policy, learner, deal, turns[id].next[m], onward, edit regrets, edit plays)
   }
 
   value = Move.all.sum(move => after[Int(move)] * odds.of(move)).floor_div(certain)
@@ -60,14 +60,14 @@ fn plain_walk(
   value
 }
 
-fn expect_plain_tally(rules: Rules, policy: Policy, learner: Seat, run: Run) {
+fn expect_model_tally(rules: Rules, policy: Policy, learner: Seat, run: Run) {
   var regrets = List.filled(turn_count, [[0; lanes]; 3]), plays = copy regrets
   for rival in run.low..=run.high {
     for own in 1..=rules.cards {
       if own == rival or own == run.tankard or rival == run.tankard { continue }
       (first, second) = if learner is :first { (own, rival) } else { (rival, own) }
       deal = Deal { first, second, tankard: run.tankard }
-      _ = plain_walk(
+      _ = model_walk(
         rules,
         policy,
         learner,
@@ -91,7 +91,7 @@ test "all 990 deals tally as they do when played one at a time" {
   policy = wild_policy(1)
   for learner in Seat.all {
     for tankard in 1..=top_card {
-      expect_plain_tally(brim.standard, policy, learner, Run { tankard, low: 1, high: top_card })
+      expect_model_tally(brim.standard, policy, learner, Run { tankard, low: 1, high: top_card })
     }
   }
 }
@@ -99,7 +99,7 @@ test "all 990 deals tally as they do when played one at a time" {
 const some_policy: Policy = wild_policy(2)
 
 test "any run of deals tallies as it does when played one at a time" (learner: Seat, run: Run) {
-  expect_plain_tally(brim.standard, some_policy, learner, run)
+  expect_model_tally(brim.standard, some_policy, learner, run)
 }
 
 test "any house's deals tally as they do when played one at a time" (
@@ -108,7 +108,7 @@ test "any house's deals tally as they do when played one at a time" (
   card: Card,
 ) {
   run = Run { tankard: card % rules.cards + 1, low: 1, high: rules.cards }
-  expect_plain_tally(rules, some_policy, learner, run)
+  expect_model_tally(rules, some_policy, learner, run)
 }
 
 test "deals tally as they do one at a time even if everyone always raises, at the highest stakes" {
@@ -117,5 +117,5 @@ test "deals tally as they do one at a time even if everyone always raises, at th
   })
 
   run = Run { tankard: top_card, low: 1, high: top_card }
-  expect_plain_tally(sample_rules.dearest, policy, each(Seat.all), run)
+  expect_model_tally(sample_rules.dearest, policy, each(Seat.all), run)
 }

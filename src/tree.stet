@@ -13,7 +13,7 @@ pub data Turn { betting: Betting, next: [Next; 3] }
 
 pub const opening: TurnId = 0
 
-// A turn always comes before those that it leads to, so a plain loop can walk the tree either way.
+// A turn always comes before those that it leads to, so one loop can walk the tree either way.
 pub const turns: [Turn; turn_count] = lay_out()
 
 fn lay_out() -> [Turn; turn_count] {

@@ -3,14 +3,14 @@
 import error
 import parallel
 import /src/chances { certain, chance_bits }
-import /src/fast/learning { choice_count, max_regrets, rounder, step }
-import /src/fast/lifts { Lift, double, high, low, max_regret, triple }
+import /src/fast/learning { choice_count, max_regret_sum, rounder, step }
+import /src/fast/lifts { Lift, double, high, low, max_gap, triple }
 import /src/fast/vec { Vec, all, by_lane, width }
 import /src/training { slowest_fade }
 
 fn main() {
   try_each("both", certain + 1, steps => both_is_exact(steps))
-  try_each("absorb", (max_regrets >> slowest_fade) + 1, loss => fading_is_exact(loss))
+  try_each("absorb", (max_regret_sum >> slowest_fade) + 1, loss => fading_is_exact(loss))
   try_each("match_regrets", certain + 1, steps => boundary_is_exact(steps))
   for lift in [low, double, triple, high] {
     try_each("a lift", certain + 1, steps => {
@@ -85,7 +85,7 @@ simd fn boundary_is_exact(steps: Int) -> Bool {
 fn hardest_sums(steps: Int) -> List<Int> {
   var sums = List.filled_by(100, i => i + 1)
   nearest_miss = steps.gcd(certain)
-  for whole in max_regrets - certain..=max_regrets {
+  for whole in max_regret_sum - certain..=max_regret_sum {
     miss = steps * whole % certain
     if min(miss, certain - miss) <= 8 * nearest_miss { sums.push(whole) }
   }
@@ -98,7 +98,7 @@ simd fn lift_is_exact(lift: Lift, steps: Int) -> Bool {
   chance = all(F64(steps) * step)
   (factor, addend) = (lift.nudged(chance), lift.addend(chance, all(high.bias)))
   var errors = all(0.0)
-  for middle in [certain - max_regret, -certain, certain, max_regret - certain] {
+  for middle in [certain - max_gap, -certain, certain, max_gap - certain] {
     for offset in [0, nearest_to_whole(steps.abs()), certain] {
       numbers = [middle - offset, middle + offset]
       lifted = by_lane(k => F64(numbers[k % 2]) + lift.bias)

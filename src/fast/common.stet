@@ -50,17 +50,17 @@ pub fn no_gains() -> Gains { [Parcel.empty(); row_count] }
 
 // `start` is the chance that the seat plays to the round. Workers have these spots in another
 // order, so each cell's numbers are passed as a vector of their own, which is quick to pick out.
-pub data Chances { odds: Odds, start: Vec }
+pub data OddsAndStart { odds: Odds, start: Vec }
 
-pub inline fn Chances.of_cells(cells: [Vec; width]) -> Chances {
+pub inline fn OddsAndStart.of_cells(cells: [Vec; width]) -> OddsAndStart {
   rows = transposed(cells)
-  Chances {
+  OddsAndStart {
     odds: Odds { bet: rows[0], fold: rows[1], raise: rows[2], last_call: rows[3] },
     start: rows[4],
   }
 }
 
-inline fn Chances.by_cell(self) -> [Vec; width] {
+inline fn OddsAndStart.by_cell(self) -> [Vec; width] {
   zero = all(0.0)
   transposed([@odds.bet, @odds.fold, @odds.raise, @odds.last_call, @start, zero, zero, zero])
 }
@@ -240,7 +240,7 @@ pub inline fn Common.follow_rival(edit self, learner: Seat, fading: Fading?) {
       by_lane(k => starts[at + k])
     }
 
-    cells = Chances { odds, start }.by_cell()
+    cells = OddsAndStart { odds, start }.by_cell()
     for k in 0..width { @rival[row * width + k] = cells[k] }
 
     // The plays don't depend on the learner's card, so they needn't be gathered.

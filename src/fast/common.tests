@@ -55,5 +55,5 @@ test "a thread adds up the gains of all the threads that share its spots, and no
   expect lessons[layout.after(tree.opening, 2)][0].regrets[9] == [0, 0, 3]
 
   common.follow_rival(:second, none)
-  expect Chances.of_cells([common.rival[Int(blind_cell(9))]; width]).odds.bet == all(1.0)
+  expect OddsAndStart.of_cells([common.rival[Int(blind_cell(9))]; width]).odds.bet == all(1.0)
 }

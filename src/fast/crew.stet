@@ -6,7 +6,7 @@ import ../spots { Lane, Slot, lanes, max_slots }
 import ../training { AllLessons, Count, Lessons }
 import ../tree { TurnId, turn_count, turns }
 import ./common { Share }
-import ./learning { Fading, max_plays, max_regrets }
+import ./learning { Fading, max_plays, max_regret_sum }
 import ./worker { Worker }
 import ./layout
 
@@ -84,7 +84,7 @@ fn spot_fits(spot: Lessons, id: TurnId, slot: Slot) -> Bool {
     is_dealt = is_clue and card > 0 and not (round is :turned and card == slot + 1)
     every m in 0..3 {
       is_used = is_dealt and turns[id].next[m] is not :illegal
-      spot.regrets[card][m] <= (if is_used { max_regrets } else { 0 })
+      spot.regrets[card][m] <= (if is_used { max_regret_sum } else { 0 })
         and spot.plays[card][m] <= (if is_used { max_plays } else { 0 })
     }
   }
@@ -100,7 +100,7 @@ spec fn has_room_at(spot: Lessons, id: TurnId, slot: Slot) -> Bool {
     every m in 0..3 {
       (regret, plays) = (spot.regrets[card][m], spot.plays[card][m])
       can_be = can_hold(turns[id].betting.round, slot, card) and turns[id].next[m] is not :illegal
-      regret <= max_regrets and plays <= max_plays and (can_be or regret + plays == 0)
+      regret <= max_regret_sum and plays <= max_plays and (can_be or regret + plays == 0)
     }
   }
 }

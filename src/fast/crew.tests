@@ -71,7 +71,7 @@ test "the workers hold every total that fits" {
 test "large regrets and the largest plays stay exact, up to the last iteration" {
   var rng = random.new(2)
   start = drawn_player(each(0, 1 << 23, Int.max_value() - 3), () => {
-    (max_regrets / 4 - rng.below(1 << 20), max_plays - rng.below(2))
+    (max_regret_sum / 4 - rng.below(1 << 20), max_plays - rng.below(2))
   })
 
   expect_plain_result(start, 3, each(1, top_card))
@@ -101,8 +101,8 @@ test "totals that are too large are left to the plain version" {
   edit spot = player.lessons[each(tree.opening, last_root)][0]
   match each(0..3) {
     0 => spot.plays[5][1] = max_plays + 1
-    1 => spot.regrets[5][1] = max_regrets + 1
-    else => spot.regrets[5] = [0, max_regrets, 1]
+    1 => spot.regrets[5][1] = max_regret_sum + 1
+    else => spot.regrets[5] = [0, max_regret_sum, 1]
   }
 
   expect_left_to_plain(player)
@@ -112,7 +112,7 @@ test "totals that grow too large on the way are left to the plain version" {
   // A 1 is the best card with a tankard of 2, and a new player calls often enough for a bet to pay.
   var player = Player.new()
   (turn, slot, card) = each((tree.opening, 0, 4), (last_root, 1, 1))
-  player.lessons[turn][slot].regrets[card] = [0, max_regrets - 1, 0]
+  player.lessons[turn][slot].regrets[card] = [0, max_regret_sum - 1, 0]
   expect_left_to_plain(player)
 }
 
@@ -135,9 +135,9 @@ test "regrets that were too large are remembered after they have shrunk" {
   // It nearly always folds here, so it gains less for folding than fading takes away.
   var player = Player.new()
   at = layout.place(each(tree.opening, last_root), :first, learning.last_call)
-  player.lessons[at.turn][0].regrets[top_card] = [max_regrets - 1000, 1001, 0]
+  player.lessons[at.turn][0].regrets[top_card] = [max_regret_sum - 1000, 1001, 0]
   expect fits(player.lessons)
-  expect plainly_trained(player, 4).lessons[at.turn][0].regrets[top_card].sum() < max_regrets
+  expect plainly_trained(player, 4).lessons[at.turn][0].regrets[top_card].sum() < max_regret_sum
   expect_left_to_plain(player)
 }
 
@@ -145,7 +145,7 @@ test "resuming gives the same player, even if the two versions take turns" {
   // As above, this regret starts too large and soon fades.
   var start = Player.new()
   at = layout.place(last_root, :first, learning.last_call)
-  start.lessons[at.turn][0].regrets[top_card] = [max_regrets - 1000, 1001, 0]
+  start.lessons[at.turn][0].regrets[top_card] = [max_regret_sum - 1000, 1001, 0]
 
   var resumed = copy start
   resumed.train_to(each(3, 4), 7)

@@ -21,24 +21,30 @@ pub spec fn Side.is_positive(self) -> Bool {
 }
 
 // All that the deals need to know about one of the rival's cards.
-type Rival { reach: Reach, raise: Vec, bet: Vec, if_beaten: Outcome, if_better: Outcome }
+type Rival {
+  reach: Reach,
+  raise: Vec,
+  bet: Vec,
+  if_beaten: ShowdownTerms,
+  if_better: ShowdownTerms,
+}
 
 // The parts that depend on who would win a showdown: the value if the learner raises, lifted
 // `double`, and the addends for the rival's turns that face a bet and that don't.
-type Outcome { raised: Vec, facing_bet: Vec, unopposed: Vec }
+type ShowdownTerms { raised: Vec, facing_bet: Vec, unopposed: Vec }
 
 // Room to work in, which is kept so that it needn't be cleared each time.
 pub type Scratch { rivals: ByRank<Rival> }
 
 pub fn Scratch.new() -> Scratch {
   zero = all(0.0)
-  outcome = Outcome { raised: zero, facing_bet: zero, unopposed: zero }
+  terms = ShowdownTerms { raised: zero, facing_bet: zero, unopposed: zero }
   rival = Rival {
     reach: same_reach(0.0),
     raise: zero,
     bet: zero,
-    if_beaten: outcome,
-    if_better: outcome,
+    if_beaten: terms,
+    if_better: terms,
   }
 
   Scratch { rivals: [rival; rank_count] }
@@ -102,8 +108,8 @@ inline fn size_up(
       reach: grid.nudged(reach),
       raise: low.nudged(-odds.raise),
       bet: low.nudged(if learner is :first { -odds.bet } else { odds.bet }),
-      if_beaten: outcome(learner, odds, stakes, stakes),
-      if_better: outcome(learner, odds, stakes, -stakes),
+      if_beaten: showdown_terms(learner, odds, stakes, stakes),
+      if_better: showdown_terms(learner, odds, stakes, -stakes),
     }
   }
 
@@ -111,10 +117,15 @@ inline fn size_up(
 }
 
 // `shown` is what the learner wins at a showdown for each stake.
-inline fn outcome(learner: Seat, odds: Odds, stakes: Stakes, shown: Stakes) -> Outcome {
+inline fn showdown_terms(
+  learner: Seat,
+  odds: Odds,
+  stakes: Stakes,
+  shown: Stakes,
+) -> ShowdownTerms {
   bias = if learner is :first { high.bias + triple.bias } else { high.bias }
   unraised = low.addend(-odds.raise, odds.fold.mul_add(stakes.start, all(bias)))
-  Outcome {
+  ShowdownTerms {
     raised: odds.last_call.mul_add(shown.raise - stakes.bet, stakes.bet + all(double.bias)),
     facing_bet: odds.call().mul_add(shown.bet, unraised),
     unopposed: if learner is :first {
@@ -233,18 +244,18 @@ inline fn Hand.play(
   edit sums: Sums,
 ) -> Vec {
   rival = rivals[rank]
-  outcome = if rank < own { rival.if_beaten } else { rival.if_better }
+  terms = if rank < own { rival.if_beaten } else { rival.if_better }
   reach = rival.reach
   sums.facing_raise.add(@facing_raise, reach.facing_raise)
-  own_bet = @facing_raise.mul_add(rival.raise, outcome.facing_bet)
+  own_bet = @facing_raise.mul_add(rival.raise, terms.facing_bet)
 
-  rival_bet = outcome.raised.mul_add(@raise, @facing_bet)
+  rival_bet = terms.raised.mul_add(@raise, @facing_bet)
   minus_rival_bet = negate_to_low(rival_bet)
   sums.facing_bet.add(minus_rival_bet, reach.facing_bet)
-  sums.raise.add(outcome.raised + minus_rival_bet, reach.facing_bet)
+  sums.raise.add(terms.raised + minus_rival_bet, reach.facing_bet)
 
   if learner is :first {
-    checked = minus_rival_bet.mul_add(rival.bet, outcome.unopposed)
+    checked = minus_rival_bet.mul_add(rival.bet, terms.unopposed)
     gap = own_bet - checked
     check_gap = negate_to_low(gap.mul_add(@bet, @unopposed))
     sums.check.add(check_gap, reach.unopposed)
@@ -254,6 +265,6 @@ inline fn Hand.play(
     checked = own_bet.mul_add(@bet, @unopposed)
     sums.check.add(all(high.bias) - checked, reach.unopposed)
     sums.bet.add(own_bet - checked, reach.unopposed)
-    (rival_bet - checked).mul_add(rival.bet, checked) + outcome.unopposed
+    (rival_bet - checked).mul_add(rival.bet, checked) + terms.unopposed
   }
 }

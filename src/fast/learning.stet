@@ -51,7 +51,7 @@ pub inline fn Odds.last_fold(self) -> Vec { 1.0 - @last_call }
 
 // The floats are exact while a turn's regrets add up to no more than this. It's about three times
 // what a training from scratch comes to.
-pub const max_regrets = 7 << 30
+pub const max_regret_sum = 7 << 30
 
 // This stands for a regret of 0. It's too small to change any sum that has a real regret in it, and
 // if there's none, it shares the chances evenly with no test.
@@ -139,7 +139,8 @@ const margin_bits = 34
 
 // Returns `part * per_regret`, rounded down, plus `rounder`. After the six roundings on the way
 // here, the product is off by less than 2^-34. An exact quotient that isn't whole is over 2^-33
-// from being so, as its divisor is at most `max_regrets`. So a margin of 2^-34 tells the two apart.
+// from being so, as its divisor is at most `max_regret_sum`. So a margin of 2^-34 tells the two
+// apart.
 inline fn boundary(part: Vec, per_regret: Vec) -> Vec {
   part.mul_add(per_regret, all(1.0 / F64(1 << margin_bits) - 0.5)) + all(rounder)
 }

@@ -19,7 +19,7 @@ fn in_steps(chance: Vec) -> F64 { chance.lanes[0] / step }
 
 fn as_chance(steps: Int) -> Vec { all(F64(steps) * step) }
 
-fn expect_plain_odds(weights: ByChoice<Weight>) {
+fn expect_exact_odds(weights: ByChoice<Weight>) {
   var regrets = [all(0.0); choice_count], peak = all(0.0)
   for choice, weight in weights { regrets[choice] = all(regret_as_float(weight)) }
   odds = match_regrets(regrets, edit peak)
@@ -41,14 +41,14 @@ fn expect_plain_odds(weights: ByChoice<Weight>) {
   expect regret_as_int(peak.lanes[0]) == sums.max()
 }
 
-test "no regrets at all share the chances evenly" { expect_plain_odds([0; choice_count]) }
+test "no regrets at all share the chances evenly" { expect_exact_odds([0; choice_count]) }
 
 test "chances are those of whole-number division" (seed: u32) {
   var rng = random.new(seed)
   for _ in 0..50 {
     var weights: ByChoice<Weight> = [0; choice_count]
-    for edit weight in weights { weight = awkward(edit rng, max_regrets / 3) }
-    expect_plain_odds(weights)
+    for edit weight in weights { weight = awkward(edit rng, max_regret_sum / 3) }
+    expect_exact_odds(weights)
   }
 }
 
@@ -58,21 +58,21 @@ test "chances are exact even where a quotient is whole, or as near to it as can 
     // `part * certain` is `miss` away from a multiple of `whole`.
     steps = 2 * rng.below(certain / 2) + 1
     miss = rng.below(3) - 1
-    var whole = max_regrets - certain - awkward(edit rng, 1 << 16) * certain
+    var whole = max_regret_sum - certain - awkward(edit rng, 1 << 16) * certain
     for bit in 0..16 {
       if ((steps * whole + miss) >> bit) % 2 == 1 { whole += 1 << bit }
     }
 
     part = (steps * whole + miss) / certain
     expect part * certain == steps * whole + miss
-    expect_plain_odds([part, whole - part, part / 2, part - part / 2, whole - part, part, 0])
+    expect_exact_odds([part, whole - part, part / 2, part - part / 2, whole - part, part, 0])
   }
 }
 
 test "regrets fade and gain as whole numbers do" (seed: u32) {
   var rng = random.new(seed)
   for _ in 0..200 {
-    total = awkward(edit rng, max_regrets)
+    total = awkward(edit rng, max_regret_sum)
     gain = awkward(edit rng, 1 << 34) * (rng.below(3) - 1)
     var regrets = [all(regret_as_float(total)); choice_count]
     absorb(edit regrets, [all(F64(gain) + rounder); choice_count])

@@ -1,7 +1,7 @@
 import ../chances { Chance, certain }
 import ./learning { step }
 
-type Gap = Int where -max_regret <= it <= max_regret
+type Gap = Int where -max_gap <= it <= max_gap
 
 fn expect_rounded_down(number: Gap, steps: Int) {
   chance = all(F64(steps) * step)
@@ -19,7 +19,7 @@ test "a lifted product is rounded down" (number: Gap, chance: Chance) {
 }
 
 test "a lifted product is rounded down at the limits, and on or just beside a whole number" {
-  for number in [0, 1, certain / 2, certain, max_regret - 1, max_regret] {
+  for number in [0, 1, certain / 2, certain, max_gap - 1, max_gap] {
     for steps in [0, 1, 2, certain / 2, certain - 1, certain] {
       for sign in [1, -1] {
         expect_rounded_down(sign * number, steps)

@@ -4,11 +4,11 @@ must only panic explicitly
 
 import ../brim { top_card }
 import ./learning { ByChoice, choice_count, rounder }
-import ./lifts { max_regret }
+import ./lifts { max_gap }
 import ./vec { Vec, all, by_lane, width }
 
 // A gain is a sum over the deals that give the learner one card. Plus `offset`, it fits in 36 bits.
-const max_gain = (top_card - 1) * (top_card - 2) * max_regret
+const max_gain = (top_card - 1) * (top_card - 2) * max_gap
 const offset = 1 << 35
 
 expect max_gain < offset

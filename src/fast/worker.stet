@@ -25,9 +25,9 @@ type Block {
 }
 
 // Eight subgames of the last round.
-type Ending { stake: Vec, sides: [Side; 2] }
+type LastBlock { stake: Vec, sides: [Side; 2] }
 
-spec fn Ending.is_under(self, peak: Vec) -> Bool {
+spec fn LastBlock.is_under(self, peak: Vec) -> Bool {
   @sides[0].is_under(peak) and @sides[1].is_under(peak)
 }
 
@@ -43,7 +43,7 @@ pub type Worker {
   pub readonly common: Common,
   blind: List<Block>,
   knocked: List<Block>,
-  endings: List<Ending>,
+  last_blocks: List<LastBlock>,
   gains: List<Vec>,
   transfers: Transfers,
   peak: Vec,
@@ -52,10 +52,11 @@ pub type Worker {
 }
   claim @blind.size == @tankards.size.ceil_div(width)
   claim @knocked.size == (route_count * @tankards.size).ceil_div(width)
-  claim @endings.size == route_count * @knocked.size
+  claim @last_blocks.size == route_count * @knocked.size
   claim @gains.size == (@blind.size + @knocked.size) * block_size
   claim every source in @transfers.sources { source < @gains.size }
-  claim all(0.0).is_at_most(@peak) and every ending in @endings { ending.is_under(@peak) }
+  claim all(0.0).is_at_most(@peak)
+    and every last_block in @last_blocks { last_block.is_under(@peak) }
   // A regret that has once been too large is never forgotten.
   claim every method { (old self).is_exact() or not @is_exact() }
 
@@ -134,14 +135,14 @@ pub fn Worker.load(lessons: AllLessons, shares: [Share], own: Int) -> Worker {
   tankards = shares[own]
   (blind, knocked) = (subgames(tankards, :blind), subgames(tankards, :knocked))
   var peak = all(0.0)
-  endings = load_endings(lessons, knocked, edit peak)
+  last_blocks = load_last_blocks(lessons, knocked, edit peak)
   lanes = knocked.size.round_up(width)
   Worker {
     tankards,
     common: Common.load(lessons, shares, own),
     blind: blocks_of(blind),
     knocked: blocks_of(knocked),
-    endings,
+    last_blocks,
     gains: List.filled((blind.size.round_up(width) + lanes) * rank_count, all(0.0)),
     transfers: plan_transfers(blind, knocked),
     peak,
@@ -183,38 +184,40 @@ fn Block.new(games: [Subgame]) -> Block {
   block
 }
 
-// Returns the endings for each block in turn, by route.
-fn load_endings(lessons: AllLessons, games: [Subgame], edit peak: Vec) -> List<Ending> {
+// Returns those that follow each of the second round's blocks in turn, by route.
+fn load_last_blocks(lessons: AllLessons, games: [Subgame], edit peak: Vec) -> List<LastBlock> {
   proved require layout.plays_fit(lessons)
   claim result.size == games.size.ceil_div(width) * route_count
   proved require all(0.0).is_at_most(peak)
-  claim all(0.0).is_at_most(peak) and every ending in result { ending.is_under(peak) }
+  claim all(0.0).is_at_most(peak) and every last_block in result { last_block.is_under(peak) }
 
   count = games.size.ceil_div(width) * route_count
-  var endings = List<Ending>()
-  endings.reserve(count)
+  var last_blocks = List<LastBlock>()
+  last_blocks.reserve(count)
   for i in 0..count {
-    invariant endings.size == i
-    invariant all(0.0).is_at_most(peak) and every ending in endings { ending.is_under(peak) }
+    invariant last_blocks.size == i
+    invariant all(0.0).is_at_most(peak)
+      and every last_block in last_blocks { last_block.is_under(peak) }
 
-    var ending = Ending.load(lessons, games.chunk_up_to(i / route_count, width), i % route_count)
+    var last_block =
+      LastBlock.load(lessons, games.chunk_up_to(i / route_count, width), i % route_count)
     spec before = peak
-    for seat, edit side in ending.sides {
-      invariant before.is_at_most(peak) and ending.is_positive()
-      invariant every done in 0..seat { ending.sides[done].is_under(peak) }
+    for seat, edit side in last_block.sides {
+      invariant before.is_at_most(peak) and last_block.is_positive()
+      invariant every done in 0..seat { last_block.sides[done].is_under(peak) }
 
       peak = peak.at_least(learning.match_all(side.regrets, edit side.odds))
     }
 
-    prove ending.is_under(peak)
-    endings.push(ending)
+    prove last_block.is_under(peak)
+    last_blocks.push(last_block)
   }
 
-  endings
+  last_blocks
 }
 
 // Its odds are left for the caller to work out.
-fn Ending.load(lessons: AllLessons, games: [Subgame], route: layout.Route) -> Ending {
+fn LastBlock.load(lessons: AllLessons, games: [Subgame], route: layout.Route) -> LastBlock {
   require games.size <= width
   proved require layout.plays_fit(lessons)
   claim result.is_positive()
@@ -225,36 +228,36 @@ fn Ending.load(lessons: AllLessons, games: [Subgame], route: layout.Route) -> En
     plays: [layout.no_plays(); rank_count],
   }
 
-  var ending = Ending { stake: all(0.0), sides: [blank; 2] }
+  var last_block = LastBlock { stake: all(0.0), sides: [blank; 2] }
   for lane, game in games {
-    invariant ending.is_positive()
+    invariant last_block.is_positive()
 
     root = layout.after(game.root, route)
-    ending.stake.lanes[lane] = layout.stake(root)
+    last_block.stake.lanes[lane] = layout.stake(root)
     for rank in 0..rank_count {
       spot = game.last_spot(root, rank)
-      for seat, edit side in ending.sides {
+      for seat, edit side in last_block.sides {
         layout.load(lessons, spot, seat, lane, edit side.regrets[rank], edit side.plays[rank])
       }
     }
   }
 
-  ending
+  last_block
 }
 
-spec fn Ending.is_positive(self) -> Bool { @sides[0].is_positive() and @sides[1].is_positive() }
+spec fn LastBlock.is_positive(self) -> Bool { @sides[0].is_positive() and @sides[1].is_positive() }
 
 pub fn Worker.store(self, edit lessons: AllLessons) {
   proved require @is_exact()
 
   @common.store(edit lessons)
   games = subgames(@tankards, :knocked)
-  for i, ending in @endings {
+  for i, last_block in @last_blocks {
     for lane, game in games.chunk_up_to(i / route_count, width) {
       root = layout.after(game.root, i % route_count)
       for rank in 0..rank_count {
         spot = game.last_spot(root, rank)
-        for seat, side in ending.sides {
+        for seat, side in last_block.sides {
           layout.store(edit lessons, spot, seat, lane, side.regrets[rank], side.plays[rank])
         }
       }
@@ -302,12 +305,12 @@ simd fn Worker.follow_rival(edit self, learner: Seat, fading: Fading?) {
 
 // Returns whether the regrets have always been small enough for the floats to be exact.
 pub fn Worker.is_exact(self) -> Bool {
-  spec limit = all(F64(learning.max_regrets))
+  spec limit = all(F64(learning.max_regret_sum))
   claim if result {
-    @common.is_under(limit) and every ending in @endings { ending.is_under(limit) }
+    @common.is_under(limit) and every last_block in @last_blocks { last_block.is_under(limit) }
   }
 
-  @peak.at_least(@common.peak).lanes.all(peak => peak <= F64(learning.max_regrets))
+  @peak.at_least(@common.peak).lanes.all(peak => peak <= F64(learning.max_regret_sum))
 }
 
 // Adds up what all the threads gathered in the iteration before.
@@ -323,13 +326,13 @@ pub fn Worker.play(edit self, learner: Seat, fading: Fading, edit gathered: Gain
   edit scratch = @scratch
   for i, block in @knocked {
     find_starts(learner, block.starts, block.odds[Int(learner.other())], edit scratch.starts)
-    for route, edit ending in @endings.chunk(i, route_count) {
+    for route, edit last_block in @last_blocks.chunk(i, route_count) {
       peak = last_round.play(
         learner,
-        ending.stake,
+        last_block.stake,
         scratch.starts[route],
         fading,
-        edit ending.sides,
+        edit last_block.sides,
         edit scratch.last_values[route],
         edit scratch.last,
       )
@@ -354,7 +357,7 @@ inline fn fetch(edit blocks: [Block], seat: Seat, shared: Common) {
     for rank, cells in block.cells {
       var rows = [all(0.0); width]
       for k in 0..width { rows[k] = shared.rival[Int(cells[k])] }
-      chances = common.Chances.of_cells(rows)
+      chances = common.OddsAndStart.of_cells(rows)
       block.odds[Int(seat)][rank] = chances.odds
       block.starts[rank] = chances.start
     }

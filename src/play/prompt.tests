@@ -91,13 +91,13 @@ test "a reply is a move only if it's an offer, its word or its letter, however i
   refusal = "{prompt}Pick one of those moves, or ? for the rules, or q to leave.\n{prompt}"
   edge = margin?.text else ""
   for words in offers.flat_map(offered => near_misses(offered)) {
-    plain = words.join(" ")
+    reply = words.join(" ")
     spaced = "{edge}{words.join(gap.text)}{edge}\n"
     answered = answer(rules, betting, if is_upper { spaced.upper_ascii() } else { spaced })
-    if plain == "q" {
+    if reply == "q" {
       expect answered == (none, prompt)
-    } else if offers.any(whole => [whole, whole.cut(' ').0, whole.first_bytes(1)].has(plain)) {
-      expect answered == answer(rules, betting, plain.first_bytes(1))
+    } else if offers.any(whole => [whole, whole.cut(' ').0, whole.first_bytes(1)].has(reply)) {
+      expect answered == answer(rules, betting, reply.first_bytes(1))
     } else {
       expect answered == (none, refusal)
     }

@@ -23,7 +23,7 @@ pub proof fn fading_rounds_the_loss_down(total: Weight, fade: Fade) {
   claim rounds_to(top, 2 * parts, total - (total >> fade))
 
   // A faded regret is held whole, fraction and all, until its gain is added.
-  claim total > max_regrets or top < exact_limit
+  claim total > max_regret_sum or top < exact_limit
 }
 
 // As in `boundary`. `estimate` is the quotient in units of the most that one rounding can move it,
@@ -31,7 +31,7 @@ pub proof fn fading_rounds_the_loss_down(total: Weight, fade: Fade) {
 pub proof fn boundary_rounds_down(part: Int, whole: Int, estimate: Int) {
   spec units = exact_limit / certain
 
-  require 0 <= part <= whole <= max_regrets, whole > 0
+  require 0 <= part <= whole <= max_regret_sum, whole > 0
   require -7 * whole <= estimate * whole - part * certain * units <= 7 * whole
 
   claim rounds_to(estimate + (units >> margin_bits) - units / 2, units, part * certain / whole)

@@ -23,7 +23,7 @@ const whole_lifts = [whole_low, double.whole(), whole_triple, whole_high]
 // doesn't depend on `number`.
 pub proof fn lifted_products_round_down(which: Int, number: Int, steps: Int) {
   require 0 <= which < whole_lifts.size
-  require -max_regret <= number <= max_regret, -certain <= steps <= certain
+  require -max_gap <= number <= max_gap, -certain <= steps <= certain
 
   spec lift = whole_lifts[which]
   claim lift.bias % certain == 0
@@ -39,7 +39,7 @@ const whole_rounder = as_whole(learning.rounder)
 // The largest and smallest biases that the rounds give a value leave it where floats round to whole
 // numbers, and so does a sum of lifted gaps over all of the rival's cards.
 pub proof fn biases_leave_room(number: Int) {
-  require -max_regret <= number <= max_regret
+  require -max_gap <= number <= max_gap
   claim is_rounded(number + whole_high.bias + whole_triple.bias)
   claim is_rounded(number + whole_high.bias - whole_low.bias)
   claim is_rounded(
