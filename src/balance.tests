@@ -6,7 +6,7 @@ expect coins_a_hand(-0.000004) == "0.00000" and coins_a_hand(-0.0) == "0.00000"
 expect coins_a_hand(-0.000006) == "-0.00001" and coins_a_hand(12.345678) == "12.34568"
 
 test "players who never bet always show down, break even and never bluff" {
-  printed = report(stubborn([0, 1, 0], each(brim.standard, sample_rules.snug)))
+  printed = report(stubborn([0, 1, 0], each(brim.default_rules, sample_rules.snug)))
   expect printed.ends_with("The first seat wins: 0.00000\nShowdowns: 100.0%\nBluffs: 0.0%")
 }
 

@@ -1,4 +1,4 @@
-import ./brim { Card, standard }
+import ./brim { Card, default_rules }
 import ./sample_rules
 
 fn weak_pours(rules: Rules, tankard: Card) -> List<Card> {
@@ -14,9 +14,9 @@ fn weak_pours(rules: Rules, tankard: Card) -> List<Card> {
 }
 
 test "the weak pours are the worst spills, and then the smallest that fit" {
-  expect weak_pours(standard, 1) == [7, 8, 9, 10, 11]
-  expect weak_pours(standard, 8) == [1, 2, 9, 10, 11]
-  expect weak_pours(standard, 11) == [1, 2, 3, 4, 5]
+  expect weak_pours(default_rules, 1) == [7, 8, 9, 10, 11]
+  expect weak_pours(default_rules, 8) == [1, 2, 9, 10, 11]
+  expect weak_pours(default_rules, 11) == [1, 2, 3, 4, 5]
 }
 
 test "a pour that beats exactly half of the house's other cards isn't weak" {

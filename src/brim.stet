@@ -70,14 +70,14 @@ pub fn Rules.as_options(self) -> LogLine {
   "--cards {@cards} --ante {@ante} --bets {bets} --knock {@knock.small},{@knock.middling}"
 }
 
-pub const standard = Rules {
+pub const default_rules = Rules {
   cards: 11,
   ante: 1,
   bets: [1, 2, 4],
   knock: Sizes { small: 4, middling: 7 },
 }
 
-pub const max_standard_stake: Int = standard.stake([max_bets; 3])
+pub const max_default_stake: Int = default_rules.stake([max_bets; 3])
 
 pub type Seat = first | second
 

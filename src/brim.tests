@@ -22,11 +22,11 @@ test "the bigger pour wins unless it spills, and the smaller spill wins" {
 }
 
 test "the clues are those in the rules" {
-  expect standard.clue(:blind, each(1..=11)) == :hidden
-  expect standard.clue(:knocked, each(1..=4)) == :knock(:small)
-  expect standard.clue(:knocked, each(5..=7)) == :knock(:middling)
-  expect standard.clue(:knocked, each(8..=11)) == :knock(:large)
-  expect standard.clue(:turned, 9) == :shown(9)
+  expect default_rules.clue(:blind, each(1..=11)) == :hidden
+  expect default_rules.clue(:knocked, each(1..=4)) == :knock(:small)
+  expect default_rules.clue(:knocked, each(5..=7)) == :knock(:middling)
+  expect default_rules.clue(:knocked, each(8..=11)) == :knock(:large)
+  expect default_rules.clue(:turned, 9) == :shown(9)
 }
 
 test "a round allows one bet and one raise, and only a bet can be folded to" {
@@ -38,7 +38,7 @@ test "a round allows one bet and one raise, and only a bet can be folded to" {
 test "the first seat opens every round" {
   betting = betting_after([:call, :raise, :call])
   expect betting.round == :knocked and betting.seat == :first
-  expect betting.pot(standard) == 4 and betting.owed(standard) == 0
+  expect betting.pot(default_rules) == 4 and betting.owed(default_rules) == 0
 }
 
 fn ending_after(moves: [Move]) -> Ending {
@@ -56,22 +56,22 @@ test "a house has its own knock" {
 
 test "a player who folds loses only what they have put in" {
   early = ending_after([:raise, :fold])
-  expect early is :folded(:second, _) and early.stake(standard) == 1 and early.stake(snug) == 3
+  expect early is :folded(:second, _) and early.stake(default_rules) == 1 and early.stake(snug) == 3
   late = ending_after([:raise, :call, :raise, :raise, :fold])
-  expect late is :folded(:first, _) and late.stake(standard) == 4 and late.stake(snug) == 9
+  expect late is :folded(:first, _) and late.stake(default_rules) == 4 and late.stake(snug) == 9
 }
 
 test "showdowns range from the antes to the largest stake" {
   least = ending_after([Move.call; 6])
-  expect least is :showdown(_) and least.stake(standard) == 1 and least.stake(snug) == 3
+  expect least is :showdown(_) and least.stake(default_rules) == 1 and least.stake(snug) == 3
   most = ending_after([:raise, :raise, :call, :raise, :raise, :call, :raise, :raise, :call])
-  expect most is :showdown(_) and most.stake(standard) == 15 and most.stake(snug) == 55
-  expect max_standard_stake == 15
+  expect most is :showdown(_) and most.stake(default_rules) == 15 and most.stake(snug) == 55
+  expect max_default_stake == 15
   expect most.stake(dearest) == max_stake
 }
 
 test "the winner takes the loser's stake" {
   deal = Deal { first: 5, second: 9, tankard: 6 }
-  expect Ending.showdown([0, 1, 1]).winnings(standard, deal, :first) == 7
-  expect Ending.folded(:first, [2, 0, 0]).winnings(standard, deal, :first) == -3
+  expect Ending.showdown([0, 1, 1]).winnings(default_rules, deal, :first) == 7
+  expect Ending.folded(:first, [2, 0, 0]).winnings(default_rules, deal, :first) == -3
 }

@@ -1,7 +1,7 @@
 // The house rules that a command line asks for.
 must only panic explicitly
 
-import ./brim { Ante, Bet, Card, DeckSize, Rules, Sizes, standard }
+import ./brim { Ante, Bet, Card, DeckSize, Rules, Sizes, default_rules }
 
 // An option that was left out is none. Any request could start a new save.
 pub data Request { cards: DeckSize?, ante: Ante?, bets: [Bet; 3]?, knock: Sizes? }
@@ -9,7 +9,7 @@ pub data Request { cards: DeckSize?, ante: Ante?, bets: [Bet; 3]?, knock: Sizes?
 
 fn suits_deck(knock: Sizes?, cards: DeckSize?) -> Bool {
   sizes = knock else return true
-  sizes.middling + 2 <= (cards else standard.cards)
+  sizes.middling + 2 <= (cards else default_rules.cards)
 }
 
 pub table BadOption | message: LogLine {
@@ -41,11 +41,11 @@ fn numbers_in(text: Str) -> List<Int?> { text.split(',').map(part => part.to_int
 // Returns the rules for a new save, in which what was left out takes its default.
 pub fn Request.with_defaults(self) -> Rules {
   claim @allows(result)
-  claim if @allows(standard) { result == standard }
+  claim if @allows(default_rules) { result == default_rules }
 
-  cards = @cards else standard.cards
+  cards = @cards else default_rules.cards
   knock = @knock else thirds(cards)
-  Rules { cards, ante: @ante else standard.ante, bets: @bets else standard.bets, knock }
+  Rules { cards, ante: @ante else default_rules.ante, bets: @bets else default_rules.bets, knock }
 }
 
 // Small and large each get a third of the deck, rounded to the nearest.

@@ -52,7 +52,7 @@ fn run(command: Command) {
   claim if command is not :train(_, _) { save.store never called }
 
   match command {
-    :rules(none) => Console.print(brim.standard.explained())
+    :rules(none) => Console.print(brim.default_rules.explained())
     :rules(some(file)) => Console.print(save.load(file.path()).rules.explained())
     :train(file, train) => {
       request = house.Request.read(train.cards, train.ante, train.bets, train.knock)

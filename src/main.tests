@@ -187,7 +187,7 @@ test "of two runs that start a save under different rules, just one keeps it" wi
       (default_run, snug_run)
     }
 
-    expect kept.exit_code == 0 and saved.iterations == Int(saved.rules == brim.standard)
+    expect kept.exit_code == 0 and saved.iterations == Int(saved.rules == brim.default_rules)
     expect CommandResult { ..stopped, stdout: "" }
       == refusal("that save has other rules: {saved.rules.as_options()}")
   })

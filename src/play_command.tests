@@ -1,4 +1,4 @@
-import ./brim { Rules, standard }
+import ./brim { Rules, default_rules }
 import ./play/hand { sound_alike }
 import ./play/narration { standing }
 import ./play/prompt { reader_of, take_printed, type_in }
@@ -159,7 +159,7 @@ test "under house rules, an evening reads the same whatever was unseen, and the 
 }
 
 test "with eleven cards, a seed deals the same under any rules" (rules: Rules, seed: Int) {
-  pours = [standard, Rules { ..rules, cards: 11 }].map(house => {
+  pours = [default_rules, Rules { ..rules, cards: 11 }].map(house => {
     printed = evening(Player.new(house), seed, "c\n".repeat(60))
     hands_in(printed)[..10].map(hand => hand.lines()[1].cut_last(' ').1 else "").join(" ")
   })

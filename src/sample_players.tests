@@ -6,7 +6,7 @@ import ./spots { ByMove, lanes, max_slots }
 import ./training { Count, Lessons, Player }
 import ./tree { turn_count }
 
-pub fn trained(iterations: Count, rules: Rules = brim.standard, threads: Int = 1) -> Player {
+pub fn trained(iterations: Count, rules: Rules = brim.default_rules, threads: Int = 1) -> Player {
   var player = Player.new(rules)
   player.train_to(iterations, threads)
   player
@@ -31,7 +31,7 @@ pub fn largest(iterations: Count, rules: Rules) -> Player {
 }
 
 // A player with the same leanings whatever it holds.
-pub fn stubborn(plays: ByMove<Weight>, rules: Rules = brim.standard) -> Player {
+pub fn stubborn(plays: ByMove<Weight>, rules: Rules = brim.default_rules) -> Player {
   var player = Player.new(rules)
   for edit by_clue in player.lessons {
     for edit spot in by_clue { spot.plays = [plays; lanes] }
@@ -41,7 +41,7 @@ pub fn stubborn(plays: ByMove<Weight>, rules: Rules = brim.standard) -> Player {
 }
 
 // A player with random leanings, among which are zeros and some far larger than the others.
-pub fn lopsided(seed: u16, rules: Rules = brim.standard) -> Player {
+pub fn lopsided(seed: u16, rules: Rules = brim.default_rules) -> Player {
   var rng = random.new(seed), player = Player.new(rules)
   for edit by_clue in player.lessons {
     for edit spot in by_clue {

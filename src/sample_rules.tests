@@ -1,9 +1,9 @@
 // House rules for the tests to share.
 import ./brim { Rules, Sizes }
 
-pub const dearest = Rules { ..brim.standard, ante: 10, bets: [20, 20, 20] }
+pub const dearest = Rules { ..brim.default_rules, ante: 10, bets: [20, 20, 20] }
 
-// All of its numbers differ from the standard ones, and its bets from each other.
+// All of its numbers differ from the default ones, and its bets from each other.
 pub const snug = Rules {
   cards: 8,
   ante: 3,

@@ -8,18 +8,18 @@ import ./brim { Rules }
 import ./training { AllLessons, Count, Player }
 
 // Raise these numbers when the game or the training change, so that older saves are refused.
-const header = "cardsharp 1\n"        // The file holds a StandardPlayer.
+const header = "cardsharp 1\n"        // The file holds a DefaultRulesPlayer.
 const house_header = "housebrim 1\n"  // The file holds a whole Player, with its rules.
 
 expect house_header.size == header.size
 
-// The standard rules aren't written, so that their saves keep the fingerprints they've always had.
-data StandardPlayer { iterations: Count, lessons: AllLessons }
+// The default rules aren't written, so that their saves keep the fingerprints they've always had.
+data DefaultRulesPlayer { iterations: Count, lessons: AllLessons }
 
-StandardPlayer is bytes.Bytes { is_saved = true }
+DefaultRulesPlayer is bytes.Bytes { is_saved = true }
 
-fn StandardPlayer.of(player: Player) -> StandardPlayer {
-  StandardPlayer { iterations: player.iterations, lessons: player.lessons }
+fn DefaultRulesPlayer.of(player: Player) -> DefaultRulesPlayer {
+  DefaultRulesPlayer { iterations: player.iterations, lessons: player.lessons }
 }
 
 const digest_size = 32
@@ -45,8 +45,8 @@ spec fn is_whole(file: [u8]) -> Bool {
 
 spec fn is_save_of(file: [u8], player: Player) -> Bool {
   is_whole(file)
-    and if player.rules == brim.standard {
-      file.starts_with(header) and bytes.spells(file[body_start..], StandardPlayer {
+    and if player.rules == brim.default_rules {
+      file.starts_with(header) and bytes.spells(file[body_start..], DefaultRulesPlayer {
         iterations: player.iterations,
         lessons: player.lessons,
       })
@@ -58,13 +58,13 @@ spec fn is_save_of(file: [u8], player: Player) -> Bool {
 pub fn encode(player: Player) -> List<u8> {
   claim is_save_of(result, player)
 
-  is_standard = player.rules == brim.standard
+  is_default = player.rules == brim.default_rules
   var file = List<u8>()
   file.reserve(max_bytes / 2)  // Unused room costs no memory, but growing would leave copies.
-  file.extend(if is_standard { header } else { house_header })
+  file.extend(if is_default { header } else { house_header })
   file.grow_to(body_start, 0)
-  if is_standard {
-    bytes.encode_to(StandardPlayer.of(player), edit file)
+  if is_default {
+    bytes.encode_to(DefaultRulesPlayer.of(player), edit file)
   } else {
     bytes.encode_to(player, edit file)
   }
@@ -87,8 +87,8 @@ pub fn decode(file: [u8]) -> Player {
     return bytes.try_decode<Player>(body) else fail Unusable.damaged
   }
 
-  saved = bytes.try_decode<StandardPlayer>(body) else fail Unusable.damaged
-  Player { rules: brim.standard, iterations: saved.iterations, lessons: saved.lessons }
+  saved = bytes.try_decode<DefaultRulesPlayer>(body) else fail Unusable.damaged
+  Player { rules: brim.default_rules, iterations: saved.iterations, lessons: saved.lessons }
 }
 
 // Training resumes from the very player that was saved.

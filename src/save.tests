@@ -28,7 +28,7 @@ test "every machine trains the same player in 100 iterations" {
 }
 
 test "the largest player fits in a save" {
-  player = largest(Int.max_value(), each(brim.standard, sample_rules.dearest))
+  player = largest(Int.max_value(), each(brim.default_rules, sample_rules.dearest))
   expect encode(player).size < max_bytes / 2 and decode(encode(player)) == player
 }
 
@@ -70,10 +70,10 @@ test "a save is only ever replaced by one that's at least as far on" {
 test "a save is never replaced by one with other rules, however far on either is" {
   iterations = each(1, 2, 3)
   expect replacement(sample, trained(iterations, sample_rules.snug)) fails OtherRules {
-    rules: brim.standard,
+    rules: brim.default_rules,
   }
 
-  receipt = Receipt { iterations: 2, rules: brim.standard, digest: digest_in(sample) }
+  receipt = Receipt { iterations: 2, rules: brim.default_rules, digest: digest_in(sample) }
   expect replacement(
     encode(trained(2, sample_rules.snug)),
     trained(iterations),
@@ -82,7 +82,7 @@ test "a save is never replaced by one with other rules, however far on either is
 }
 
 test "a receipt only vouches for the very file that it came with" {
-  receipt = Receipt { iterations: 2, rules: brim.standard, digest: digest_in(sample) }
+  receipt = Receipt { iterations: 2, rules: brim.default_rules, digest: digest_in(sample) }
   expect replacement(sample, trained(1), receipt) == (sample, 2)
   expect replacement(sample, trained(3), receipt) == (encode(trained(3)), 3)
   expect replacement(encode(trained(4)), trained(3), receipt) == (encode(trained(4)), 4)
@@ -101,7 +101,7 @@ Storing is cli.Cli { file as "FILE", iterations as "N" }
 
 fn store_only() -> u8 {
   storing = cli.read<Storing>("store") catch e { return cli.report(e) }
-  rules = if storing.is_snug { sample_rules.snug } else { brim.standard }
+  rules = if storing.is_snug { sample_rules.snug } else { brim.default_rules }
   player = Player { ..Player.new(rules), iterations: storing.iterations }
   _ = store(storing.file.path(), player) catch _ { return 1 }
   0

@@ -1,7 +1,7 @@
 test "once the tankard is shown, a boast names the pour that beats all others" {
   var dice = random.new(0)
   for tankard in 1..=brim.top_card {
-    pour = fine_pour(brim.standard, :shown(tankard), edit dice)
+    pour = fine_pour(brim.default_rules, :shown(tankard), edit dice)
     expect pour != tankard
     for rival in 1..=brim.top_card {
       expect rival == pour or rival == tankard or brim.beats(pour, rival, tankard)
@@ -16,10 +16,10 @@ fn boasted(rules: Rules, clue: Clue) -> List<Card> {
 }
 
 test "under the default rules, each clue has its own few pours to boast of" {
-  expect boasted(brim.standard, :hidden) == [3, 4, 5, 6]
-  expect boasted(brim.standard, :knock(:small)) == [1, 2]
-  expect boasted(brim.standard, :knock(:middling)) == [4, 5]
-  expect boasted(brim.standard, :knock(:large)) == [7, 8]
+  expect boasted(brim.default_rules, :hidden) == [3, 4, 5, 6]
+  expect boasted(brim.default_rules, :knock(:small)) == [1, 2]
+  expect boasted(brim.default_rules, :knock(:middling)) == [4, 5]
+  expect boasted(brim.default_rules, :knock(:large)) == [7, 8]
 }
 
 fn wins_less_losses(rules: Rules, round: brim.Round, clue: Clue, pour: Card) -> Int {
@@ -39,7 +39,7 @@ test "with every deck, knock and clue, a boast names a card in the deck that usu
   cards = each(6..=11)
   for small in 2..=cards - 4 {
     for middling in small + 2..=cards - 2 {
-      rules = Rules { ..brim.standard, cards, knock: brim.Sizes { small, middling } }
+      rules = Rules { ..brim.default_rules, cards, knock: brim.Sizes { small, middling } }
       for round in brim.Round.all {
         for tankard in 1..=cards {
           clue = rules.clue(round, tankard)
@@ -55,7 +55,7 @@ test "with every deck, knock and clue, a boast names a card in the deck that usu
 test "the cardsharp sometimes boasts and sometimes keeps quiet, and a boast names a card" {
   var voice = Voice(random.new(0)), said = List<Text?>()
   for _ in 0..200 {
-    said.push(voice.on_move(brim.standard, Betting.new(), :shown(8), :raise))
+    said.push(voice.on_move(brim.default_rules, Betting.new(), :shown(8), :raise))
   }
 
   expect said.has(none) and said.has("I'll save you the coin, friend. It's the 7.")

@@ -91,7 +91,11 @@ test "all 990 deals tally as they do when played one at a time" {
   policy = wild_policy(1)
   for learner in Seat.all {
     for tankard in 1..=top_card {
-      expect_model_tally(brim.standard, policy, learner, Run { tankard, low: 1, high: top_card })
+      expect_model_tally(brim.default_rules, policy, learner, Run {
+        tankard,
+        low: 1,
+        high: top_card,
+      })
     }
   }
 }
@@ -99,7 +103,7 @@ test "all 990 deals tally as they do when played one at a time" {
 const some_policy: Policy = wild_policy(2)
 
 test "any run of deals tallies as it does when played one at a time" (learner: Seat, run: Run) {
-  expect_model_tally(brim.standard, some_policy, learner, run)
+  expect_model_tally(brim.default_rules, some_policy, learner, run)
 }
 
 test "any house's deals tally as they do when played one at a time" (

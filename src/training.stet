@@ -23,14 +23,14 @@ pub type AllLessons = ByTurn<ByClue<Lessons>>
 
 // All that training carries from one iteration to the next.
 pub data Player {
-  rules: Rules = brim.standard,
+  rules: Rules = brim.default_rules,
   iterations: Count,
   lessons: ByTurn<ByClue<Lessons>>,
 }
 
 pub Player is Bytes { is_saved = true }
 
-pub fn Player.new(rules: Rules = brim.standard) -> Player {
+pub fn Player.new(rules: Rules = brim.default_rules) -> Player {
   blank = Lessons { regrets: [[0; 3]; lanes], plays: [[0; 3]; lanes] }
   Player { rules, iterations: 0, lessons: List.filled(turn_count, [blank; max_slots]) }
 }
@@ -40,10 +40,10 @@ pub fn Player.train_to(edit self, target: Count, threads: Int) {
   require target >= @iterations, threads >= 1
   claim @iterations == target and @rules == old @rules
   claim crew.train returned true or self == definition.trained(old self, target)
-  claim if old @rules != brim.standard { crew.train never called }
+  claim if old @rules != brim.default_rules { crew.train never called }
 
-  is_standard = @rules == brim.standard  // The fast version is laid out for these rules.
-  if is_standard
+  is_default = @rules == brim.default_rules  // The fast version is laid out for these rules.
+  if is_default
       and target > @iterations
       and crew.train(edit @lessons, @iterations, target, threads) {
     @iterations = target

@@ -27,7 +27,7 @@ test "training in two parts is the same as training straight through" {
 }
 
 test "the largest totals and the last iterations don't overflow" {
-  start = largest(Int.max_value() - 4, each(brim.standard, sample_rules.dearest))
+  start = largest(Int.max_value() - 4, each(brim.default_rules, sample_rules.dearest))
   var player = copy start
   player.train_to(Int.max_value(), max_rows)
   expect player.iterations == Int.max_value()

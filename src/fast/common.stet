@@ -32,7 +32,7 @@ pub fn knocked_cell(tankard: Card, route: Route, card: Card) -> Cell {
 }
 
 fn first_row(tankard: Card) -> Row {
-  blind_rows + spots.slot_of(brim.standard, :knocked, tankard) * knock_rows
+  blind_rows + spots.slot_of(brim.default_rules, :knocked, tankard) * knock_rows
 }
 
 // Returns whether deals with this tankard play to the spots in this row.

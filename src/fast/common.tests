@@ -14,7 +14,7 @@ test "each cell is the spot that it's named for" {
         cell = knocked_cell(tankard, route, card)
         root = layout.after(tree.opening, route)
         expect spot_of(cell)
-          == Spot { root, slot: spots.slot_of(brim.standard, :knocked, tankard), card }
+          == Spot { root, slot: spots.slot_of(brim.default_rules, :knocked, tankard), card }
         expect is_reached(Int(cell) / width, tankard)
       }
     }

@@ -110,6 +110,6 @@ spec fn can_hold(round: Round, slot: Slot, card: Lane) -> Bool {
     == (card > 0 and slot < spots.slot_count(round) and not (round is :turned and card == slot + 1))
 
   card > 0 and any tankard in 1..=top_card {
-    tankard != card and spots.slot_of(brim.standard, round, tankard) == slot
+    tankard != card and spots.slot_of(brim.default_rules, round, tankard) == slot
   }
 }

@@ -39,7 +39,7 @@ pub data Stakes { start: Vec, bet: Vec, raise: Vec }
 pub Stakes is vector
 
 pub inline fn Stakes.of(start: Vec, round: Round) -> Stakes {
-  bet = all(F64(brim.standard.bet(round)) * F64(coin))
+  bet = all(F64(brim.default_rules.bet(round)) * F64(coin))
   Stakes { start, bet: start + bet, raise: start + bet + bet }
 }
 

@@ -65,7 +65,7 @@ fn follow(from: TurnId, path: [Move]) -> TurnId {
 
 // Returns what each player has staked as the round begins, in fixed point.
 pub fn stake(root: TurnId) -> F64 {
-  F64(turns[root].betting.pot(brim.standard)) / 2.0 * F64(coin)
+  F64(turns[root].betting.pot(brim.default_rules)) / 2.0 * F64(coin)
 }
 
 // Where one lane's totals are in a Player.

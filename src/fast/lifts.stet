@@ -27,8 +27,8 @@ pub data Lift { bias: F64, nudge: F64, excess: F64 }
 
 const unit = F64(1 << 46)
 
-// The largest gap between two values. The fast version only plays for the standard stakes.
-pub const max_gap = 2 * brim.max_standard_stake * coin
+// The largest gap between two values. The fast version only plays for the default stakes.
+pub const max_gap = 2 * brim.max_default_stake * coin
 
 // This is more than any value, or any gap between two.
 const margin = F64(1 << 28)

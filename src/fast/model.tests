@@ -39,7 +39,7 @@ pub fn Subgame.wild(edit rng: Rng, root: TurnId) -> Subgame {
     }
   }
 
-  limit = brim.max_standard_stake * coin
+  limit = brim.max_default_stake * coin
   for edit by_own in game.values {
     for edit by_rival in by_own {
       sign = 2 * rng.below(2) - 1
@@ -100,7 +100,8 @@ fn Subgame.walk(
   (mine, theirs) = (card_of(own, @tankard), card_of(rival, @tankard))
   (first, second) = if learner is :first { (mine, theirs) } else { (theirs, mine) }
   if next is :ends(ending) {
-    return ending.winnings(brim.standard, Deal { first, second, tankard: @tankard }, learner) * coin
+    return ending.winnings(brim.default_rules, Deal { first, second, tankard: @tankard }, learner)
+      * coin
   }
 
   :turn(id) = next else return 0

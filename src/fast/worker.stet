@@ -121,7 +121,7 @@ fn Subgame.cell(self, rank: Rank) -> Cell {
 fn Subgame.last_spot(self, root: TurnId, rank: Rank) -> Spot {
   Spot {
     root,
-    slot: spots.slot_of(brim.standard, :turned, @tankard),
+    slot: spots.slot_of(brim.default_rules, :turned, @tankard),
     card: card_of(rank, @tankard),
   }
 }

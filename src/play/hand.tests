@@ -1,4 +1,4 @@
-import ../brim { standard, top_card }
+import ../brim { default_rules, top_card }
 import ../sample_players { novice, stubborn, veteran }
 import ./prompt { reader_of, take_printed }
 
@@ -47,7 +47,7 @@ test "the cardsharp acts and talks the same whatever the tankard is, until that'
   expected = conduct(veteran, deal, you, seed, replies)
   for tankard in 1..=top_card {
     if tankard == deal.first or tankard == deal.second { continue }
-    until = if sound_alike(standard, tankard, deal.tankard) {
+    until = if sound_alike(default_rules, tankard, deal.tankard) {
       "It holds"
     } else {
       "knocks on the tankard"

@@ -1,4 +1,4 @@
-import ../brim { standard }
+import ../brim { default_rules }
 import ../sample_rules
 import ../tree { TurnId, turns }
 
@@ -7,14 +7,14 @@ with prompt
 test "only the moves on offer are understood" {
   opening = Betting.new()
   :goes_on(facing_bet) = opening.after(:raise) else panic("a bet doesn't end the hand")
-  expect read_reply(standard, each("c", "check", " CHECK "), opening) == :move(:call)
-  expect read_reply(standard, each("b", "bet"), opening) == :move(:raise)
-  expect read_reply(standard, each("f", "call", "raise", ""), opening) == :unclear
-  expect read_reply(standard, "f", facing_bet) == :move(:fold)
-  expect read_reply(standard, each("check", "b"), facing_bet) == :unclear
-  expect read_reply(standard, [0xff], opening) == :unclear
-  expect read_reply(standard, "?", opening) == :rules
-    and read_reply(standard, "q", opening) == :quit
+  expect read_reply(default_rules, each("c", "check", " CHECK "), opening) == :move(:call)
+  expect read_reply(default_rules, each("b", "bet"), opening) == :move(:raise)
+  expect read_reply(default_rules, each("f", "call", "raise", ""), opening) == :unclear
+  expect read_reply(default_rules, "f", facing_bet) == :move(:fold)
+  expect read_reply(default_rules, each("check", "b"), facing_bet) == :unclear
+  expect read_reply(default_rules, [0xff], opening) == :unclear
+  expect read_reply(default_rules, "?", opening) == :rules
+    and read_reply(default_rules, "q", opening) == :quit
 }
 
 // Gives one prompt this input, and returns the move that's taken and what was printed.
@@ -33,7 +33,7 @@ fn offers_in(prompt: Str) -> List<Str> {
 }
 
 test "whatever a prompt offers can be typed back, and stakes the amount that it names" {
-  rules = each(standard, sample_rules.snug, sample_rules.dearest)
+  rules = each(default_rules, sample_rules.snug, sample_rules.dearest)
   for turn in turns {
     betting = turn.betting
     prompt = prompt_at(rules, betting)
@@ -84,7 +84,7 @@ test "a reply is a move only if it's an offer, its word or its letter, however i
   is_upper: Bool,
   house: Rules,
 ) {
-  rules = if each(true, false) { standard } else { house }
+  rules = if each(true, false) { default_rules } else { house }
   betting = turns[turn].betting
   prompt = prompt_at(rules, betting)
   offers = offers_in(prompt)
@@ -105,7 +105,7 @@ test "a reply is a move only if it's an offer, its word or its letter, however i
 }
 
 test "any blank may be at a reply's ends, but only spaces and tabs part its words" {
-  expect read_reply(standard, "\r\u{c} bet 1\u{c}\r", Betting.new()) == :move(:raise)
+  expect read_reply(default_rules, "\r\u{c} bet 1\u{c}\r", Betting.new()) == :move(:raise)
   gap = each("", "\r", "\u{b}", "\u{c}", "\u{a0}")
-  expect read_reply(standard, "bet{gap}1", Betting.new()) == :unclear
+  expect read_reply(default_rules, "bet{gap}1", Betting.new()) == :unclear
 }

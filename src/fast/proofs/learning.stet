@@ -47,7 +47,7 @@ pub proof fn plays_stay_small(
 ) {
   require plays <= max_plays, tree.turns[total.id].betting.seat != learner
 
-  spec gain = definition.gain_of_rows(brim.standard, policy, learner, total, shares.max_rows)
+  spec gain = definition.gain_of_rows(brim.default_rules, policy, learner, total, shares.max_rows)
   claim definition.grown_total(plays, fade, gain) <= max_plays
 
   rows_add_a_chance(policy, learner, total, shares.max_rows)
@@ -56,7 +56,8 @@ pub proof fn plays_stay_small(
 proof fn rows_add_a_chance(policy: Policy, learner: Seat, total: Total, count: Int) {
   require 0 <= count <= shares.max_rows, tree.turns[total.id].betting.seat != learner
   decreases count
-  claim definition.gain_of_rows(brim.standard, policy, learner, total, count) <= count * certain
+  claim definition.gain_of_rows(brim.default_rules, policy, learner, total, count)
+    <= count * certain
 
   if count > 0 { rows_add_a_chance(policy, learner, total, count - 1) }
 }
