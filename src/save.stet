@@ -1,4 +1,4 @@
-// The save file: a header, the SHA-256 of the rest, and then the Player. It holds nothing about the
+// The save file: a header, the SHA-256 of the rest, and then the body. It holds nothing about the
 // machine, the time or the threads.
 import bytes
 import codec
@@ -7,11 +7,16 @@ import sha256
 import ./brim { Rules }
 import ./training { AllLessons, Count, Player }
 
-// Raise these numbers when the game or the training change, so that older saves are refused.
-const header = "cardsharp 1\n"        // The file holds a DefaultRulesPlayer.
-const house_header = "housebrim 1\n"  // The file holds a whole Player, with its rules.
+// The header says what the body holds, which is a DefaultRulesPlayer or else a whole Player. Raise
+// both numbers when the game or the training change, so that older saves are refused.
+table Kind      | header: Str {
+  default_rules | "cardsharp 1\n"
+  house_rules   | "housebrim 1\n"
+}
 
-expect house_header.size == header.size
+const header_size = 12
+
+expect Kind.all.all(kind => kind.header.size == header_size)
 
 // The default rules aren't written, so that their saves keep the fingerprints they've always had.
 data DefaultRulesPlayer { iterations: Count, lessons: AllLessons }
@@ -22,7 +27,12 @@ fn DefaultRulesPlayer.of(player: Player) -> DefaultRulesPlayer {
   DefaultRulesPlayer { iterations: player.iterations, lessons: player.lessons }
 }
 
+fn DefaultRulesPlayer.into_player(take self) -> Player {
+  Player { rules: brim.default_rules, iterations: @iterations, lessons: @lessons }
+}
+
 const digest_size = 32
+const body_start = header_size + digest_size
 
 // A Player's numbers come to less than half of this, however large they are.
 const max_bytes = 4 << 20
@@ -35,42 +45,44 @@ pub table Unusable | message: LogLine {
 // The save was started under these rules, and they aren't the ones that were asked for.
 pub data OtherRules { rules: Rules }
 
-const body_start = header.size + digest_size
-
 spec fn is_whole(file: [u8]) -> Bool {
-  (file.starts_with(header) or file.starts_with(house_header))
+  (any kind: Kind { file.starts_with(kind.header) })
     and file.size >= body_start
-    and file[header.size..body_start] == sha256.sha256_of(file[body_start..])[..]
+    and file[header_size..body_start] == sha256.sha256_of(file[body_start..])[..]
 }
 
 spec fn is_save_of(file: [u8], player: Player) -> Bool {
   is_whole(file)
     and if player.rules == brim.default_rules {
-      file.starts_with(header) and bytes.spells(file[body_start..], DefaultRulesPlayer {
-        iterations: player.iterations,
-        lessons: player.lessons,
-      })
+      file.starts_with(Kind.default_rules.header)
+        and bytes.spells(file[body_start..], DefaultRulesPlayer {
+          iterations: player.iterations,
+          lessons: player.lessons,
+        })
     } else {
-      file.starts_with(house_header) and bytes.spells(file[body_start..], player)
+      file.starts_with(Kind.house_rules.header) and bytes.spells(file[body_start..], player)
     }
 }
 
 pub fn encode(player: Player) -> List<u8> {
   claim is_save_of(result, player)
 
-  is_default = player.rules == brim.default_rules
+  if player.rules == brim.default_rules {
+    file_of(:default_rules, DefaultRulesPlayer.of(player))
+  } else {
+    file_of(:house_rules, player)
+  }
+}
+
+fn file_of<T: bytes.Bytes<bytes.Anywhere>>(kind: Kind, body: T) -> List<u8> {
   var file = List<u8>()
   file.reserve(max_bytes / 2)  // Unused room costs no memory, but growing would leave copies.
-  file.extend(if is_default { header } else { house_header })
+  file.extend(kind.header)
   file.grow_to(body_start, 0)
-  if is_default {
-    bytes.encode_to(DefaultRulesPlayer.of(player), edit file)
-  } else {
-    bytes.encode_to(player, edit file)
-  }
+  bytes.encode_to(body, edit file)
 
   digest = sha256.sha256(file[body_start..])
-  file[header.size..body_start].copy_from(digest)
+  file[header_size..body_start].copy_from(digest)
   file
 }
 
@@ -81,34 +93,40 @@ pub fn decode(file: [u8]) -> Player {
 
   claim if succeeds { is_whole(file) }
 
-  _ = checked_digest(file)
+  kind = checked_front(file).kind
   body = file[body_start..]
-  if file.starts_with(house_header) {
-    return bytes.try_decode<Player>(body) else fail Unusable.damaged
+  player = match kind {
+    :default_rules => bytes.try_decode<DefaultRulesPlayer>(body)?.into_player()
+    :house_rules => bytes.try_decode<Player>(body)
   }
 
-  saved = bytes.try_decode<DefaultRulesPlayer>(body) else fail Unusable.damaged
-  Player { rules: brim.default_rules, iterations: saved.iterations, lessons: saved.lessons }
+  player else fail Unusable.damaged
 }
 
 // Training resumes from the very player that was saved.
 pub proof fn reads_back(player: Player) { claim decode(encode(player)) == player }
 
-// Returns the file's digest, if it's right for the rest of the file.
-fn checked_digest(file: [u8]) -> List<u8> {
-  claim succeeds == is_whole(file)
-  claim if succeeds { result == file[header.size..body_start] }
+// What comes before a save's body.
+data Front { kind: Kind, digest: List<u8> }
 
-  if not file.starts_with(header) and not file.starts_with(house_header) { fail Unusable.foreign }
+// Fails unless the file has a known header, and a digest that's right for the rest of it.
+fn checked_front(file: [u8]) -> Front {
+  claim succeeds == is_whole(file)
+  claim if succeeds {
+    file.starts_with(result.kind.header) and result.digest == file[header_size..body_start]
+  }
+
+  kind = Kind.all.first_where(known => file.starts_with(known.header)) else fail Unusable.foreign
   if file.size < body_start { fail Unusable.damaged }
-  if digest_in(file) != sha256.sha256(file[body_start..])[..] { fail Unusable.damaged }
-  digest_in(file)
+  digest = digest_in(file)
+  if digest != sha256.sha256(file[body_start..])[..] { fail Unusable.damaged }
+  Front { kind, digest }
 }
 
 fn digest_in(file: [u8]) -> List<u8> {
   require file.size >= body_start
 
-  copy file[header.size..body_start]
+  copy file[header_size..body_start]
 }
 
 // Returns the start of the save file's SHA-256, for comparing players by eye.
@@ -177,12 +195,12 @@ spec fn is_misled(last: Receipt?, file: [u8], saved: Player) -> Bool {
   require file.size >= body_start
 
   last is some(known)
-    and known.digest == file[header.size..body_start]
+    and known.digest == file[header_size..body_start]
     and (known.iterations != saved.iterations or known.rules != saved.rules)
 }
 
 fn summary_of(file: [u8], last: Receipt?) -> (Rules, Count) {
-  if last is some(known) and checked_digest(file) == known.digest {
+  if last is some(known) and checked_front(file).digest == known.digest {
     return (known.rules, known.iterations)
   }
 

@@ -14,15 +14,14 @@ test "a player's rules read back as they were saved" (rules: Rules) {
   expect decode(encode(Player.new(rules))) == Player.new(rules)
 }
 
+fn with_header(kind: Kind, file: [u8]) -> List<u8> { concat([kind.header, file[header_size..]]) }
+
 test "a save with the wrong header is never read under the wrong rules" {
-  expect decode(concat([house_header, sample[header.size..]])) == trained(2)
-  expect decode(concat([
-    header,
-    encode(trained(2, sample_rules.snug))[header.size..],
-  ])) fails :damaged
+  expect decode(with_header(:house_rules, sample)) == trained(2)
+  expect decode(with_header(:default_rules, encode(trained(2, sample_rules.snug)))) fails :damaged
 }
 
-// If this changes, then older saves no longer resume as they should, so raise the header's number.
+// If this changes, then older saves no longer resume as they should, so raise the headers' numbers.
 test "every machine trains the same player in 100 iterations" {
   expect fingerprint(trained(100, threads: 2)) == "d093598d2a6e372c"
 }
@@ -36,7 +35,7 @@ test "a changed byte or a cut is always noticed" (position: u32, flip: u8) {
   at = Int(position) % sample.size
   var file = copy sample
   if flip == 0 { file.truncate(at) } else { file[at] ^= flip }
-  expected: Unusable = if at < header.size { :foreign } else { :damaged }
+  expected: Unusable = if at < header_size { :foreign } else { :damaged }
   _ = decode(file) catch e {
     expect e == expected
     return
@@ -51,7 +50,7 @@ Forged is bytes.Bytes
 
 fn forge(iterations: Int, turns: Size) -> List<u8> {
   body = bytes.encode(Forged { iterations, lessons: List.filled(turns, Player.new().lessons[0]) })
-  concat([header, sha256.sha256(body), body])
+  concat([Kind.default_rules.header, sha256.sha256(body), body])
 }
 
 test "a good checksum doesn't excuse impossible contents" {
