@@ -44,12 +44,11 @@ pub fn run(path: Path, request: Request, target: Count, threads: Int) {
 
   Console.print("iterations  coins a hand that a perfect opponent wins")
   report(player)
-  suits_fast = processor.has_quick_mul_add()
+  has_quick_mul_add = processor.has_quick_mul_add()
   var last: save.Receipt? = none
   loop {
     before = player.iterations
-    stop = next_stop(before, target)
-    if suits_fast { player.train_to(stop, threads) } else { player.plain_train_to(stop, threads) }
+    player.train_to(next_stop(before, target), threads, has_quick_mul_add)
     saved = save.store(path, player, last)
     if saved.iterations > target {
       fail AlreadyPast { iterations: saved.iterations }  // Another run overtook this one.

@@ -35,21 +35,26 @@ pub fn Player.new(rules: Rules = brim.default_rules) -> Player {
   Player { rules, iterations: 0, lessons: List.filled(turn_count, [blank; max_slots]) }
 }
 
-// Trains until the player has had `target` iterations in all.
-pub fn Player.train_to(edit self, target: Count, threads: Int) {
+// Trains until the player has had `target` iterations in all. This is the one place that chooses
+// between the two versions, which give the same player. The fast one needs three things:
+// - A processor with a quick `mul_add`. Finding that out takes a clock and some milliseconds, so
+//   the caller asks fast/processor once, and passes the answer to every call.
+// - The default rules, which it's laid out for.
+// - Totals that its floats hold exactly. Those can outgrow it on the way, so only `crew.train` can
+//   tell, and it then gives up and changes nothing.
+pub fn Player.train_to(edit self, target: Count, threads: Int, has_quick_mul_add: Bool = true) {
   require target >= @iterations, threads >= 1
   claim @iterations == target and @rules == old @rules
   claim crew.train returned true or self == definition.trained(old self, target)
-  claim if old @rules != brim.default_rules { crew.train never called }
+  claim if old @rules != brim.default_rules or not has_quick_mul_add { crew.train never called }
 
-  is_default = @rules == brim.default_rules  // The fast version is laid out for these rules.
-  if is_default
-      and target > @iterations
-      and crew.train(edit @lessons, @iterations, target, threads) {
+  if target == @iterations { return }
+  suits_fast = has_quick_mul_add and @rules == brim.default_rules
+  if suits_fast and crew.train(edit @lessons, @iterations, target, threads) {
     @iterations = target
+  } else {
+    @plain_train_to(target, threads)
   }
-
-  if target > @iterations { @plain_train_to(target, threads) }
 }
 
 pub fn learner_in(iteration: Count) -> Seat {

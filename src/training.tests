@@ -12,6 +12,12 @@ test "the plain version trains the fast one's player on every number of threads"
   for threads in 1..=max_rows + 1 { expect plainly_trained(Player.new(), 4, threads) == expected }
 }
 
+test "a processor without a quick mul_add trains the same player" {
+  var player = Player.new()
+  player.train_to(4, 3, has_quick_mul_add: false)
+  expect player == trained(4)
+}
+
 test "threads and versions agree after a longer training, when many chances are tiny or zero" {
   expected = trained(120)
   for threads in [3, 50] {

@@ -375,6 +375,8 @@ simd fn find_starts(learner: Seat, starts: [Vec], odds: [Odds], edit later: ByRo
   })
 }
 
+// `starts` is `block.starts`, passed as a slice so that its size isn't a constant here. With the
+// array, the loops over it are unrolled, which adds a megabyte of code and slows training down.
 simd fn play_knocked(
   learner: Seat,
   block: Block,
@@ -404,6 +406,7 @@ simd fn play_knocked(
   })
 }
 
+// `starts` is `block.starts`, for the same reason as in `play_knocked`.
 simd fn play_blind(
   learner: Seat,
   block: Block,
