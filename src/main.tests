@@ -18,7 +18,7 @@ fn refusal(message: Str) -> CommandResult {
   CommandResult { exit_code: 1, stderr: "cardsharp: {message}\n" }
 }
 
-const default_rules_text: [u8] = embed "../test/rules.txt"
+const default_rules_text: [u8] = embed "../test/transcripts/rules.txt"
 
 test "the rules command explains the game, and only known commands are taken" with scenarios {
   with_tool(() => {
@@ -193,7 +193,7 @@ test "of two runs that start a save under different rules, just one keeps it" wi
   })
 }
 
-const evening: [u8] = embed "../test/evening.txt"
+const evening: [u8] = embed "../test/transcripts/evening.txt"
 
 test "an evening at the table reads as its transcript does" with scenarios {
   with_tool(() => {

@@ -3,49 +3,51 @@
 set -eu
 transcripts=$(dirname "$0")/transcripts
 
-# Takes a transcript's name, a seed and the replies.
-evening() {
-  name=$1 seed=$2
-  shift 2
-  printf '%b\n' "$@" | "$PROGRAM" play s --seed "$seed" > printed 2>&1
+# Takes a transcript's name, and the arguments that should print it.
+check() {
+  name=$1
+  shift
+  "$PROGRAM" "$@" > printed 2>&1
   diff "$transcripts/$name.txt" printed
 }
 
-"$PROGRAM" train s > printed
-diff "$transcripts/training.txt" printed
-"$PROGRAM" balance s > printed
-diff "$transcripts/balance.txt" printed
+# Takes a transcript's name, a save, a seed and the replies.
+evening() {
+  name=$1 save=$2 seed=$3
+  shift 3
+  printf '%b\n' "$@" | check "$name" play "$save" --seed "$seed"
+}
+
+check training train s
+check balance balance s
 
 # A reply may be a whole offer, but may have no other amount.
-evening offer 1 'bet 1' q
-evening spacing 1 check '  BET   2 ' 'Raise\tto 2' 'call 2' 'call 4' q
-evening amounts 1 'bet 2' 'check 0' c c 'call 1' 'call 02' 'c 2' 'call 2 coins' 'check 2' 'bet 4' \
-  'raise 4' 'raise to' 'raise to 2' 'fold 0' 'raise to 4' q
+evening offer s 1 'bet 1' q
+evening spacing s 1 check '  BET   2 ' 'Raise\tto 2' 'call 2' 'call 4' q
+evening amounts s 1 'bet 2' 'check 0' c c 'call 1' 'call 02' 'c 2' 'call 2 coins' 'check 2' \
+  'bet 4' 'raise 4' 'raise to' 'raise to 2' 'fold 0' 'raise to 4' q
 
 # The seats alternate.
-evening seats 1 c c c c c c c c c c c c c c c c c c c c c c q
+evening seats s 1 c c c c c c c c c c c c c c c c c c c c c c q
 
 # A hand that ends in a fold isn't shown.
-evening fold 3 c f q
+evening fold s 3 c f q
 
 # A card that's folded unseen doesn't sway the later hands.
-evening unseen 2 c f c c c c f q
+evening unseen s 2 c f c c c c f q
 
 # The last word counts both players' bluffs, however you leave, but not in an unfinished hand.
-evening both-bluff 260 c c c b c c c b q
-evening bluff-unfinished 361 b b c c c c b q
-evening bluffs-end-of-input 639 b c b c b c r b
+evening both-bluff s 260 c c c b c c c b q
+evening bluff-unfinished s 361 b b c c c c b q
+evening bluffs-end-of-input s 639 b c b c b c r b
 
 # A save's own rules are explained, and played by.
-"$PROGRAM" train h --cards 8 --ante 10 --bets 20,20,20 -n 37 -t 3 > /dev/null
-"$PROGRAM" rules h > printed
-diff "$transcripts/house-rules.txt" printed
+"$PROGRAM" train dear --cards 8 --ante 10 --bets 20,20,20 -n 37 -t 3 > /dev/null
+check house-rules rules dear
 
-rm s
-"$PROGRAM" train s --ante 2 --bets 1,3,5 --knock 3,8 -n 100 > /dev/null
-evening house-evening 51 check 'bet 2' '?' 'bet 3' 'bet 5' 'call 1' check 'call 5' q
+"$PROGRAM" train uneven --ante 2 --bets 1,3,5 --knock 3,8 -n 100 > /dev/null
+evening house-evening uneven 51 check 'bet 2' '?' 'bet 3' 'bet 5' 'call 1' check 'call 5' q
 
 # With eight cards, a pour can beat exactly half of the others, and that's no bluff.
-rm s
-"$PROGRAM" train s --cards 8 > /dev/null
-evening bluff-half 1047 c c c b c c c b q
+"$PROGRAM" train eight --cards 8 > /dev/null
+evening bluff-half eight 1047 c c c b c c c b q

@@ -2,32 +2,18 @@
 # Trains with the built program, $PROGRAM, under house rules and on real threads. It runs in an empty
 # folder.
 set -eu
+. "$(dirname "$0")/helpers.sh"
 
 # Takes the fingerprint that every machine should get, and the rules.
 check_house() {
-  fingerprint=$1
+  train_one "$@"
   shift
-  rm -f one many resumed
-
-  started=$(date +%s)
-  "$PROGRAM" train one --threads 1 "$@" > report
-  if [ $(($(date +%s) - started)) -gt 30 ]; then
-    echo "a thousand iterations should take seconds"
-    exit 1
-  fi
-
-  grep -q "fingerprint is $fingerprint\." report
+  check_threads 1000 "$@"
+  check_resuming 7 "$@"
 
   # Balance has the figure that training ended on.
   figure=$(awk '$1 == "1,000" { print $2 }' report)
   "$PROGRAM" balance one | grep -qx "A perfect opponent wins: $figure"
-
-  "$PROGRAM" train many --threads 1000 "$@" > /dev/null
-  cmp one many
-
-  "$PROGRAM" train resumed --iterations 333 --threads 3 "$@" > /dev/null
-  "$PROGRAM" train resumed --threads 7 > /dev/null
-  cmp one resumed
 }
 
 check_house 4e89046ad4219b63 --ante 10 --bets 20,20,20
