@@ -55,6 +55,28 @@ test "training reports as it goes" with scenarios {
   with_tool(() => { expect succeed("train s -n 25") == expected })
 }
 
+test "no iterations at all make a save that balance can measure" with scenarios {
+  reported = """
+    iterations  coins a hand that a perfect opponent wins
+             0  2.87791
+    Saved. Its fingerprint is 5d24a48ed6df439f.
+
+    """
+  measured = """
+    Rules: --cards 11 --ante 1 --bets 1,2,4 --knock 4,7
+    Iterations: 0
+    A perfect opponent wins: 2.87791
+    The first seat wins: -0.01499
+    Showdowns: 24.4%
+    Bluffs: 50.0%
+
+    """
+  with_tool(() => {
+    expect succeed("train s -n 0") == reported
+    expect succeed("balance s") == measured
+  })
+}
+
 test "a resumed save is the same file as one trained straight through" with scenarios {
   with_tool(() => {
     _ = succeed("train straight -n 23 -t 1")
@@ -82,6 +104,12 @@ test "training leaves alone a file that it can't go on from" with scenarios {
 
     write_file("torn", "cardsharp 1\nabc")
     expect run_command("train torn") == refusal("can't use that file: the save is damaged")
+    expect read_file("torn") == "cardsharp 1\nabc"
+
+    write_file("torn", "housebrim 1\nabc")
+    expect run_command("train torn --cards 8")
+      == refusal("can't use that file: the save is damaged")
+    expect read_file("torn") == "housebrim 1\nabc"
 
     _ = succeed("train s -n 3")
     before = read_file_bytes("s")

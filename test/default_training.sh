@@ -26,3 +26,8 @@ timeout -s KILL 0.1 "$PROGRAM" train shared --iterations 50000 > /dev/null || [ 
 "$PROGRAM" train shared --iterations 50000 --threads 3 > /dev/null
 wait "$other"
 cmp long shared
+
+# A closed pipe stops a training at its next report, and leaves a whole save.
+{ "$PROGRAM" train piped --iterations 1000000 || echo $? > code; } | head -n 1 > /dev/null
+grep -qx 141 code
+"$PROGRAM" balance piped > /dev/null

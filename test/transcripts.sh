@@ -21,6 +21,18 @@ evening() {
 check training train s
 check balance balance s
 
+# Training reports the same from a save of no iterations. After that, asking for fewer is refused,
+# and asking for as many just reports.
+"$PROGRAM" train again -n 0 > /dev/null
+check training train again --threads 11
+code=0
+"$PROGRAM" train again -n 999 > printed 2> error || code=$?
+[ "$code" = 1 ]
+diff /dev/null printed
+grep -q 'already had 1000 iterations' error
+cmp s again
+check already-trained train again -n 1000
+
 # A reply may be a whole offer, but may have no other amount.
 evening offer s 1 'bet 1' q
 evening spacing s 1 check '  BET   2 ' 'Raise\tto 2' 'call 2' 'call 4' q
@@ -40,6 +52,9 @@ evening unseen s 2 c f c c c c f q
 evening both-bluff s 260 c c c b c c c b q
 evening bluff-unfinished s 361 b b c c c c b q
 evening bluffs-end-of-input s 639 b c b c b c r b
+
+# A bluff that the cardsharp folds to was never shown, so it isn't counted.
+evening bluff-folded-to s 27 c c b q
 
 # A save's own rules are explained, and played by.
 "$PROGRAM" train dear --cards 8 --ante 10 --bets 20,20,20 -n 37 -t 3 > /dev/null
