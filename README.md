@@ -91,7 +91,7 @@ any other rules, on an x86-64 processor without AVX2, and if a save's totals are
 for the floats. That didn't happen in 20,000,000 iterations from scratch.
 
 ## What's proved
-`stet prove --thorough` proves these, under any house rules.
+`stet prove --thorough` proves these. Apart from the fast version's, they hold under any house rules.
 
 - **The plain version gives the same player for any number of threads, and after resuming.** It
   matches src/definition.stet, which plays one deal at a time. The two share the game's rules, the
@@ -105,8 +105,8 @@ for the floats. That didn't happen in 20,000,000 iterations from scratch.
 - **Every move is legal.** The chances add up to exactly one, and each is within 1/65,536 of its
   share of the weights. The move that's made is the one that the dice picked or the prompt took.
 - **The cardsharp doesn't peek or tell.** For the same roll of its dice, its move doesn't change with
-  a card that it hasn't seen. Its own card shows only through its moves, and a folded hand ends the
-  same whatever the cards were. Nothing can pass it a card between turns or hands.
+  a card that it hasn't seen. During the betting its own card shows only through its moves, and a
+  folded hand ends the same whatever the cards were. Nothing can pass it a card between turns or hands.
 - **The evening adds up.** A hand has three different cards from the deck, a showdown has one winner,
   and one player wins what the other loses. The seats alternate, the score is the sum of the hands,
   and the last word counts just the bluffs that were shown.
@@ -119,11 +119,11 @@ for the floats. That didn't happen in 20,000,000 iterations from scratch.
 
 - **The fast version trains the plain one's player.** So under the default rules, getting the same
   player on any threads and after resuming is only tested. The prover doesn't know how floats round,
-  so it doesn't show that they follow the formulas, that sums lose nothing as they're packed and
-  passed on, or that an ordinary training's work is kept. Fingerprints have only been compared on
-  x86-64.
+  so it doesn't show that they follow the formulas, that their sums lose nothing, or that an ordinary
+  training's work is kept. Nor does it cover passing numbers between lanes, rounds and threads.
+  Fingerprints have only been compared on x86-64.
 - **The figures are right.** The perfect opponent's falls with training, and it and `balance` match
-  slow models under random rules.
+  slow models under random rules. They and `rules SAVE` go by the save's rules.
 - **The table follows the save.** The cardsharp's weights are the saved ones, each move comes up as
   often as its chance, every deal comes up, the right player is paid the right amount, and a boast
   names a good card. The text follows the save's rules, and names the right move, card or number.
@@ -131,9 +131,10 @@ for the floats. That didn't happen in 20,000,000 iterations from scratch.
   that two evenings read the same when only their unshown cards differ.
 - **Your replies are read correctly.** Your pour, the clues and the prompts come at the right points,
   no reply is skipped, and every offer can be typed back and stakes what it names.
-- **Files and options are handled correctly.** `train` reads its options, compares them with the
-  save's, goes on from the player that it loaded and saves the result unchanged. A kill, a power cut,
-  a failing disk or a second run leaves a whole save, and never an earlier one.
+- **Files and options are handled correctly.** The proofs about saves are about bytes in memory, and
+  not about reading and writing the file. `train` reads its options, compares them with the save's,
+  goes on from the player that it loaded and saves the result unchanged. A kill, a power cut, a
+  failing disk or a second run leaves a whole save, and never an earlier one.
 
 It's neither proved nor tested that all deals are equally likely, or that the deck, the dice and the
 talk, which are separate streams from one seed, are unrelated.
