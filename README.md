@@ -106,7 +106,8 @@ for the floats. That didn't happen in 20,000,000 iterations from scratch.
   share of the weights. The move that's made is the one that the dice picked or the prompt took.
 - **The cardsharp doesn't peek or tell.** For the same roll of its dice, its move doesn't change with
   a card that it hasn't seen. During the betting its own card shows only through its moves, and a
-  folded hand ends the same whatever the cards were. Nothing can pass it a card between turns or hands.
+  folded hand ends the same whatever the cards were. Nothing can pass it a card between turns or
+  hands.
 - **The evening adds up.** A hand has three different cards from the deck, a showdown has one winner,
   and one player wins what the other loses. The seats alternate, the score is the sum of the hands,
   and the last word counts just the bluffs that were shown.
